@@ -1,0 +1,197 @@
+// Fits a given number of bell curves to one sample, by expectation maximization. Choosing that
+// number is the job of the groups module.
+import math { tau }
+import ./samples { Sample }
+
+// A bell curve. `share` is its part of the catch, and `spread` is its standard deviation.
+pub data Curve { share: F64, mean: F64, spread: F64 }
+
+// Twice the log likelihood of a sample, so that a higher score is a better fit. It's rounded, so
+// that the rule for adding a group compares exactly the numbers that the farmer is shown.
+pub type Score = Decimal(2)
+
+// The curves are in order of their means. Strays are fish that belong to no group, and are taken to
+// be of any length. They keep one odd fish from stretching a curve or becoming a group.
+pub data Mixture { curves: List<Curve>, stray_share: F64, score: Score }
+
+const min_stray_share = 1e-12
+const max_stray_share = 0.02
+
+// Limits on a curve's spread, as parts of its mean. Fish from one stocking are never all alike, and
+// a curve that could narrow without limit would fit any two equal lengths perfectly.
+const min_relative_spread = 0.03
+const max_relative_spread = 0.25
+
+// Every starting point gets a short trial, and only the best one is run until it settles.
+const trial_rounds = 25
+const final_rounds = 500
+const settled_gain = 0.0005
+
+data Point { length: F64, count: F64 }
+
+// A sample, prepared for fitting.
+pub type Fitter { points: List<Point>, fish_count: F64, stray_density: F64, ruler_spread: F64 }
+
+pub fn Fitter.new(sample: Sample) -> Fitter {
+  points = sample.tallies.map(tally => Point { length: F64(tally.length), count: F64(tally.count) })
+  Fitter {
+    points,
+    fish_count: F64(sample.fish_count()),
+    stray_density: 1.0 / points[points.size - 1].length,
+    // A narrower curve could sit on one mark of the ruler, and make a group of each mark.
+    ruler_spread: 0.6 * ruler_step(points),
+  }
+}
+
+// Estimates how finely the fish were measured, from the usual gap between neighboring lengths. In a
+// tiny sample that gap may be the one between two groups, so it's limited.
+fn ruler_step(points: [Point]) -> F64 {
+  if points.size == 1 { return 0.0 }
+  gaps = List.filled_by(points.size - 1, i => points[i + 1].length - points[i].length)
+  min(gaps.sorted_by(gap => gap)[(gaps.size - 1) / 2], points[(points.size - 1) / 2].length / 4.0)
+}
+
+pub fn Fitter.one_curve(self) -> Mixture {
+  // The median starts the curve among most of the fish, wherever the strays are.
+  var below = 0.0, middle = 0
+  while below + @points[middle].count < @fish_count / 2.0 {
+    below += @points[middle].count
+    middle += 1
+  }
+
+  median = @points[middle].length
+  @improve([@curve(1.0, median, median * max_relative_spread)], final_rounds)
+}
+
+// Returns the best mixture that it finds with one more curve than `fewer` has.
+pub fn Fitter.one_more_curve(self, fewer: Mixture) -> Mixture {
+  var starts = List.filled_by(fewer.curves.size, index => @split(fewer.curves, index))
+  starts.push(@fill_gap(fewer))
+  trials = starts.map(start => @improve(start, trial_rounds))
+  best = trials.max_by(trial => trial.score) else panic("there's always a start")
+  @improve(best.curves, final_rounds)
+}
+
+// Makes a curve, with its spread moved inside the limits.
+fn Fitter.curve(self, share: F64, mean: F64, spread: F64) -> Curve {
+  narrowest = max(mean * min_relative_spread, @ruler_spread)
+  Curve { share, mean, spread: max(min(spread, mean * max_relative_spread), narrowest) }
+}
+
+// Replaces one curve with two that have the same mean and spread between them.
+fn Fitter.split(self, curves: [Curve], index: Int) -> List<Curve> {
+  whole = curves[index]
+  offset = 0.8 * min(whole.spread, whole.mean)
+  var parts = copy curves
+  parts[index] = @curve(whole.share / 2.0, whole.mean - offset, 0.6 * whole.spread)
+  parts.push(@curve(whole.share / 2.0, whole.mean + offset, 0.6 * whole.spread))
+  parts
+}
+
+// Adds a small curve where it raises the likelihood most. This finds a small group beside a large
+// one, which splitting misses.
+fn Fitter.fill_gap(self, fewer: Mixture) -> List<Curve> {
+  share = 0.04
+  bells = fewer.curves.map(curve => Bell.new(curve))
+  densities = @points.map(point => {
+    fewer.stray_share * @stray_density + bells.sum(bell => bell.density(point.length))
+  })
+
+  var candidates = List<Curve>()
+  for point in @points {
+    if candidates.last() is some(last) and point.length < last.mean + last.spread { continue }
+    candidates.push(@curve(share, point.length, 0.05 * point.length))
+  }
+
+  best = candidates.max_by(candidate => {
+    bell = Bell.new(candidate)
+    var gain = 0.0
+    for i, point in @points {
+      gain += point.count * (1.0 - share + bell.density(point.length) / densities[i]).ln()
+    }
+
+    gain
+  }) else panic("a sample has a length")
+
+  var curves = fewer.curves.map(curve => Curve { ..curve, share: curve.share * (1.0 - share) })
+  curves.push(best)
+  curves
+}
+
+// A curve, prepared for evaluating at many lengths.
+data Bell { mean: F64, peak: F64, falloff: F64 }
+
+fn Bell.new(curve: Curve) -> Bell {
+  Bell {
+    mean: curve.mean,
+    peak: curve.share / (curve.spread * tau.sqrt()),
+    falloff: 0.5 / (curve.spread * curve.spread),
+  }
+}
+
+fn Bell.density(self, length: F64) -> F64 {
+  @peak * (-@falloff * (length - @mean) * (length - @mean)).exp()
+}
+
+// The fish that are attributed to one curve: how many, and the sums of their lengths and squares.
+data Moments { count: F64 = 0.0, sum: F64 = 0.0, squares: F64 = 0.0 }
+
+data Attribution { by_curve: List<Moments>, strays: F64, log_likelihood: F64 }
+
+// Shares each fish among the curves and the strays, by how likely each is to have produced it.
+fn Fitter.attribute(self, curves: [Curve], stray_share: F64) -> Attribution {
+  bells = curves.map(curve => Bell.new(curve))
+  stray_density = stray_share * @stray_density
+  var by_curve = List.filled(curves.size, Moments {}), densities = List.filled(curves.size, 0.0)
+  var strays = 0.0, log_likelihood = 0.0
+  for point in @points {
+    var total = stray_density
+    for i, bell in bells {
+      densities[i] = bell.density(point.length)
+      total += densities[i]
+    }
+
+    log_likelihood += point.count * total.ln()
+    fish_per_density = point.count / total
+    strays += fish_per_density * stray_density
+    for i in 0..curves.size {
+      fish = fish_per_density * densities[i]
+      by_curve[i].count += fish
+      by_curve[i].sum += fish * point.length
+      by_curve[i].squares += fish * point.length * point.length
+    }
+  }
+
+  Attribution { by_curve, strays, log_likelihood }
+}
+
+// Returns the curve that best explains the fish that were attributed to `current`.
+fn Fitter.refit(self, current: Curve, share: F64, fish: Moments) -> Curve {
+  if fish.count < 1e-9 { return Curve { ..current, share } }  // There's nothing to go by.
+  mean = fish.sum / fish.count
+  variance = max(fish.squares / fish.count - mean * mean, 0.0)  // Rounding can take it below 0.
+  @curve(share, mean, variance.sqrt())
+}
+
+// Alternates between attributing fish to curves and refitting the curves to their fish.
+fn Fitter.improve(self, start: [Curve], rounds: Int) -> Mixture {
+  var stray_share = max_stray_share / 2.0
+  scale = (1.0 - stray_share) / start.sum(curve => curve.share)
+  var curves = start.map(curve => Curve { ..curve, share: curve.share * scale })
+  var attribution = @attribute(curves, stray_share)
+  for _ in 0..rounds {
+    stray_share = (attribution.strays / @fish_count).clamp(min_stray_share, max_stray_share)
+    grouped = attribution.by_curve.sum(fish => fish.count)
+    for i, fish in attribution.by_curve {
+      curves[i] = @refit(curves[i], (1.0 - stray_share) * fish.count / grouped, fish)
+    }
+
+    previous = attribution.log_likelihood
+    attribution = @attribute(curves, stray_share)
+    if attribution.log_likelihood - previous < settled_gain { break }
+  }
+
+  score = Score.from_float(2.0 * attribution.log_likelihood, :half_even)
+    else panic("strays give every length some likelihood")
+  Mixture { curves: curves.sorted_by(curve => curve.mean), stray_share, score }
+}

@@ -1,0 +1,31 @@
+// Made-up ponds for the tests, in which the right answer is known.
+import random
+import time
+import ./samples { Sample }
+
+// `count` fish whose lengths follow a bell curve.
+pub data Stock { count: Int, mean: F64, spread: F64 }
+
+pub fn stock(count: Int, mean: F64, spread: F64) -> Stock { Stock { count, mean, spread } }
+
+// The date that's `days` after the first day of 2026.
+pub fn day(days: Int) -> time.Date { time.Date.from_day_number(20_454 + days) }
+
+// Returns a line of CSV for each fish, measured to the nearest `step`.
+pub fn net_rows(date: time.Date, stocks: [Stock], seed: u64, step: F64 = 0.1) -> Text {
+  var rng = random.new(seed), rows = ""
+  for fish in stocks {
+    for _ in 0..fish.count {
+      length = fish.mean + fish.spread * rng.normal()
+      rows.add("{date},{((length / step).round() * step).to_fixed(2)}\n")
+    }
+  }
+
+  rows
+}
+
+pub fn sample_of_rows(rows: Str) -> Sample { samples.read("date,length\n{rows}")[0] }
+
+pub fn net(stocks: [Stock], seed: u64, step: F64 = 0.1) -> Sample {
+  sample_of_rows(net_rows(day(0), stocks, seed, step))
+}
