@@ -5,11 +5,16 @@ import cli
 import csv
 import io
 import system
+import ./groups
+import ./report
 import ./samples { Sample }
 
 // Separates each pond sample into size groups, and follows the groups as they grow.
 // FILE is CSV with the columns date, length and optionally count. Without it, reads standard input.
-data Options { file: cli.File? }
+data Options {
+  file: cli.File?,
+  penalty: groups.Penalty?,  // the gain in fit that an extra group must beat (default 3 ln fish)
+}
 
 Options is cli.Cli { file as "FILE" }
 
@@ -29,8 +34,8 @@ fn read_samples(file: cli.File?) -> List<Sample> {
 }
 
 fn run(options: Options) {
-  lines = read_samples(options.file).map(sample => "{sample.date}: {sample.fish_count()} fish\n")
-  io.with_stdout(add => add(lines.join(""))) catch e { fail Failure.write_failed("{e}") }
+  surveys = read_samples(options.file).map(sample => groups.survey(sample, options.penalty))
+  io.with_stdout(add => add(report.text(surveys))) catch e { fail Failure.write_failed("{e}") }
 }
 
 fn report_error(exit_code: u8, message: Str) -> u8 {

@@ -27,3 +27,15 @@ test "bad input is refused with the reason" with scenarios {
     expect run_command("", input: "date,length\n2026-04-01,3,5\n").exit_code == 1
   })
 }
+
+test "the penalty is stated, and can be changed" with scenarios {
+  input = "date,length,count\n2026-04-01,10,20\n2026-04-01,11,20\n2026-04-01,30,10\n"
+  with_tool(() => {
+    usual = run_command("", input: input).stdout
+    expect usual.contains("50 fish in 2 groups") and usual.contains("penalty 11.74;")
+
+    strict = run_command("--penalty 900", input: input).stdout
+    expect strict.contains("50 fish in 1 group\n") and strict.contains("penalty 900.00;")
+    expect run_command("--penalty=-1", input: input).exit_code == 2
+  })
+}

@@ -52,6 +52,8 @@ fn ruler_step(points: [Point]) -> F64 {
 }
 
 pub fn Fitter.one_curve(self) -> Mixture {
+  claim result.curves.size == 1
+
   // The median starts the curve among most of the fish, wherever the strays are.
   var below = 0.0, middle = 0
   while below + @points[middle].count < @fish_count / 2.0 {
@@ -65,6 +67,8 @@ pub fn Fitter.one_curve(self) -> Mixture {
 
 // Returns the best mixture that it finds with one more curve than `fewer` has.
 pub fn Fitter.one_more_curve(self, fewer: Mixture) -> Mixture {
+  claim result.curves.size == fewer.curves.size + 1
+
   var starts = List.filled_by(fewer.curves.size, index => @split(fewer.curves, index))
   starts.push(@fill_gap(fewer))
   trials = starts.map(start => @improve(start, trial_rounds))
@@ -80,6 +84,8 @@ fn Fitter.curve(self, share: F64, mean: F64, spread: F64) -> Curve {
 
 // Replaces one curve with two that have the same mean and spread between them.
 fn Fitter.split(self, curves: [Curve], index: Int) -> List<Curve> {
+  claim result.size == curves.size + 1
+
   whole = curves[index]
   offset = 0.8 * min(whole.spread, whole.mean)
   var parts = copy curves
@@ -91,6 +97,8 @@ fn Fitter.split(self, curves: [Curve], index: Int) -> List<Curve> {
 // Adds a small curve where it raises the likelihood most. This finds a small group beside a large
 // one, which splitting misses.
 fn Fitter.fill_gap(self, fewer: Mixture) -> List<Curve> {
+  claim result.size == fewer.curves.size + 1
+
   share = 0.04
   bells = fewer.curves.map(curve => Bell.new(curve))
   densities = @points.map(point => {
@@ -175,6 +183,8 @@ fn Fitter.refit(self, current: Curve, share: F64, fish: Moments) -> Curve {
 
 // Alternates between attributing fish to curves and refitting the curves to their fish.
 fn Fitter.improve(self, start: [Curve], rounds: Int) -> Mixture {
+  claim result.curves.size == start.size
+
   var stray_share = max_stray_share / 2.0
   scale = (1.0 - stray_share) / start.sum(curve => curve.share)
   var curves = start.map(curve => Curve { ..curve, share: curve.share * scale })

@@ -1,0 +1,88 @@
+// Decides how many size groups a sample supports.
+import ./mixture { Curve, Fitter, Mixture, Score }
+import ./samples { Distance, Sample }
+
+pub type Penalty = Score where it >= 0
+
+// The Bayesian information criterion's price for a group's three numbers: share, mean and spread.
+// It never falls below the price at 20 fish, since a handful of fish would split far too easily.
+pub fn default_penalty(fish_count: Int) -> Penalty {
+  Score.from_float(3.0 * F64(max(fish_count, 20)).ln(), :half_even) else panic("a log is small")
+}
+
+// The best fits with one group, two groups and so on. The last one that was accepted is the answer.
+pub type Choice {
+  pub readonly penalty: Penalty,
+  pub readonly accepted: List<Mixture>,
+  pub readonly refused: Mixture,
+}
+  claim @accepted.size >= 1
+  claim every i, fit in @accepted { fit.curves.size == i + 1 }
+  // Each extra group improved the fit by more than the penalty, and the next one didn't.
+  claim every i in 1..@accepted.size { @accepted[i].score - @accepted[i - 1].score > @penalty }
+  claim @refused.curves.size == @accepted.size + 1
+  claim @refused.score - @accepted[@accepted.size - 1].score <= @penalty
+
+pub fn choose(fitter: Fitter, penalty: Penalty) -> Choice {
+  claim result.penalty == penalty
+
+  var accepted: List<Mixture> = [fitter.one_curve()]
+  loop {
+    best = accepted[accepted.size - 1]
+    candidate = fitter.one_more_curve(best)
+    if candidate.score - best.score <= penalty {
+      return Choice { penalty, accepted, refused: candidate }
+    }
+
+    accepted.push(candidate)
+  }
+}
+
+pub fn Choice.best(self) -> Mixture {
+  claim identical(result, @accepted[@accepted.size - 1])
+
+  @accepted[@accepted.size - 1]
+}
+
+// How much the second group improved the fit, then the third, and so on.
+pub fn Choice.gains(self) -> List<Score> {
+  claim result.size == @accepted.size - 1
+  claim every gain in result { gain > @penalty }
+
+  List.filled_by(@accepted.size - 1, i => @accepted[i + 1].score - @accepted[i].score)
+}
+
+// How much one more group would have improved it.
+pub fn Choice.refused_gain(self) -> Score {
+  claim result <= @penalty
+
+  @refused.score - @best().score
+}
+
+// A size group in one sample. `caught` estimates how many of the measured fish belong to it.
+pub data Group { mean: Distance, spread: Distance, caught: F64 }
+
+// A sample and its groups, shortest first.
+pub data Survey { sample: Sample, choice: Choice, groups: List<Group> }
+
+pub fn survey(sample: Sample, penalty: Penalty?) -> Survey {
+  claim result.groups.size == result.choice.accepted.size
+  claim if penalty is some(stated) { result.choice.penalty == stated }
+
+  fish_count = sample.fish_count()
+  choice = choose(Fitter.new(sample), penalty else default_penalty(fish_count))
+  groups = choice.best().curves.map(curve => group_of(curve, fish_count))
+  Survey { sample, choice, groups }
+}
+
+fn group_of(curve: Curve, fish_count: Int) -> Group {
+  Group {
+    mean: distance(curve.mean),
+    spread: distance(curve.spread),
+    caught: curve.share * F64(fish_count),
+  }
+}
+
+fn distance(value: F64) -> Distance {
+  Distance.from_float(value, :half_even) else panic("a curve lies among the measured lengths")
+}

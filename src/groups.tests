@@ -1,0 +1,42 @@
+import ./ponds { Stock, day, net, sample_of_rows, stock }
+
+// Counts the ponds, out of 40, in which the number of groups comes out right.
+fn times_right(stocks: [Stock], step: F64 = 0.1) -> Int {
+  var right = 0
+  for seed in 0..40 {
+    if survey(net(stocks, u64(seed), step), none).groups.size == stocks.size { right += 1 }
+  }
+
+  right
+}
+
+test "one stocking is one group" {
+  expect times_right([stock(each(15, 60, 400), 25.0, 2.5)]) >= 38
+}
+
+test "overlapping stockings are told apart" {
+  expect times_right([stock(120, 20.0, 2.0), stock(100, 28.0, 2.4)]) >= 38
+  expect times_right([stock(90, 12.0, 1.2), stock(90, 22.0, 2.2), stock(70, 33.0, 3.0)]) >= 38
+}
+
+test "the marks of a coarse ruler aren't groups" {
+  expect times_right([stock(300, 6.0, 0.7)], step: 1.0) >= 38
+  expect times_right([stock(300, 6.0, 0.7), stock(200, 13.0, 1.2)], step: 1.0) >= 38
+}
+
+test "a gain that only equals the penalty doesn't add a group" {
+  sample = net([stock(120, 20.0, 2.0), stock(100, 28.0, 2.4)], 1)
+  gain = survey(sample, none).choice.gains()[0]
+  expect survey(sample, gain).groups.size == 1
+  expect survey(sample, gain - 0.01).groups.size == 2
+}
+
+test "fish of one length are one group, even with no penalty" {
+  sample = sample_of_rows("{day(0)},20\n".repeat(each(1, 500)))
+  expect survey(sample, each(none, 0)).groups.map(group => group.mean) == [20]
+}
+
+test "the default penalty is three times the log of the number of fish" {
+  expect default_penalty(200) == 15.89
+  expect default_penalty(each(1, 20)) == 8.99
+}
