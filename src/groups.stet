@@ -1,4 +1,5 @@
 // Decides how many size groups a sample supports.
+import ./mesh { Mesh }
 import ./mixture { Curve, Fitter, Mixture, Score }
 import ./samples { Distance, Sample }
 
@@ -59,27 +60,32 @@ pub fn Choice.refused_gain(self) -> Score {
   @refused.score - @best().score
 }
 
-// A size group in one sample. `caught` estimates how many of the measured fish belong to it.
-pub data Group { mean: Distance, spread: Distance, caught: F64 }
+// A size group in one sample. `caught` estimates how many of the measured fish belong to it, and
+// `escaped` how many more slipped through the mesh. The mean and the spread cover both.
+pub data Group { mean: Distance, spread: Distance, caught: F64, escaped: F64 }
 
 // A sample and its groups, shortest first.
 pub data Survey { sample: Sample, choice: Choice, groups: List<Group> }
 
-pub fn survey(sample: Sample, penalty: Penalty?) -> Survey {
+pub fn survey(sample: Sample, net: Mesh, penalty: Penalty?) -> Survey {
+  // Allowing for the mesh leaves the measurements as they were.
+  claim result.sample == sample
   claim result.groups.size == result.choice.accepted.size
   claim if penalty is some(stated) { result.choice.penalty == stated }
 
   fish_count = sample.fish_count()
-  choice = choose(Fitter.new(sample), penalty else default_penalty(fish_count))
-  groups = choice.best().curves.map(curve => group_of(curve, fish_count))
+  choice = choose(Fitter.new(sample, net), penalty else default_penalty(fish_count))
+  groups = choice.best().curves.map(curve => group_of(curve, net, fish_count))
   Survey { sample, choice, groups }
 }
 
-fn group_of(curve: Curve, fish_count: Int) -> Group {
+fn group_of(curve: Curve, net: Mesh, fish_count: Int) -> Group {
+  caught = curve.share * F64(fish_count)
   Group {
     mean: distance(curve.mean),
     spread: distance(curve.spread),
-    caught: curve.share * F64(fish_count),
+    caught,
+    escaped: caught / net.holds_of_group(curve.mean, curve.spread) - caught,
   }
 }
 

@@ -1,10 +1,10 @@
-import ./ponds { Stock, day, net, sample_of_rows, stock }
+import ./ponds { Stock, day, leaky_net, net, sample_of_rows, stock }
 
 // Counts the ponds, out of 40, in which the number of groups comes out right.
 fn times_right(stocks: [Stock], step: F64 = 0.1) -> Int {
   var right = 0
   for seed in 0..40 {
-    if survey(net(stocks, u64(seed), step), none).groups.size == stocks.size { right += 1 }
+    if survey(net(stocks, u64(seed), step), :tight, none).groups.size == stocks.size { right += 1 }
   }
 
   right
@@ -26,17 +26,28 @@ test "the marks of a coarse ruler aren't groups" {
 
 test "a gain that only equals the penalty doesn't add a group" {
   sample = net([stock(120, 20.0, 2.0), stock(100, 28.0, 2.4)], 1)
-  gain = survey(sample, none).choice.gains()[0]
-  expect survey(sample, gain).groups.size == 1
-  expect survey(sample, gain - 0.01).groups.size == 2
+  gain = survey(sample, :tight, none).choice.gains()[0]
+  expect survey(sample, :tight, gain).groups.size == 1
+  expect survey(sample, :tight, gain - 0.01).groups.size == 2
 }
 
 test "fish of one length are one group, even with no penalty" {
   sample = sample_of_rows("{day(0)},20\n".repeat(each(1, 500)))
-  expect survey(sample, each(none, 0)).groups.map(group => group.mean) == [20]
+  expect survey(sample, :tight, each(none, 0)).groups.map(group => group.mean) == [20]
 }
 
 test "the default penalty is three times the log of the number of fish" {
   expect default_penalty(200) == 15.89
   expect default_penalty(each(1, 20)) == 8.99
+}
+
+test "a group that's cut by the mesh gets its true length and number back" {
+  sample = leaky_net([stock(4000, 15.0, 2.0), stock(1500, 27.0, 2.5)], u64(each(1..=5)), 16.0, 3.0)
+  uncorrected = survey(sample, :tight, none).groups[0]
+  expect uncorrected.mean > 16 and uncorrected.escaped == 0.0
+
+  [small, large] = survey(sample, mesh.leaky(16, 3), none).groups else panic("expected two groups")
+  expect (small.mean - 15).abs() < 0.25 and (small.spread - 2).abs() < 0.15
+  expect (small.caught + small.escaped - 4000.0).abs() < 400.0
+  expect (large.mean - 27).abs() < 0.25 and large.escaped < 10.0
 }

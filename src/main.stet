@@ -6,17 +6,24 @@ import csv
 import io
 import system
 import ./groups
+import ./mesh { Mesh }
 import ./report
-import ./samples { Sample }
+import ./samples { Length, Sample }
 
 // Separates each pond sample into size groups, and follows the groups as they grow.
 // FILE is CSV with the columns date, length and optionally count. Without it, reads standard input.
 data Options {
   file: cli.File?,
   penalty: groups.Penalty?,  // the gain in fit that an extra group must beat (default 3 ln fish)
-}
+  mesh: Length?,  // the length at which half of the fish slip through the net
+  mesh_range: Length?,  // from a quarter held to three quarters held (default a fifth of --mesh)
+} where mesh is not none or mesh_range is none, "--mesh-range needs --mesh"
 
 Options is cli.Cli { file as "FILE" }
+
+fn Options.net(self) -> Mesh {
+  if @mesh is some(half) { mesh.leaky(half, @mesh_range) } else { :tight }
+}
 
 // The ways that a run can fail. Each one holds the message for the user.
 type Failure = bad_data(Text) | read_failed(Text) | write_failed(Text)
@@ -34,7 +41,8 @@ fn read_samples(file: cli.File?) -> List<Sample> {
 }
 
 fn run(options: Options) {
-  surveys = read_samples(options.file).map(sample => groups.survey(sample, options.penalty))
+  surveys =
+    read_samples(options.file).map(sample => groups.survey(sample, options.net(), options.penalty))
   io.with_stdout(add => add(report.text(surveys))) catch e { fail Failure.write_failed("{e}") }
 }
 

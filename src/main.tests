@@ -39,3 +39,11 @@ test "the penalty is stated, and can be changed" with scenarios {
     expect run_command("--penalty=-1", input: input).exit_code == 2
   })
 }
+
+test "escaped fish are only estimated when the mesh is given" with scenarios {
+  with_tool(() => {
+    expect not run_command("one.csv").stdout.contains("escaped")
+    expect run_command("one.csv --mesh 20").stdout.contains("about 1 fish, and 1 more escaped")
+    expect run_command("one.csv --mesh-range 3").stderr.contains("--mesh-range needs --mesh")
+  })
+}

@@ -1,9 +1,11 @@
 // Fits a given number of bell curves to one sample, by expectation maximization. Choosing that
 // number is the job of the groups module.
 import math { tau }
+import ./mesh { Mesh }
 import ./samples { Sample }
 
-// A bell curve. `share` is its part of the catch, and `spread` is its standard deviation.
+// A bell curve of the lengths in the pond, before any fish slip through the mesh. `spread` is its
+// standard deviation, and `share` is its part of the fish that were caught.
 pub data Curve { share: F64, mean: F64, spread: F64 }
 
 // Twice the log likelihood of a sample, so that a higher score is a better fit. It's rounded, so
@@ -26,15 +28,28 @@ const max_relative_spread = 0.25
 const trial_rounds = 25
 const final_rounds = 500
 const settled_gain = 0.0005
+const finest_step = 0.0005  // This is a part of a curve's spread.
 
-data Point { length: F64, count: F64 }
+// `held` is the part of the fish of this length that the net holds.
+data Point { length: F64, count: F64, held: F64 }
 
 // A sample, prepared for fitting.
-pub type Fitter { points: List<Point>, fish_count: F64, stray_density: F64, ruler_spread: F64 }
+pub type Fitter {
+  mesh: Mesh,
+  points: List<Point>,
+  fish_count: F64,
+  stray_density: F64,
+  ruler_spread: F64,
+}
 
-pub fn Fitter.new(sample: Sample) -> Fitter {
-  points = sample.tallies.map(tally => Point { length: F64(tally.length), count: F64(tally.count) })
+pub fn Fitter.new(sample: Sample, net: Mesh) -> Fitter {
+  points = sample.tallies.map(tally => {
+    length = F64(tally.length)
+    Point { length, count: F64(tally.count), held: net.holds(length) }
+  })
+
   Fitter {
+    mesh: net,
     points,
     fish_count: F64(sample.fish_count()),
     stray_density: 1.0 / points[points.size - 1].length,
@@ -100,9 +115,9 @@ fn Fitter.fill_gap(self, fewer: Mixture) -> List<Curve> {
   claim result.size == fewer.curves.size + 1
 
   share = 0.04
-  bells = fewer.curves.map(curve => Bell.new(curve))
+  bells = fewer.curves.map(curve => Bell.new(curve, @mesh))
   densities = @points.map(point => {
-    fewer.stray_share * @stray_density + bells.sum(bell => bell.density(point.length))
+    fewer.stray_share * @stray_density + bells.sum(bell => bell.density(point))
   })
 
   var candidates = List<Curve>()
@@ -112,10 +127,10 @@ fn Fitter.fill_gap(self, fewer: Mixture) -> List<Curve> {
   }
 
   best = candidates.max_by(candidate => {
-    bell = Bell.new(candidate)
+    bell = Bell.new(candidate, @mesh)
     var gain = 0.0
     for i, point in @points {
-      gain += point.count * (1.0 - share + bell.density(point.length) / densities[i]).ln()
+      gain += point.count * (1.0 - share + bell.density(point) / densities[i]).ln()
     }
 
     gain
@@ -129,16 +144,19 @@ fn Fitter.fill_gap(self, fewer: Mixture) -> List<Curve> {
 // A curve, prepared for evaluating at many lengths.
 data Bell { mean: F64, peak: F64, falloff: F64 }
 
-fn Bell.new(curve: Curve) -> Bell {
+fn Bell.new(curve: Curve, net: Mesh) -> Bell {
+  held = net.holds_of_group(curve.mean, curve.spread)
   Bell {
     mean: curve.mean,
-    peak: curve.share / (curve.spread * tau.sqrt()),
+    peak: curve.share / (held * curve.spread * tau.sqrt()),
     falloff: 0.5 / (curve.spread * curve.spread),
   }
 }
 
-fn Bell.density(self, length: F64) -> F64 {
-  @peak * (-@falloff * (length - @mean) * (length - @mean)).exp()
+// The density of this curve's fish in the catch.
+fn Bell.density(self, point: Point) -> F64 {
+  offset = point.length - @mean
+  point.held * @peak * (-@falloff * offset * offset).exp()
 }
 
 // The fish that are attributed to one curve: how many, and the sums of their lengths and squares.
@@ -148,14 +166,14 @@ data Attribution { by_curve: List<Moments>, strays: F64, log_likelihood: F64 }
 
 // Shares each fish among the curves and the strays, by how likely each is to have produced it.
 fn Fitter.attribute(self, curves: [Curve], stray_share: F64) -> Attribution {
-  bells = curves.map(curve => Bell.new(curve))
+  bells = curves.map(curve => Bell.new(curve, @mesh))
   stray_density = stray_share * @stray_density
   var by_curve = List.filled(curves.size, Moments {}), densities = List.filled(curves.size, 0.0)
   var strays = 0.0, log_likelihood = 0.0
   for point in @points {
     var total = stray_density
     for i, bell in bells {
-      densities[i] = bell.density(point.length)
+      densities[i] = bell.density(point)
       total += densities[i]
     }
 
@@ -178,7 +196,40 @@ fn Fitter.refit(self, current: Curve, share: F64, fish: Moments) -> Curve {
   if fish.count < 1e-9 { return Curve { ..current, share } }  // There's nothing to go by.
   mean = fish.sum / fish.count
   variance = max(fish.squares / fish.count - mean * mean, 0.0)  // Rounding can take it below 0.
-  @curve(share, mean, variance.sqrt())
+  match @mesh {
+    :tight => @curve(share, mean, variance.sqrt())
+    :leaky(_, _) => @climb(Curve { ..current, share }, mean, variance)
+  }
+}
+
+// Searches from `start` for the curve that's likeliest to leave a catch with this mean and variance
+// in a leaky net. It takes any step that helps, and halves its steps when none does.
+fn Fitter.climb(self, start: Curve, caught_mean: F64, caught_variance: F64) -> Curve {
+  var best = start, step = start.spread / 4.0
+  var best_likelihood = @catch_likelihood(best, caught_mean, caught_variance)
+  while step > start.spread * finest_step {
+    before = best_likelihood
+    for (longer, wider) in [(step, 0.0), (-step, 0.0), (0.0, step), (0.0, -step)] {
+      if best.mean + longer <= 0.0 { continue }
+      candidate = @curve(best.share, best.mean + longer, best.spread + wider)
+      likelihood = @catch_likelihood(candidate, caught_mean, caught_variance)
+      if likelihood > best_likelihood {
+        best = candidate
+        best_likelihood = likelihood
+      }
+    }
+
+    if best_likelihood == before { step /= 2.0 }
+  }
+
+  best
+}
+
+// The log likelihood for each fish caught, without the terms that are the same for every curve.
+fn Fitter.catch_likelihood(self, curve: Curve, caught_mean: F64, caught_variance: F64) -> F64 {
+  offset = caught_mean - curve.mean
+  misfit = (caught_variance + offset * offset) / (2.0 * curve.spread * curve.spread)
+  0.0 - misfit - (curve.spread * @mesh.holds_of_group(curve.mean, curve.spread)).ln()
 }
 
 // Alternates between attributing fish to curves and refitting the curves to their fish.

@@ -1,19 +1,20 @@
 import ./ponds { day, net, net_rows, sample_of_rows, stock }
 
-fn fit_curves(sample: Sample, count: Int) -> Mixture {
-  fitter = Fitter.new(sample)
+fn fit_curves(sample: Sample, count: Int, gear: Mesh = :tight) -> Mixture {
+  fitter = Fitter.new(sample, gear)
   var mixture = fitter.one_curve()
   for _ in 1..count { mixture = fitter.one_more_curve(mixture) }
   mixture
 }
 
 // The score by its definition, sharing nothing with the fitter.
-fn plain_score(sample: Sample, mixture: Mixture) -> F64 {
+fn plain_score(sample: Sample, mixture: Mixture, gear: Mesh) -> F64 {
   longest = F64(sample.tallies[sample.tallies.size - 1].length)
   sample.tallies.sum(tally => {
     density = mixture.stray_share / longest + mixture.curves.sum(curve => {
       z = (F64(tally.length) - curve.mean) / curve.spread
-      curve.share * (-z * z / 2.0).exp() / (curve.spread * 2.5066282746)
+      held = gear.holds(F64(tally.length)) / gear.holds_of_group(curve.mean, curve.spread)
+      held * curve.share * (-z * z / 2.0).exp() / (curve.spread * 2.5066282746)
     })
 
     2.0 * F64(tally.count) * density.ln()
@@ -50,6 +51,7 @@ test "any sample gets a whole mixture with an honest score" (
   first: samples.Tally,
   rest: List<samples.Tally>,
   count: CurveCount,
+  gear: Mesh,
 ) {
   var tallies = rest
   tallies.push(first)
@@ -57,9 +59,9 @@ test "any sample gets a whole mixture with an honest score" (
   tallies.dedup_by(tally => tally.length)
   sample = Sample { date: day(0), tallies }
 
-  mixture = fit_curves(sample, count)
+  mixture = fit_curves(sample, count, gear)
   expect mixture.curves.size == count
   expect (mixture.stray_share + mixture.curves.sum(curve => curve.share) - 1.0).abs() < 1e-9
-  expect (F64(mixture.score) - plain_score(sample, mixture)).abs()
+  expect (F64(mixture.score) - plain_score(sample, mixture, gear)).abs()
     < 0.01 + 1e-9 * F64(sample.fish_count())
 }

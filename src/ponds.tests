@@ -29,3 +29,15 @@ pub fn sample_of_rows(rows: Str) -> Sample { samples.read("date,length\n{rows}")
 pub fn net(stocks: [Stock], seed: u64, step: F64 = 0.1) -> Sample {
   sample_of_rows(net_rows(day(0), stocks, seed, step))
 }
+
+// Nets the fish, and lets each one try to slip through the mesh.
+pub fn leaky_net(stocks: [Stock], seed: u64, half: F64, range: F64) -> Sample {
+  var rng = random.new(seed + 1000), held = ""
+  for row in net_rows(day(0), stocks, seed).lines() {
+    length = (row.cut(',').1 else "").to_float() else panic("a row ends with a length")
+    opening = half + rng.normal() * range / 1.349
+    if length > opening or rng.chance(0.02) { held.add("{row}\n") }
+  }
+
+  sample_of_rows(held)
+}
