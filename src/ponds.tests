@@ -1,7 +1,9 @@
 // Made-up ponds for the tests, in which the right answer is known.
 import random
 import time
-import ./samples { Sample }
+import ./groups { Group }
+import ./samples { Distance, Sample }
+import ./tracks { Sighting, Track }
 
 // `count` fish whose lengths follow a bell curve.
 pub data Stock { count: Int, mean: F64, spread: F64 }
@@ -40,4 +42,15 @@ pub fn leaky_net(stocks: [Stock], seed: u64, half: F64, range: F64) -> Sample {
   }
 
   sample_of_rows(held)
+}
+
+pub fn sighting(days: Int, mean: Distance, caught: F64 = 100.0) -> Sighting {
+  Sighting { day: day(days).day_number(), group: Group { mean, spread: 2, caught, escaped: 0.0 } }
+}
+
+// A group that has these means 30 days apart, starting on day 0.
+pub fn monthly_track(means: [Distance]) -> Track {
+  var track = Track.new(sighting(0, means[0]), 5)
+  for month in 1..means.size { track.add(sighting(30 * month, means[month])) }
+  track
 }

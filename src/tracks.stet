@@ -1,0 +1,80 @@
+// One size group, followed from sample to sample.
+import time
+import ./groups { Group }
+import ./samples { Distance }
+
+pub type Percent = Int where 0 <= it <= 100
+
+// Growth rates are given for a month of this many days.
+pub const days_per_month = 30
+
+// Growth changes with the season, so only this much of the past says how fast a group grows now.
+const recent_days = 100
+
+// A group in the sample of one day.
+pub data Sighting { day: time.DayNumber, group: Group }
+
+pub fn Sighting.date(self) -> time.Date { time.Date.from_day_number(@day) }
+
+// Fish don't shrink, but a mean can fall a little by chance, or when the largest fish are sold.
+// `max_shrink` is how far it may fall.
+pub type Track { pub readonly max_shrink: Percent, pub readonly sightings: List<Sighting> }
+  claim @sightings.size >= 1
+  claim every j in 0..@sightings.size {
+    every i in 0..j { @sightings[i].day < @sightings[j].day }
+  }
+  // This compares every pair, so that small falls can't add up to a large one.
+  claim every j in 0..@sightings.size {
+    every i in 0..j {
+      (@sightings[i].group.mean - @sightings[j].group.mean) * 100
+        <= @sightings[i].group.mean * @max_shrink
+    }
+  }
+
+pub fn Track.new(first: Sighting, max_shrink: Percent) -> Track {
+  Track { max_shrink, sightings: [first] }
+}
+
+pub fn Track.latest(self) -> Sighting { @sightings[@sightings.size - 1] }
+
+pub fn Track.may_add(self, next: Sighting) -> Bool {
+  @sightings.all(earlier => {
+    earlier.day < next.day and next.group.mean * 100 >= earlier.group.mean * (100 - @max_shrink)
+  })
+}
+
+pub fn Track.add(edit self, next: Sighting) {
+  require @may_add(next)
+  claim identical(@sightings, old @sightings + [next]) and @max_shrink == old @max_shrink
+
+  @sightings.push(next)
+}
+
+// How much the group has lately grown in a month, or none if it was only seen once. This is the
+// slope of a line through the recent sightings, in which the surer ones count for more.
+pub fn Track.monthly_growth(self) -> Distance? {
+  claim (result is none) == (@sightings.size == 1)
+
+  if @sightings.size == 1 { return none }
+  today = @latest().day
+  recent = @sightings.last_items(max(@sightings.count(seen => today - seen.day <= recent_days), 2))
+  total = recent.sum(seen => weight(seen.group))
+  middle_day = recent.sum(seen => weight(seen.group) * F64(seen.day - today)) / total
+  middle_length = recent.sum(seen => weight(seen.group) * F64(seen.group.mean)) / total
+
+  var covariance = 0.0, variance = 0.0
+  for seen in recent {
+    days = F64(seen.day - today) - middle_day
+    covariance += weight(seen.group) * days * (F64(seen.group.mean) - middle_length)
+    variance += weight(seen.group) * days * days
+  }
+
+  Distance.from_float(F64(days_per_month) * covariance / variance, :half_even)
+    else panic("the sightings are on different days")
+}
+
+// A mean is surer the more fish it rests on, and the less of the group got away.
+fn weight(group: Group) -> F64 {
+  fish = max(group.caught, 1.0)
+  fish * fish / (fish + group.escaped)
+}
