@@ -6,9 +6,13 @@ import csv
 import io
 import system
 import ./groups
-import ./mesh { Mesh }
+import ./linking { Limits }
+import ./mesh
 import ./report
 import ./samples { Length, Sample }
+import ./study { Settings }
+import ./tracks { Percent }
+import ./units { Unit }
 
 // Separates each pond sample into size groups, and follows the groups as they grow.
 // FILE is CSV with the columns date, length and optionally count. Without it, reads standard input.
@@ -17,12 +21,20 @@ data Options {
   penalty: groups.Penalty?,  // the gain in fit that an extra group must beat (default 3 ln fish)
   mesh: Length?,  // the length at which half of the fish slip through the net
   mesh_range: Length?,  // from a quarter held to three quarters held (default a fifth of --mesh)
+  max_shrink: Percent = 5,  // the percentage by which a linked group's mean may fall
+  max_growth: Length?,  // the most that a group grows in 30 days (default 6 cm)
+  unit: Unit = :cm,  // the unit of every length, in the file and in these options
 } where mesh is not none or mesh_range is none, "--mesh-range needs --mesh"
 
-Options is cli.Cli { file as "FILE" }
+Options is cli.Cli { file as "FILE", unit as "--unit" }
 
-fn Options.net(self) -> Mesh {
-  if @mesh is some(half) { mesh.leaky(half, @mesh_range) } else { :tight }
+fn Options.settings(self) -> Settings {
+  Settings {
+    unit: @unit,
+    net: if @mesh is some(half) { mesh.leaky(half, @mesh_range) } else { :tight },
+    penalty: @penalty,
+    limits: Limits { max_shrink: @max_shrink, max_growth: @max_growth else @unit.max_growth },
+  }
 }
 
 // The ways that a run can fail. Each one holds the message for the user.
@@ -41,9 +53,8 @@ fn read_samples(file: cli.File?) -> List<Sample> {
 }
 
 fn run(options: Options) {
-  surveys =
-    read_samples(options.file).map(sample => groups.survey(sample, options.net(), options.penalty))
-  io.with_stdout(add => add(report.text(surveys))) catch e { fail Failure.write_failed("{e}") }
+  findings = study.analyze(read_samples(options.file), options.settings())
+  io.with_stdout(add => add(report.text(findings))) catch e { fail Failure.write_failed("{e}") }
 }
 
 fn report_error(exit_code: u8, message: Str) -> u8 {

@@ -47,3 +47,14 @@ test "escaped fish are only estimated when the mesh is given" with scenarios {
     expect run_command("one.csv --mesh-range 3").stderr.contains("--mesh-range needs --mesh")
   })
 }
+
+test "the limits on shrinking and growing can be changed" with scenarios {
+  shrinking = "date,length\n2026-04-01,20\n2026-05-01,18\n"
+  leaping = "date,length\n2026-04-01,20\n2026-05-01,30\n"
+  with_tool(() => {
+    expect run_command("", input: each(shrinking, leaping)).stdout.contains("B: ")
+    expect not run_command("--max-shrink 10", input: shrinking).stdout.contains("B: ")
+    expect not run_command("--max-growth 10", input: leaping).stdout.contains("B: ")
+    expect not run_command("--unit mm", input: leaping).stdout.contains("B: ")
+  })
+}

@@ -1,32 +1,79 @@
 // Puts the findings into words.
 import ./groups { Choice, Group, Survey }
 import ./samples { Distance }
+import ./study { Settings, Study }
+import ./tracks { Track }
+import ./units { Unit }
 
-pub fn text(surveys: [Survey]) -> Text {
-  var lines = List<Text>()
-  for survey in surveys {
-    lines.push("{survey.sample.date}: {census(survey)}")
-    for group in survey.groups { lines.push("  {describe(group)}") }
-    lines.push("  {evidence(survey.choice)}")
+pub fn text(findings: Study) -> Text {
+  unit = findings.settings.unit
+  var lines: List<Text> = ["Samples"]
+  for survey in findings.surveys {
+    lines.push("  {survey.sample.date}: {census(survey)}")
+    for group in survey.groups { lines.push("    {describe(group, unit)}") }
+    lines.push("    {evidence(survey.choice)}")
   }
 
+  lines.push("\nGroups")
+  for index, track in findings.pond.tracks {
+    lines.push("  {group_name(index)}: {history(track, unit)}")
+  }
+
+  lines.push("")
+  lines.append(assumptions(findings.settings))
   lines.join("\n") + "\n"
+}
+
+// A to Z, then AA, AB and so on.
+pub fn group_name(index: Size) -> Text {
+  letter = "{Char(u8('A' + index % 26))}"
+  if index < 26 { letter } else { group_name(index / 26 - 1) + letter }
 }
 
 fn census(survey: Survey) -> Text {
   "{survey.sample.fish_count()} fish in {survey.groups.size.with_noun("group", "groups")}"
 }
 
-fn describe(group: Group) -> Text {
+pub fn describe(group: Group, unit: Unit) -> Text {
+  size = "{tenths(group.mean)} ± {tenths(group.spread)} {unit.symbol}"
   escaped = if group.escaped < 0.5 { "" } else { ", and {group.escaped.to_fixed(0)} more escaped" }
-  "{tenths(group.mean)} ± {tenths(group.spread)}, about {group.caught.to_fixed(0)} fish{escaped}"
+  "{size}, about {group.caught.to_fixed(0)} fish{escaped}"
 }
 
 // Says why the sample has as many groups as it does.
-fn evidence(choice: Choice) -> Text {
+pub fn evidence(choice: Choice) -> Text {
   gains = choice.gains().map(gain => "{gain}")
   accepted = if gains.is_empty() { "" } else { "extra groups gained {gains.join(", ")}; " }
   "penalty {choice.penalty}; {accepted}another would gain {choice.refused_gain()}"
 }
 
+pub fn history(track: Track, unit: Unit) -> Text {
+  first = track.sightings[0]
+  start = "{tenths(first.group.mean)} {unit.symbol} on {first.date()}"
+  growth = track.monthly_growth() else return start
+  end = "{tenths(track.latest().group.mean)} {unit.symbol} on {track.latest().date()}"
+  "{start} to {end}, lately {growth} {unit.symbol} a month"
+}
+
+// States the rules that the findings rest on, a sentence for each.
+pub fn assumptions(settings: Settings) -> List<Text> {
+  unit = settings.unit.symbol
+  penalty: Text = if settings.penalty is some(stated) {
+    "{stated}"
+  } else {
+    "3 × ln(fish measured, or 20 if fewer)"
+  }
+
+  [
+    "An extra group has to improve the fit (2 × log likelihood) by more than a penalty of {penalty}.",
+    "A linked group never falls more than {settings.limits.max_shrink}% below its longest mean so far, and may grow up to {F64(settings.limits.max_growth)} {unit} a month.",
+    match settings.net {
+      :tight => "No allowance is made for fish that slip through the mesh."
+      :leaky(half, range) => "The mesh lets half of the {F64(half)} {unit} fish slip through, with a range of {F64(range)} {unit}."
+    },
+  ]
+}
+
 fn tenths(distance: Distance) -> Text { F64(distance).to_fixed(1) }
+
+expect [0, 25, 26, 701, 702].map(index => group_name(index)) == ["A", "Z", "AA", "ZZ", "AAA"]

@@ -1,0 +1,136 @@
+// Decides which group in each sample continues which earlier one.
+import time
+import ./groups { Group, Survey }
+import ./samples { Length }
+import ./tracks { Percent, Sighting, Track, days_per_month }
+
+// `max_growth` is the most that a group can grow in a month.
+pub data Limits { max_shrink: Percent, max_growth: Length }
+
+// A group can hide behind another, or miss the net, for this many samples in a row.
+const max_missed = 2
+
+// A link is worth this much of its usual score for each sample that it skips.
+const skip_discount = 0.6
+
+// `days` has the day of each sample so far. The tracks are in order of first sighting, and those
+// that began together are longest first, which is usually the order of stocking.
+pub type Pond {
+  pub readonly limits: Limits,
+  pub readonly tracks: List<Track> = [],
+  days: List<time.DayNumber> = [],
+}
+  claim every track in @tracks { track.max_shrink == @limits.max_shrink }
+
+// The surveys have to be in order of date.
+pub fn link(surveys: [Survey], limits: Limits) -> Pond {
+  claim result.limits == limits
+
+  var pond = Pond { limits }
+  for survey in surveys {
+    pond.add_sample(survey.sample.date.day_number(), survey.groups)
+  }
+
+  pond
+}
+
+// Whether a later sample could still continue this track.
+pub fn Pond.is_following(self, track: Track) -> Bool { @samples_missed(track) <= max_missed }
+
+pub fn Pond.samples_missed(self, track: Track) -> Int {
+  @days.size - @days.partition_point(day => day <= track.latest().day)
+}
+
+// The groups have to be shortest first.
+fn Pond.add_sample(edit self, day: time.DayNumber, found: [Group]) {
+  claim @limits == old @limits
+
+  sightings = found.map(group => Sighting { day, group })
+  leads = @leads(day)
+  partners = align(sightings.map(next => leads.map(lead => @link_score(lead, next))), leads.size)
+  for i, sighting in reverse sightings {
+    if partners[i] is some(lead) {
+      @tracks[leads[lead].track].add(sighting)
+    } else {
+      @tracks.push(Track.new(sighting, @limits.max_shrink))
+    }
+  }
+
+  @days.push(day)
+}
+
+// A track that's still being followed, and the length that it should have by now.
+data Lead { track: Size, expected: F64 }
+
+// Returns the leads, shortest first.
+fn Pond.leads(self, day: time.DayNumber) -> List<Lead> {
+  var followed = List<Size>()
+  for index, track in @tracks {
+    if @is_following(track) { followed.push(index) }
+  }
+
+  // A group that was only seen once is expected to grow as its neighbors do.
+  max_growth = F64(@limits.max_growth)
+  rates = followed.filter_map(index => @tracks[index].monthly_growth()).map(rate => F64(rate))
+  usual_rate = if rates.is_empty() { max_growth / 3.0 } else { rates.sum() / F64(rates.size) }
+
+  leads = followed.map(index => {
+    track = @tracks[index]
+    rate = track.monthly_growth().map(growth => F64(growth)) else usual_rate
+    growth = rate.clamp(0.0, max_growth) * months_since(track.latest(), day)
+    Lead { track: index, expected: F64(track.latest().group.mean) + growth }
+  })
+
+  leads.sorted_by(lead => lead.expected)
+}
+
+fn months_since(earlier: Sighting, day: time.DayNumber) -> F64 {
+  F64(day - earlier.day) / F64(days_per_month)
+}
+
+// Rates a link from 0 to 1, or returns none if it isn't allowed.
+fn Pond.link_score(self, lead: Lead, next: Sighting) -> F64? {
+  track = @tracks[lead.track]
+  if not track.may_add(next) { return none }
+
+  // Chance moves a mean by some part of the group's spread, however little time has passed.
+  last = track.latest()
+  chance = F64(max(last.group.spread, next.group.spread)) / 2.0
+  most_growth = F64(@limits.max_growth) * months_since(last, next.day)
+  if F64(next.group.mean - last.group.mean) > most_growth + chance { return none }
+
+  surprise = (F64(next.group.mean) - lead.expected) / chance.hypot(most_growth / 4.0)
+  skip_discount.powi(@samples_missed(track)) / (1.0 + surprise * surprise)
+}
+
+// Pairs rows with columns for the highest total score, using each at most once. No two pairs cross,
+// since one group is unlikely to overtake another between samples. Returns each row's column.
+fn align(scores: [List<F64?>], columns: Size) -> List<Size?> {
+  // best[r][c] is the highest total for the first r rows and the first c columns.
+  var best = List.filled(scores.size + 1, List.filled(columns + 1, 0.0))
+  for r in 0..scores.size {
+    for c in 0..columns {
+      unpaired = max(best[r][c + 1], best[r + 1][c])
+      best[r + 1][c + 1] = if scores[r][c] is some(score) {
+        max(unpaired, best[r][c] + score)
+      } else {
+        unpaired
+      }
+    }
+  }
+
+  var partners = List<Size?>.filled(scores.size, none), row = scores.size, column = columns
+  while row > 0 and column > 0 {
+    if best[row][column] == best[row - 1][column] {
+      row -= 1
+    } else if best[row][column] == best[row][column - 1] {
+      column -= 1
+    } else {
+      row -= 1
+      column -= 1
+      partners[row] = column
+    }
+  }
+
+  partners
+}

@@ -1,0 +1,76 @@
+import ./ponds { Stock, day, net_rows, sighting, stock }
+import ./samples { Distance }
+
+const usual = Limits { max_shrink: 5, max_growth: 6 }
+
+// Links samples that are 30 days apart. Each word is a sample, with commas between its means.
+fn linked(months: Str) -> List<Text> {
+  var pond = Pond { limits: usual }
+  for month, word in months.words().list() {
+    means = word.split(',').filter_map(mean => Distance.read(mean))
+    pond.add_sample(day(30 * month).day_number(), means.map(mean => sighting(0, mean).group))
+  }
+
+  pond.tracks.map(track => track.sightings.map(seen => "{F64(seen.group.mean)}").join(" "))
+}
+
+test "groups are followed as they grow" {
+  expect linked("10,20 13,22 16,24") == ["20 22 24", "10 13 16"]
+}
+
+test "a group isn't mistaken for the one whose old length it has reached" {
+  expect linked("10,18 14,22 18,26") == ["18 22 26", "10 14 18"]
+}
+
+test "a harvested group isn't linked to a new stocking" {
+  expect linked("25,40 10,27 12,29") == ["40", "25 27 29", "10 12"]
+}
+
+test "substantial shrinking starts a new track" {
+  expect linked("20 19.2") == ["20 19.2"]
+  expect linked("20 18") == ["20", "18"]
+  expect linked("20 19.4 18.8") == ["20 19.4", "18.8"]
+}
+
+test "impossible growth starts a new track" { expect linked("10 18") == ["10", "18"] }
+
+test "a group may go missing for two samples, but not three" {
+  expect linked("10,30 12,32 34 36 18,38") == ["30 32 34 36 38", "10 12 18"]
+  expect linked("10,30 32 34 36 18,38") == ["30 32 34 36 38", "10", "18"]
+}
+
+type Mean = Int where 10 <= it <= 40
+type Gap = Int where 1 <= it <= 200
+
+test "every group is in exactly one track" (months: List<(Gap, List<Mean>)>, limits: Limits) {
+  var pond = Pond { limits }, days = 0, given = List<(Int, Distance)>()
+  for (gap, means) in months {
+    days += gap
+    found = means.sorted().map(mean => sighting(days, Distance(mean)))
+    given.append(found.map(seen => (seen.day, seen.group.mean)))
+    pond.add_sample(day(days).day_number(), found.map(seen => seen.group))
+  }
+
+  kept =
+    pond.tracks.flat_map(track => track.sightings.map(seen => (Int(seen.day), seen.group.mean)))
+  expect kept.sorted() == given
+}
+
+test "three stockings are followed through a year of real-sized samples" {
+  var right = 0
+  for seed in 0..20 {
+    var rows = "date,length\n"
+    for month in 0..12 {
+      grown = 1.8 * F64(month)
+      var stocks: List<Stock> = [stock(90, 11.0 + grown, 1.2 + grown / 15.0)]
+      if month < 9 { stocks.push(stock(70, 23.0 + grown, 2.2 + grown / 20.0)) }
+      if month >= 6 { stocks.push(stock(80, grown - 1.0, 0.3 + grown / 12.0)) }
+      rows.add(net_rows(day(30 * month), stocks, u64(100 * seed + month)))
+    }
+
+    pond = link(samples.read(rows).map(sample => groups.survey(sample, :tight, none)), usual)
+    if pond.tracks.map(track => track.sightings.size) == [9, 12, 6] { right += 1 }
+  }
+
+  expect right >= 18
+}

@@ -1,0 +1,19 @@
+// The whole analysis, from samples to findings.
+import ./groups { Penalty, Survey }
+import ./linking { Limits, Pond }
+import ./mesh { Mesh }
+import ./samples { Sample }
+import ./units { Unit }
+
+// Without a `penalty`, each sample gets the default for its number of fish.
+pub data Settings { unit: Unit, net: Mesh, penalty: Penalty?, limits: Limits }
+
+pub data Study { settings: Settings, surveys: List<Survey>, pond: Pond }
+
+pub fn analyze(netfuls: [Sample], settings: Settings) -> Study {
+  claim result.settings == settings
+  claim every track in result.pond.tracks { track.max_shrink == settings.limits.max_shrink }
+
+  surveys = netfuls.map(sample => groups.survey(sample, settings.net, settings.penalty))
+  Study { settings, surveys, pond: linking.link(surveys, settings.limits) }
+}
