@@ -18,6 +18,7 @@ import ./units { Unit }
 // FILE is CSV with the columns date, length and optionally count. Without it, reads standard input.
 data Options {
   file: cli.File?,
+  market: Length?,  // the length at which fish are sold (default 40 cm)
   penalty: groups.Penalty?,  // the gain in fit that an extra group must beat (default 3 ln fish)
   mesh: Length?,  // the length at which half of the fish slip through the net
   mesh_range: Length?,  // from a quarter held to three quarters held (default a fifth of --mesh)
@@ -34,6 +35,7 @@ fn Options.settings(self) -> Settings {
     net: if @mesh is some(half) { mesh.leaky(half, @mesh_range) } else { :tight },
     penalty: @penalty,
     limits: Limits { max_shrink: @max_shrink, max_growth: @max_growth else @unit.max_growth },
+    market: @market else @unit.market,
   }
 }
 

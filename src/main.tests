@@ -58,3 +58,13 @@ test "the limits on shrinking and growing can be changed" with scenarios {
     expect not run_command("--unit mm", input: leaping).stdout.contains("B: ")
   })
 }
+
+test "the market date follows the market length and the unit" with scenarios {
+  input = "date,length\n2026-04-01,10\n2026-05-01,12\n"
+  with_tool(() => {
+    expect run_command("", input: input).stdout.contains("should reach 40 cm about 25 Jun 2027")
+    expect run_command("--market 11", input: input).stdout
+      .contains("reached 11 cm about 16 Apr 2026")
+    expect run_command("--unit inch", input: input).stdout.contains("reach 16 in about 30 Jun 2026")
+  })
+}

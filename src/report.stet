@@ -1,4 +1,6 @@
 // Puts the findings into words.
+import time
+import zone
 import ./groups { Choice, Group, Survey }
 import ./samples { Distance }
 import ./study { Settings, Study }
@@ -17,6 +19,7 @@ pub fn text(findings: Study) -> Text {
   lines.push("\nGroups")
   for index, track in findings.pond.tracks {
     lines.push("  {group_name(index)}: {history(track, unit)}")
+    lines.push("    {verdict(findings, track)}")
   }
 
   lines.push("")
@@ -53,6 +56,24 @@ pub fn history(track: Track, unit: Unit) -> Text {
   growth = track.monthly_growth() else return start
   end = "{tenths(track.latest().group.mean)} {unit.symbol} on {track.latest().date()}"
   "{start} to {end}, lately {growth} {unit.symbol} a month"
+}
+
+// Says when a group reaches market length, or why that can't be said.
+pub fn verdict(findings: Study, track: Track) -> Text {
+  market = "{F64(findings.settings.market)} {findings.settings.unit.symbol}"
+  match findings.outlook(track) {
+    :already_there => "was already {market} when first seen"
+    :reached(day) => "reached {market} about {long_date(day)}"
+    :due(day) => "should reach {market} about {long_date(day)}"
+    :seen_once => "needs a second sighting for a forecast"
+    :not_growing => "isn't growing, so has no market date"
+    :too_slow => "won't reach {market} within two years at this rate"
+    :lost => "hasn't been seen since {long_date(track.latest().day)}"
+  }
+}
+
+pub fn long_date(day: time.DayNumber) -> Text {
+  zone.format("%-d %b %Y", time.Date.from_day_number(day).start_of_day())
 }
 
 // States the rules that the findings rest on, a sentence for each.

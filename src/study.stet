@@ -1,12 +1,14 @@
 // The whole analysis, from samples to findings.
+import ./forecast { Outlook }
 import ./groups { Penalty, Survey }
 import ./linking { Limits, Pond }
 import ./mesh { Mesh }
-import ./samples { Sample }
+import ./samples { Length, Sample }
+import ./tracks { Track }
 import ./units { Unit }
 
 // Without a `penalty`, each sample gets the default for its number of fish.
-pub data Settings { unit: Unit, net: Mesh, penalty: Penalty?, limits: Limits }
+pub data Settings { unit: Unit, net: Mesh, penalty: Penalty?, limits: Limits, market: Length }
 
 pub data Study { settings: Settings, surveys: List<Survey>, pond: Pond }
 
@@ -16,4 +18,8 @@ pub fn analyze(netfuls: [Sample], settings: Settings) -> Study {
 
   surveys = netfuls.map(sample => groups.survey(sample, settings.net, settings.penalty))
   Study { settings, surveys, pond: linking.link(surveys, settings.limits) }
+}
+
+pub fn Study.outlook(self, track: Track) -> Outlook {
+  forecast.outlook(track, @pond.is_following(track), @settings.market)
 }

@@ -1,0 +1,59 @@
+// When a group's mean reaches market length.
+import time { DayNumber }
+import ./samples { Distance, Length }
+import ./tracks { Sighting, Track, days_per_month }
+
+// A few months' growth says nothing about a day that's further off than this.
+const horizon_days = 730
+
+pub type Outlook =
+  | already_there  // It was at market length when it was first seen.
+  | reached(DayNumber)
+  | due(DayNumber)
+  | seen_once
+  | not_growing
+  | too_slow
+  | lost
+
+// `is_followed` says whether the group has been seen lately.
+pub fn outlook(track: Track, is_followed: Bool, market: Length) -> Outlook {
+  claim (result is :already_there | :reached(_))
+    == track.sightings.any(seen => seen.group.mean >= market)
+  claim if result is :reached(day) { track.sightings[0].day < day <= track.latest().day }
+  claim if result is :due(day) {
+    is_followed and day > track.latest().day and track.monthly_growth() is some(rate) and rate > 0
+  }
+
+  if track.sightings.find_where(seen => seen.group.mean >= market) is some(first) {
+    if first == 0 { return :already_there }
+    return :reached(crossing(track.sightings[first - 1], track.sightings[first], market))
+  }
+
+  if not is_followed { return :lost }
+  growth = track.monthly_growth() else return :seen_once
+  if growth <= 0 { return :not_growing }
+
+  days = days_to_cover(market - track.latest().group.mean, growth, days_per_month)
+  if days > horizon_days { return :too_slow }
+  :due(DayNumber.of(track.latest().day + days) else return :too_slow)
+}
+
+// The day that a straight line between two sightings reaches market length.
+fn crossing(before: Sighting, after: Sighting, market: Length) -> DayNumber {
+  proved require before.day < after.day and before.group.mean < market <= after.group.mean
+  claim before.day < result <= after.day
+
+  growth = after.group.mean - before.group.mean
+  before.day + days_to_cover(market - before.group.mean, growth, after.day - before.day)
+}
+
+// How long it takes to grow by `distance`, at a rate of `growth` in every `period` days.
+fn days_to_cover(distance: Distance, growth: Distance, period: Int) -> Int {
+  proved require distance > 0 and growth > 0 and period > 0
+
+  // It's enough days, and one fewer isn't.
+  claim growth * result >= distance * period and growth * (result - 1) < distance * period
+  claim result >= 1
+
+  (distance.units * period).ceil_div(growth.units)
+}
