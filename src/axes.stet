@@ -3,7 +3,7 @@ import time { Date, DayNumber }
 
 // The room between two samples, in pixels: the usual amount, and the limits on it.
 pub const usual_gap = 104.0
-pub const min_gap = 80.0
+const min_gap = 80.0
 const max_gap = 624.0
 
 // Time runs at a steady rate, except between samples that are so close that their histograms would

@@ -5,6 +5,8 @@ import cli
 import csv
 import io
 import system
+import ./bars
+import ./chart
 import ./groups
 import ./linking { Limits }
 import ./mesh
@@ -18,16 +20,19 @@ import ./units { Unit }
 // FILE is CSV with the columns date, length and optionally count. Without it, reads standard input.
 data Options {
   file: cli.File?,
+  out: cli.File?,  // save to this file instead of printing
+  text: Bool,  // write a report in words instead of the SVG
   market: Length?,  // the length at which fish are sold (default 40 cm)
   penalty: groups.Penalty?,  // the gain in fit that an extra group must beat (default 3 ln fish)
   mesh: Length?,  // the length at which half of the fish slip through the net
   mesh_range: Length?,  // from a quarter held to three quarters held (default a fifth of --mesh)
   max_shrink: Percent = 5,  // the percentage by which a linked group's mean may fall
   max_growth: Length?,  // the most that a group grows in 30 days (default 6 cm)
+  bar_width: Length?,  // the lengths that one bar covers (default: chosen to suit the samples)
   unit: Unit = :cm,  // the unit of every length, in the file and in these options
 } where mesh is not none or mesh_range is none, "--mesh-range needs --mesh"
 
-Options is cli.Cli { file as "FILE", unit as "--unit" }
+Options is cli.Cli { file as "FILE", out as "-o --out", unit as "--unit" }
 
 fn Options.settings(self) -> Settings {
   Settings {
@@ -39,8 +44,8 @@ fn Options.settings(self) -> Settings {
   }
 }
 
-// The ways that a run can fail. Each one holds the message for the user.
-type Failure = bad_data(Text) | read_failed(Text) | write_failed(Text)
+// The ways that a run can fail. A Text is the message for the user.
+type Failure = bad_data(Text) | read_failed(Text) | write_failed(Text) | out_is_input
 
 fn read_samples(file: cli.File?) -> List<Sample> {
   bytes = io.reader_or_stdin(file?.path()).read_all() catch e { fail Failure.read_failed("{e}") }
@@ -55,8 +60,22 @@ fn read_samples(file: cli.File?) -> List<Sample> {
 }
 
 fn run(options: Options) {
-  findings = study.analyze(read_samples(options.file), options.settings())
-  io.with_stdout(add => add(report.text(findings))) catch e { fail Failure.write_failed("{e}") }
+  if options.file is some(file) and options.out is some(out) {
+    is_same = io.is_same_file(file.path(), out.path()) catch e { fail Failure.read_failed("{e}") }
+    if is_same { fail Failure.out_is_input }
+  }
+
+  netfuls = read_samples(options.file)
+  findings = study.analyze(netfuls, options.settings())
+  output = if options.text {
+    report.text(findings)
+  } else {
+    chart.draw(findings, options.bar_width else bars.automatic_width(netfuls, options.unit))
+  }
+
+  io.save_or_print(options.out?.path(), add => add(output)) catch e {
+    fail Failure.write_failed("{e}")
+  }
 }
 
 fn report_error(exit_code: u8, message: Str) -> u8 {
@@ -69,6 +88,7 @@ fn main() -> u8 {
     return match failure {
       :bad_data(message) => report_error(1, message)
       :read_failed(message) => report_error(2, message)
+      :out_is_input => report_error(2, "--out would overwrite the measurements")
       :write_failed(message) => report_error(3, message)
     }
   }

@@ -1,5 +1,5 @@
 // These tests run the real main on a simulated machine.
-import server/scenarios { CommandResult, run_command }
+import server/scenarios { CommandResult, read_file, run_command }
 
 const one_fish = "date,length\n2026-04-01,20\n"
 
@@ -13,7 +13,7 @@ fn refusal(exit_code: u8, message: Str) -> CommandResult {
 
 test "a file and standard input are read alike" with scenarios {
   with_tool(() => {
-    expect run_command("one.csv").stdout.contains("2026-04-01: 1 fish")
+    expect run_command("one.csv").stdout.contains("1 fish measured in 1 sample")
     expect run_command("", input: one_fish) == run_command("one.csv")
   })
 }
@@ -31,20 +31,21 @@ test "bad input is refused with the reason" with scenarios {
 test "the penalty is stated, and can be changed" with scenarios {
   input = "date,length,count\n2026-04-01,10,20\n2026-04-01,11,20\n2026-04-01,30,10\n"
   with_tool(() => {
-    usual = run_command("", input: input).stdout
+    usual = run_command("--text", input: input).stdout
     expect usual.contains("50 fish in 2 groups") and usual.contains("penalty 11.74;")
 
-    strict = run_command("--penalty 900", input: input).stdout
+    strict = run_command("--text --penalty 900", input: input).stdout
     expect strict.contains("50 fish in 1 group\n") and strict.contains("penalty 900.00;")
-    expect run_command("--penalty=-1", input: input).exit_code == 2
+    expect run_command("--text --penalty=-1", input: input).exit_code == 2
   })
 }
 
 test "escaped fish are only estimated when the mesh is given" with scenarios {
   with_tool(() => {
-    expect not run_command("one.csv").stdout.contains("escaped")
-    expect run_command("one.csv --mesh 20").stdout.contains("about 1 fish, and 1 more escaped")
-    expect run_command("one.csv --mesh-range 3").stderr.contains("--mesh-range needs --mesh")
+    expect not run_command("--text one.csv").stdout.contains("escaped")
+    expect run_command("--text one.csv --mesh 20").stdout
+      .contains("about 1 fish, and 1 more escaped")
+    expect run_command("--text one.csv --mesh-range 3").stderr.contains("--mesh-range needs --mesh")
   })
 }
 
@@ -52,19 +53,38 @@ test "the limits on shrinking and growing can be changed" with scenarios {
   shrinking = "date,length\n2026-04-01,20\n2026-05-01,18\n"
   leaping = "date,length\n2026-04-01,20\n2026-05-01,30\n"
   with_tool(() => {
-    expect run_command("", input: each(shrinking, leaping)).stdout.contains("B: ")
-    expect not run_command("--max-shrink 10", input: shrinking).stdout.contains("B: ")
-    expect not run_command("--max-growth 10", input: leaping).stdout.contains("B: ")
-    expect not run_command("--unit mm", input: leaping).stdout.contains("B: ")
+    expect run_command("--text", input: each(shrinking, leaping)).stdout.contains("B: ")
+    expect not run_command("--text --max-shrink 10", input: shrinking).stdout.contains("B: ")
+    expect not run_command("--text --max-growth 10", input: leaping).stdout.contains("B: ")
+    expect not run_command("--text --unit mm", input: leaping).stdout.contains("B: ")
   })
 }
 
 test "the market date follows the market length and the unit" with scenarios {
   input = "date,length\n2026-04-01,10\n2026-05-01,12\n"
   with_tool(() => {
-    expect run_command("", input: input).stdout.contains("should reach 40 cm about 25 Jun 2027")
-    expect run_command("--market 11", input: input).stdout
+    expect run_command("--text", input: input).stdout
+      .contains("should reach 40 cm about 25 Jun 2027")
+    expect run_command("--text --market 11", input: input).stdout
       .contains("reached 11 cm about 16 Apr 2026")
-    expect run_command("--unit inch", input: input).stdout.contains("reach 16 in about 30 Jun 2026")
+    expect run_command("--text --unit inch", input: input).stdout
+      .contains("reach 16 in about 30 Jun 2026")
+  })
+}
+
+test "the picture can be saved, but not over the measurements" with scenarios {
+  with_tool(() => {
+    expect run_command("one.csv -o one.svg") == CommandResult {}
+    expect read_file("one.svg") == run_command("one.csv").stdout
+    expect run_command("one.csv -o ./one.csv")
+      == refusal(2, "--out would overwrite the measurements")
+    expect read_file("one.csv") == one_fish
+    expect run_command("one.csv -o missing/one.svg").exit_code == 3
+  })
+}
+
+test "the bars' width can be chosen" with scenarios {
+  with_tool(() => {
+    expect run_command("one.csv --bar-width 4").stdout.contains("18 to under 22 cm: 1 measured")
   })
 }

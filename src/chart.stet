@@ -1,0 +1,130 @@
+// Draws the findings as SVG.
+import markup
+import zone
+import ./layout { Histogram, Layout, plot_left }
+import ./report
+import ./samples { Length }
+import ./study { Study }
+import ./svg { label, line }
+import ./units { Unit }
+
+const style: Html = embed "style.html"
+
+// This fits the longest line of text.
+const min_width = 940.0
+const line_height = 18.0
+
+// A bar that's thinner than this has no room for its number, which is then only in its tip.
+const number_height = 7.5
+
+pub fn draw(findings: Study, bar_width: Length) -> Text {
+  plan = Layout.new(findings, bar_width)
+  unit = findings.settings.unit
+  var parts: List<Html> = [heading(findings), grid(plan, unit), market_line(plan, findings)]
+  for histogram in plan.histograms {
+    parts.push(caption(plan, histogram))
+    parts.push(measured_bars(plan, histogram, unit))
+  }
+
+  var y = plan.lengths.bottom + 64.0
+  for note in notes(plan, findings) {
+    parts.push(label("quiet", plot_left, y, note))
+    y += line_height
+  }
+
+  width = svg.pixels(max(plan.dates.right + 40.0, min_width).ceil())
+  height = svg.pixels(y + 12.0)
+  picture: Html = """
+    <svg xmlns="http://www.w3.org/2000/svg" width="{width}" height="{height}" viewBox="0 0 {width} {height}">
+    <title>Fish size groups over time</title>
+    {style}<rect class="paper" width="100%" height="100%"/>
+    {parts}</svg>
+    """
+  picture.xml() + "\n"
+}
+
+fn heading(findings: Study) -> Html {
+  fish = findings.surveys.sum(survey => survey.sample.fish_count()).with_commas()
+  first = report.long_date(findings.surveys[0].sample.date.day_number())
+  summary = "{fish} fish measured in {findings.surveys.size.with_noun("sample", "samples")}, starting on {first}"
+  Html.join([
+    label("heading", plot_left, 34.0, "Fish size groups over time"),
+    label("", plot_left, 58.0, summary),
+  ])
+}
+
+fn grid(plan: Layout, unit: Unit) -> Html {
+  var parts: List<Html> = [
+    label("strong end", plot_left - 8.0, plan.lengths.top - 18.0, unit.symbol),
+  ]
+  for length in plan.lengths.ticks() {
+    y = plan.lengths.y(length)
+    parts.push(line("grid", plot_left, y, plan.dates.right, y))
+    if length >= 0.0 { parts.push(label("end", plot_left - 8.0, y, "{length}")) }
+  }
+
+  bottom = plan.lengths.bottom
+  parts.push(line("axis", plot_left, bottom, plan.dates.right, bottom))
+  var labeled_year = -1
+  for month in plan.dates.month_starts(40.0) {
+    x = plan.dates.x(month.day_number())
+    parts.push(line("axis", x, bottom, x, bottom + 6.0))
+    parts.push(label("middle", x, bottom + 16.0, zone.format("%-d %b", month.start_of_day())))
+    if month.year != labeled_year {
+      parts.push(label("strong middle", x, bottom + 31.0, "{month.year}"))
+      labeled_year = month.year
+    }
+  }
+
+  Html.join(parts)
+}
+
+fn market_line(plan: Layout, findings: Study) -> Html {
+  market = F64(findings.settings.market)
+  y = plan.lengths.y(market)
+  line("market", plot_left, y, plan.dates.right, y)
+}
+
+// The line that a histogram stands on, and the words above it.
+fn caption(plan: Layout, histogram: Histogram) -> Html {
+  x = histogram.x
+  top = plan.lengths.top
+  survey = histogram.survey
+  svg.with_tip(report.evidence(survey.choice), [
+    line("axis", x, top - 52.0, x, plan.lengths.bottom),
+    label("strong", x + 4.0, top - 45.0, report.long_date(survey.sample.date.day_number())),
+    label("quiet", x + 4.0, top - 31.0, "{survey.sample.fish_count().with_commas()} fish"),
+    label("quiet", x + 4.0, top - 18.0, survey.groups.size.with_noun("group", "groups")),
+  ])
+}
+
+fn measured_bars(plan: Layout, histogram: Histogram, unit: Unit) -> Html {
+  thickness = plan.bar_thickness()
+  Html.join(histogram.measured.map((bar, count) => {
+    y = plan.bar_y(bar)
+    length = F64(count) * plan.pixels_per_fish
+    var parts: List<Html> = [svg.bar("measured", histogram.x, y, length, 0.9 * thickness)]
+    if thickness >= number_height and count < 10_000 {
+      parts.push(label("count", histogram.x - 6.0, y, "{count}"))
+    }
+
+    svg.with_tip("{bar_range(bar, plan.bar_width, unit)}: {count} measured", parts)
+  }))
+}
+
+fn bar_range(bar: Int, width: Length, unit: Unit) -> Text {
+  low = max((F64(bar) - 0.5) * F64(width), 0.0)
+  high = (F64(bar) + 0.5) * F64(width)
+  "{low.round_to(3)} to under {high.round_to(3)} {unit.symbol}"
+}
+
+fn notes(plan: Layout, findings: Study) -> List<Text> {
+  var lines = report.assumptions(findings.settings)
+  if not plan.dates.is_steady {
+    lines.push(
+      "The date axis is stretched between close samples, or squeezed between distant ones."
+    )
+  }
+
+  lines
+}

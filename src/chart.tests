@@ -1,0 +1,77 @@
+import ./linking { Limits }
+import ./mesh { Mesh }
+import ./ponds { day }
+import ./study { Settings }
+
+fn picture_of(rows: Str, net: Mesh = :tight, bar_width: Length = 1) -> Text {
+  limits = Limits { max_shrink: 5, max_growth: 6 }
+  settings = Settings { unit: :cm, net, penalty: none, limits, market: 40 }
+  draw(study.analyze(samples.read("date,length,count\n{rows}"), settings), bar_width)
+}
+
+// The lines of the picture that have an element of this class.
+fn lines_with(picture: Str, class: Str) -> List<Text> {
+  picture.lines().filter(row => row.contains("class='{class}'")).map(row => "{row}")
+}
+
+fn between(text: Str, start: Str, end: Str) -> Text {
+  (text.cut_text(start).1 else panic("there's no {start}")).cut_text(end).0
+}
+
+fn attribute(element: Str, name: Str) -> F64 {
+  between(element, " {name}='", "'").to_float() else panic("{name} isn't a number")
+}
+
+// The legend's samples have no tips.
+fn drawn_bars(picture: Str, class: Str) -> List<Text> {
+  lines_with(picture, class).filter(row => row.contains("<title>"))
+}
+
+type Tenths = Int where 50 <= it <= 450
+type Count = Int where 1 <= it <= 200
+type Month = Int where 0 <= it <= 2
+data Row { month: Month, tenths: Tenths, count: Count }
+
+fn csv_of(rows: [Row]) -> Text {
+  rows.map(row => "{day(30 * row.month)},{F64(row.tenths) / 10.0},{row.count}\n").join("")
+}
+
+test "the drawn bars are the measured counts, on one scale" (
+  first: Row,
+  rest: List<Row>,
+  net: Mesh,
+) {
+  rows = rest.first_items(8).map(row => row) + [first]
+  var expected = List<(Text, Int)>()
+  for month in 0..=2 {
+    for middle in 5..=45 {
+      inside = rows.filter(row => row.month == month and -5 <= row.tenths - 10 * middle < 5)
+      if inside.is_empty() { continue }
+      count = inside.sum(row => row.count)
+      expected.push(("{middle - 1}.5 to under {middle}.5 cm: {count} measured", count))
+    }
+  }
+
+  drawn = drawn_bars(picture_of(csv_of(rows), net), "measured")
+  expect drawn.map(bar => between(bar, "<title>", "<")) == expected.map(pair => pair.0)
+  scale = drawn.sum(bar => attribute(bar, "width")) / F64(expected.sum(pair => pair.1))
+  expect scale > 0.0
+  for i, bar in drawn {
+    expect (attribute(bar, "width") - scale * F64(expected[i].1)).abs() < 0.001
+  }
+}
+
+test "a bar is at its length, with its number beside it" {
+  picture = picture_of("2026-04-01,20,7\n2026-04-01,40,3\n")
+  at_market = drawn_bars(picture, "measured")[1]
+  middle = attribute(at_market, "y") + attribute(at_market, "height") / 2.0
+  expect (middle - attribute(lines_with(picture, "market")[0], "y1")).abs() < 0.02
+  expect at_market.contains(">3</text>")
+}
+
+test "a histogram never runs into the next" {
+  picture = picture_of("2026-04-01,20,900\n2026-04-02,20,5\n2026-05-02,22,5\n2026-06-02,24,5\n")
+  drawn = drawn_bars(picture, "measured")
+  expect attribute(drawn[0], "x") + attribute(drawn[0], "width") < attribute(drawn[1], "x")
+  expect picture.contains("The date axis is stretched")
+}

@@ -1,0 +1,79 @@
+// Decides where everything goes in the picture.
+import ./axes { DateAxis, LengthAxis }
+import ./bars
+import ./groups { Survey }
+import ./samples { Length }
+import ./study { Study }
+
+pub const plot_left = 56.0
+const plot_top = 150.0
+const plot_bottom = 730.0
+
+// The room to the left of each histogram, for the numbers on its bars.
+const number_room = 26.0
+
+// `x` is where the histogram's bars start.
+pub data Histogram { survey: Survey, x: F64, measured: Map<Int, Int> }
+
+// Every histogram has the same `pixels_per_fish`, so that bars can be compared between samples.
+pub data Layout {
+  dates: DateAxis,
+  lengths: LengthAxis,
+  bar_width: Length,
+  pixels_per_fish: F64,
+  histograms: List<Histogram>,
+}
+
+pub fn Layout.new(findings: Study, bar_width: Length) -> Layout {
+  // Each sample has a histogram, whose bars come from its measurements and nothing else.
+  claim result.bar_width == bar_width and result.histograms.size == findings.surveys.size
+  claim every i, survey in findings.surveys {
+    identical(result.histograms[i].measured, bars.count(survey.sample.tallies, bar_width))
+  }
+
+  days = findings.surveys.map(survey => survey.sample.date.day_number())
+  dates = DateAxis.new(days, days[days.size - 1], plot_left + number_room + 8.0)
+  histograms = findings.surveys.map(survey => Histogram {
+    survey,
+    x: dates.x(survey.sample.date.day_number()),
+    measured: bars.count(survey.sample.tallies, bar_width),
+  })
+
+  Layout {
+    dates,
+    lengths: length_axis(histograms, F64(bar_width), F64(findings.settings.market)),
+    bar_width,
+    pixels_per_fish: pixels_per_fish(histograms),
+    histograms,
+  }
+}
+
+// Makes room for every bar, and for the market length.
+fn length_axis(histograms: [Histogram], bar_width: F64, market: F64) -> LengthAxis {
+  var shortest = 0.95 * market, longest = 1.05 * market
+  for histogram in histograms {
+    for bar, _ in histogram.measured {
+      shortest = min(shortest, (F64(bar) - 0.5) * bar_width)
+      longest = max(longest, (F64(bar) + 0.5) * bar_width)
+    }
+  }
+
+  LengthAxis.new(shortest, longest, plot_top, plot_bottom)
+}
+
+// The largest scale at which no histogram runs into the next.
+fn pixels_per_fish(histograms: [Histogram]) -> F64 {
+  var scale = F64.infinity()
+  for i, histogram in histograms {
+    gap = if histograms.get(i + 1) is some(next) { next.x - histogram.x } else { axes.usual_gap }
+    room = min(gap, axes.usual_gap) - number_room
+    for _, count in histogram.measured { scale = min(scale, room / F64(count)) }
+  }
+
+  scale
+}
+
+// The y of a bar's middle.
+pub fn Layout.bar_y(self, bar: Int) -> F64 { @lengths.y(F64(bar) * F64(@bar_width)) }
+
+pub fn Layout.bar_thickness(self) -> F64 { @bar_y(0) - @bar_y(1) }
