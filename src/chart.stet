@@ -1,6 +1,7 @@
 // Draws the findings as SVG.
 import markup
 import zone
+import ./axes
 import ./layout { Histogram, Layout, plot_left }
 import ./report
 import ./samples { Length }
@@ -24,7 +25,10 @@ pub fn draw(findings: Study, bar_width: Length) -> Text {
   for histogram in plan.histograms {
     parts.push(caption(plan, histogram))
     parts.push(measured_bars(plan, histogram, unit))
+    parts.push(escaped_bars(plan, histogram, unit))
   }
+
+  parts.push(legend(plan, findings))
 
   var y = plan.lengths.bottom + 64.0
   for note in notes(plan, findings) {
@@ -37,7 +41,9 @@ pub fn draw(findings: Study, bar_width: Length) -> Text {
   picture: Html = """
     <svg xmlns="http://www.w3.org/2000/svg" width="{width}" height="{height}" viewBox="0 0 {width} {height}">
     <title>Fish size groups over time</title>
-    {style}<rect class="paper" width="100%" height="100%"/>
+    {style}<pattern id="hatching" width="3" height="3" patternUnits="userSpaceOnUse" patternTransform="rotate(45)">
+    <line class="hatch" y2="3"/></pattern>
+    <rect class="paper" width="100%" height="100%"/>
     {parts}</svg>
     """
   picture.xml() + "\n"
@@ -110,6 +116,44 @@ fn measured_bars(plan: Layout, histogram: Histogram, unit: Unit) -> Html {
 
     svg.with_tip("{bar_range(bar, plan.bar_width, unit)}: {count} measured", parts)
   }))
+}
+
+// The correction starts where the measured bar ends, so the two never overlap.
+fn escaped_bars(plan: Layout, histogram: Histogram, unit: Unit) -> Html {
+  Html.join(histogram.escaped.map((bar, fish) => {
+    x = histogram.x + histogram.measured_in(bar) * plan.pixels_per_fish
+    length = fish * plan.pixels_per_fish
+    shape = svg.bar("escaped", x, plan.bar_y(bar), length, 0.8 * plan.bar_thickness())
+    svg.with_tip("{bar_range(bar, plan.bar_width, unit)}: about {fish.to_fixed(1)} escaped", [
+      shape,
+    ])
+  }))
+}
+
+fn legend(plan: Layout, findings: Study) -> Html {
+  y = 80.0
+
+  // The sample bar is also the scale.
+  fish = axes.round_number_above(max(16.0 / plan.pixels_per_fish, 1.0))
+  length = fish * plan.pixels_per_fish
+  bar_size = "{F64(plan.bar_width)} {findings.settings.unit.symbol}"
+  var parts: List<Html> = [
+    svg.bar("measured", plot_left, y, length, 9.0),
+    label(
+      "quiet",
+      plot_left + length + 6.0,
+      y,
+      "{fish.to_fixed(0)} fish measured, in {bar_size} bars",
+    ),
+  ]
+
+  x = plot_left + length + 200.0
+  if findings.settings.net is not :tight {
+    parts.push(svg.bar("escaped", x, y, 22.0, 8.0))
+    parts.push(label("quiet", x + 28.0, y, "slipped through the mesh (estimate)"))
+  }
+
+  Html.join(parts)
 }
 
 fn bar_range(bar: Int, width: Length, unit: Unit) -> Text {

@@ -75,3 +75,16 @@ test "a histogram never runs into the next" {
   expect attribute(drawn[0], "x") + attribute(drawn[0], "width") < attribute(drawn[1], "x")
   expect picture.contains("The date axis is stretched")
 }
+
+test "the mesh correction is drawn beyond the measured bar, and only when there's a mesh" {
+  rows = "2026-04-01,19,10\n2026-04-01,20,30\n2026-04-01,21,20\n"
+  expect lines_with(picture_of(rows), "escaped").is_empty()
+
+  picture = picture_of(rows, mesh.leaky(20, 4))
+  measured = drawn_bars(picture, "measured")[1]
+  escaped = drawn_bars(picture, "escaped").first_where(bar => bar.contains("19.5 to under"))
+    else panic("about half of those fish escaped")
+  end = attribute(measured, "x") + attribute(measured, "width")
+  expect (attribute(escaped, "x") - end).abs() < 0.01
+  expect 0.8 < attribute(escaped, "width") / attribute(measured, "width") < 1.2
+}

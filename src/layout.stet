@@ -1,6 +1,7 @@
 // Decides where everything goes in the picture.
 import ./axes { DateAxis, LengthAxis }
 import ./bars
+import ./estimates
 import ./groups { Survey }
 import ./samples { Length }
 import ./study { Study }
@@ -12,8 +13,10 @@ const plot_bottom = 730.0
 // The room to the left of each histogram, for the numbers on its bars.
 const number_room = 26.0
 
-// `x` is where the histogram's bars start.
-pub data Histogram { survey: Survey, x: F64, measured: Map<Int, Int> }
+// `x` is where the histogram's bars start. The maps have the number of fish in each bar.
+pub data Histogram { survey: Survey, x: F64, measured: Map<Int, Int>, escaped: Map<Int, F64> }
+
+pub fn Histogram.measured_in(self, bar: Int) -> F64 { F64(@measured.get(bar) else 0) }
 
 // Every histogram has the same `pixels_per_fish`, so that bars can be compared between samples.
 pub data Layout {
@@ -37,6 +40,7 @@ pub fn Layout.new(findings: Study, bar_width: Length) -> Layout {
     survey,
     x: dates.x(survey.sample.date.day_number()),
     measured: bars.count(survey.sample.tallies, bar_width),
+    escaped: estimates.escaped_by_bar(survey.groups, findings.settings.net, F64(bar_width)),
   })
 
   Layout {
@@ -52,7 +56,7 @@ pub fn Layout.new(findings: Study, bar_width: Length) -> Layout {
 fn length_axis(histograms: [Histogram], bar_width: F64, market: F64) -> LengthAxis {
   var shortest = 0.95 * market, longest = 1.05 * market
   for histogram in histograms {
-    for bar, _ in histogram.measured {
+    for bar in histogram.measured.keys() + histogram.escaped.keys() {
       shortest = min(shortest, (F64(bar) - 0.5) * bar_width)
       longest = max(longest, (F64(bar) + 0.5) * bar_width)
     }
@@ -68,6 +72,9 @@ fn pixels_per_fish(histograms: [Histogram]) -> F64 {
     gap = if histograms.get(i + 1) is some(next) { next.x - histogram.x } else { axes.usual_gap }
     room = min(gap, axes.usual_gap) - number_room
     for _, count in histogram.measured { scale = min(scale, room / F64(count)) }
+    for bar, fish in histogram.escaped {
+      scale = min(scale, room / (histogram.measured_in(bar) + fish))
+    }
   }
 
   scale

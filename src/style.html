@@ -10,6 +10,8 @@ text { fill: currentColor }
 .grid { stroke: #ebe8de }
 .axis { stroke: #98a2a8 }
 .measured { fill: #b4bfc6 }
+.escaped { fill: url(#hatching); stroke: #8a7a55; stroke-width: .6 }
+.hatch { stroke: #8a7a55 }
 .count { font-size: 8px; text-anchor: end; fill: #66727a }
 .market { stroke: #27323a; stroke-width: 1.25 }
 </style>
