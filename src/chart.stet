@@ -2,6 +2,7 @@
 import markup
 import zone
 import ./axes
+import ./growth_lines { color }
 import ./layout { Histogram, Layout, plot_left }
 import ./report
 import ./samples { Length }
@@ -21,14 +22,26 @@ const number_height = 7.5
 pub fn draw(findings: Study, bar_width: Length) -> Text {
   plan = Layout.new(findings, bar_width)
   unit = findings.settings.unit
-  var parts: List<Html> = [heading(findings), grid(plan, unit), market_line(plan, findings)]
+  followed = findings.pond.tracks
+  var parts: List<Html> = [heading(findings), legend(plan, findings), grid(plan, unit)]
+  for index, track in followed {
+    parts.push(svg.group(color(index), growth_lines.band(plan, track)))
+  }
+
   for histogram in plan.histograms {
     parts.push(caption(plan, histogram))
     parts.push(measured_bars(plan, histogram, unit))
     parts.push(escaped_bars(plan, histogram, unit))
   }
 
-  parts.push(legend(plan, findings))
+  parts.push(market_line(plan, findings))
+  for index, track in followed {
+    name = report.group_name(index)
+    parts.push(svg.group(color(index), growth_lines.draw(plan, findings, track, name)))
+  }
+
+  // The numbers go on top, so that no line hides one.
+  for histogram in plan.histograms { parts.push(bar_numbers(plan, histogram)) }
 
   var y = plan.lengths.bottom + 64.0
   for note in notes(plan, findings) {
@@ -105,16 +118,17 @@ fn caption(plan: Layout, histogram: Histogram) -> Html {
 }
 
 fn measured_bars(plan: Layout, histogram: Histogram, unit: Unit) -> Html {
-  thickness = plan.bar_thickness()
   Html.join(histogram.measured.map((bar, count) => {
-    y = plan.bar_y(bar)
     length = F64(count) * plan.pixels_per_fish
-    var parts: List<Html> = [svg.bar("measured", histogram.x, y, length, 0.9 * thickness)]
-    if thickness >= number_height and count < 10_000 {
-      parts.push(label("count", histogram.x - 6.0, y, "{count}"))
-    }
+    shape = svg.bar("measured", histogram.x, plan.bar_y(bar), length, 0.9 * plan.bar_thickness())
+    svg.with_tip("{bar_range(bar, plan.bar_width, unit)}: {count} measured", [shape])
+  }))
+}
 
-    svg.with_tip("{bar_range(bar, plan.bar_width, unit)}: {count} measured", parts)
+fn bar_numbers(plan: Layout, histogram: Histogram) -> Html {
+  if plan.bar_thickness() < number_height { return "" }
+  Html.join(histogram.measured.map((bar, count) => {
+    label("count", histogram.x - 6.0, plan.bar_y(bar), "{count}")
   }))
 }
 
@@ -147,10 +161,15 @@ fn legend(plan: Layout, findings: Study) -> Html {
     ),
   ]
 
-  x = plot_left + length + 200.0
+  x = plot_left + length + 190.0
+  parts.push(line("growth", x, y, x + 22.0, y))
+  parts.push(svg.dot("mean", x + 11.0, y, 3.5))
+  parts.push(label("quiet", x + 28.0, y, "group's mean, shaded ± 1 SD"))
   if findings.settings.net is not :tight {
-    parts.push(svg.bar("escaped", x, y, 22.0, 8.0))
-    parts.push(label("quiet", x + 28.0, y, "slipped through the mesh (estimate)"))
+    parts.push(svg.bar("escaped", x + 192.0, y, 22.0, 8.0))
+    parts.push(label("quiet", x + 220.0, y, "slipped through the mesh (estimate)"))
+    parts.push(svg.dot("mean unsure", x + 420.0, y, 3.5))
+    parts.push(label("quiet", x + 430.0, y, "most of the group slipped through"))
   }
 
   Html.join(parts)

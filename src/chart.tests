@@ -22,8 +22,8 @@ fn attribute(element: Str, name: Str) -> F64 {
   between(element, " {name}='", "'").to_float() else panic("{name} isn't a number")
 }
 
-// The legend's samples have no tips.
-fn drawn_bars(picture: Str, class: Str) -> List<Text> {
+// This leaves out the legend's samples, which have no tips.
+fn tipped(picture: Str, class: Str) -> List<Text> {
   lines_with(picture, class).filter(row => row.contains("<title>"))
 }
 
@@ -52,7 +52,7 @@ test "the drawn bars are the measured counts, on one scale" (
     }
   }
 
-  drawn = drawn_bars(picture_of(csv_of(rows), net), "measured")
+  drawn = tipped(picture_of(csv_of(rows), net), "measured")
   expect drawn.map(bar => between(bar, "<title>", "<")) == expected.map(pair => pair.0)
   scale = drawn.sum(bar => attribute(bar, "width")) / F64(expected.sum(pair => pair.1))
   expect scale > 0.0
@@ -63,15 +63,16 @@ test "the drawn bars are the measured counts, on one scale" (
 
 test "a bar is at its length, with its number beside it" {
   picture = picture_of("2026-04-01,20,7\n2026-04-01,40,3\n")
-  at_market = drawn_bars(picture, "measured")[1]
+  at_market = tipped(picture, "measured")[1]
   middle = attribute(at_market, "y") + attribute(at_market, "height") / 2.0
   expect (middle - attribute(lines_with(picture, "market")[0], "y1")).abs() < 0.02
-  expect at_market.contains(">3</text>")
+  number = lines_with(picture, "count")[1]
+  expect number.contains(">3</text>") and (attribute(number, "y") - middle).abs() < 0.02
 }
 
 test "a histogram never runs into the next" {
   picture = picture_of("2026-04-01,20,900\n2026-04-02,20,5\n2026-05-02,22,5\n2026-06-02,24,5\n")
-  drawn = drawn_bars(picture, "measured")
+  drawn = tipped(picture, "measured")
   expect attribute(drawn[0], "x") + attribute(drawn[0], "width") < attribute(drawn[1], "x")
   expect picture.contains("The date axis is stretched")
 }
@@ -81,10 +82,27 @@ test "the mesh correction is drawn beyond the measured bar, and only when there'
   expect lines_with(picture_of(rows), "escaped").is_empty()
 
   picture = picture_of(rows, mesh.leaky(20, 4))
-  measured = drawn_bars(picture, "measured")[1]
-  escaped = drawn_bars(picture, "escaped").first_where(bar => bar.contains("19.5 to under"))
+  measured = tipped(picture, "measured")[1]
+  escaped = tipped(picture, "escaped").first_where(bar => bar.contains("19.5 to under"))
     else panic("about half of those fish escaped")
   end = attribute(measured, "x") + attribute(measured, "width")
   expect (attribute(escaped, "x") - end).abs() < 0.01
   expect 0.8 < attribute(escaped, "width") / attribute(measured, "width") < 1.2
+}
+
+test "each group has a curve in each sample, and one line through its means" {
+  picture = picture_of("2026-04-01,10,50\n2026-04-01,30,50\n2026-05-01,12,50\n2026-05-01,33,50\n")
+  expect lines_with(picture, "bell").size == 4
+
+  dots = tipped(picture, "mean")
+  expect dots.map(dot => between(dot, "<title>", " ±")) == [
+    "A on 2026-04-01: 30.0",
+    "A on 2026-05-01: 33.0",
+    "B on 2026-04-01: 10.0",
+    "B on 2026-05-01: 12.0",
+  ]
+
+  centers = dots.map(dot => "{attribute(dot, "cx")},{attribute(dot, "cy")}")
+  expect picture.contains("class='growth' points='{centers[0]} {centers[1]}'")
+  expect picture.contains("class='growth' points='{centers[2]} {centers[3]}'")
 }

@@ -3,7 +3,7 @@ import ./axes { DateAxis, LengthAxis }
 import ./bars
 import ./estimates
 import ./groups { Survey }
-import ./samples { Length }
+import ./samples { Distance, Length }
 import ./study { Study }
 
 pub const plot_left = 56.0
@@ -12,6 +12,9 @@ const plot_bottom = 730.0
 
 // The room to the left of each histogram, for the numbers on its bars.
 const number_room = 26.0
+
+// The first histogram also needs room for its groups' names.
+const name_room = 22.0
 
 // `x` is where the histogram's bars start. The maps have the number of fish in each bar.
 pub data Histogram { survey: Survey, x: F64, measured: Map<Int, Int>, escaped: Map<Int, F64> }
@@ -35,7 +38,7 @@ pub fn Layout.new(findings: Study, bar_width: Length) -> Layout {
   }
 
   days = findings.surveys.map(survey => survey.sample.date.day_number())
-  dates = DateAxis.new(days, days[days.size - 1], plot_left + number_room + 8.0)
+  dates = DateAxis.new(days, days[days.size - 1], plot_left + number_room + name_room)
   histograms = findings.surveys.map(survey => Histogram {
     survey,
     x: dates.x(survey.sample.date.day_number()),
@@ -52,13 +55,18 @@ pub fn Layout.new(findings: Study, bar_width: Length) -> Layout {
   }
 }
 
-// Makes room for every bar, and for the market length.
+// Makes room for every bar, the middle of every group, and the market length.
 fn length_axis(histograms: [Histogram], bar_width: F64, market: F64) -> LengthAxis {
   var shortest = 0.95 * market, longest = 1.05 * market
   for histogram in histograms {
     for bar in histogram.measured.keys() + histogram.escaped.keys() {
       shortest = min(shortest, (F64(bar) - 0.5) * bar_width)
       longest = max(longest, (F64(bar) + 0.5) * bar_width)
+    }
+
+    for group in histogram.survey.groups {
+      shortest = min(shortest, F64(group.mean - group.spread))
+      longest = max(longest, F64(group.mean + group.spread))
     }
   }
 
@@ -78,6 +86,10 @@ fn pixels_per_fish(histograms: [Histogram]) -> F64 {
   }
 
   scale
+}
+
+pub fn Layout.point(self, day: Int, length: Distance) -> (F64, F64) {
+  (@dates.x(day), @lengths.y(F64(length)))
 }
 
 // The y of a bar's middle.

@@ -18,6 +18,17 @@ pub fn bar(class: Str, x: F64, y: F64, length: F64, thickness: F64) -> Html {
   "<rect class='{class}' x='{pixels(x)}' y='{pixels(y - thickness / 2.0)}' width='{length.round_to(4)}' height='{thickness.round_to(4)}'/>"
 }
 
+pub fn dot(class: Str, x: F64, y: F64, radius: F64) -> Html {
+  "<circle class='{class}' cx='{pixels(x)}' cy='{pixels(y)}' r='{pixels(radius)}'/>"
+}
+
+pub fn polyline(class: Str, points: [(F64, F64)]) -> Html {
+  pairs = points.map(((x, y)) => "{pixels(x)},{pixels(y)}").join(" ")
+  "<polyline class='{class}' points='{pairs}'/>\n"
+}
+
+pub fn group(class: Str, content: Html) -> Html { "<g class='{class}'>\n{content}</g>\n" }
+
 // A viewer shows the tip when the pointer rests on the content.
 pub fn with_tip(tip: Str, content: [Html]) -> Html {
   "<g><title>{tip}</title>{Html.join(content)}</g>\n"
