@@ -4,6 +4,7 @@ import zone
 import ./axes
 import ./growth_lines { color }
 import ./layout { Histogram, Layout, plot_left }
+import ./market_dates
 import ./report
 import ./samples { Length }
 import ./study { Study }
@@ -14,6 +15,7 @@ const style: Html = embed "style.html"
 
 // This fits the longest line of text.
 const min_width = 940.0
+const row_height = 23.0
 const line_height = 18.0
 
 // A bar that's thinner than this has no room for its number, which is then only in its tip.
@@ -34,7 +36,7 @@ pub fn draw(findings: Study, bar_width: Length) -> Text {
     parts.push(escaped_bars(plan, histogram, unit))
   }
 
-  parts.push(market_line(plan, findings))
+  parts.push(market_dates.draw(plan, findings))
   for index, track in followed {
     name = report.group_name(index)
     parts.push(svg.group(color(index), growth_lines.draw(plan, findings, track, name)))
@@ -44,12 +46,18 @@ pub fn draw(findings: Study, bar_width: Length) -> Text {
   for histogram in plan.histograms { parts.push(bar_numbers(plan, histogram)) }
 
   var y = plan.lengths.bottom + 64.0
+  for index in 0..followed.size {
+    parts.push(summary_row(findings, index, y))
+    y += row_height
+  }
+
+  y += 6.0
   for note in notes(plan, findings) {
     parts.push(label("quiet", plot_left, y, note))
     y += line_height
   }
 
-  width = svg.pixels(max(plan.dates.right + 40.0, min_width).ceil())
+  width = svg.pixels(max(plan.dates.right + 70.0, min_width).ceil())
   height = svg.pixels(y + 12.0)
   picture: Html = """
     <svg xmlns="http://www.w3.org/2000/svg" width="{width}" height="{height}" viewBox="0 0 {width} {height}">
@@ -98,10 +106,13 @@ fn grid(plan: Layout, unit: Unit) -> Html {
   Html.join(parts)
 }
 
-fn market_line(plan: Layout, findings: Study) -> Html {
-  market = F64(findings.settings.market)
-  y = plan.lengths.y(market)
-  line("market", plot_left, y, plan.dates.right, y)
+fn summary_row(findings: Study, index: Size, y: F64) -> Html {
+  track = findings.pond.tracks[index]
+  Html.join([
+    svg.group(color(index), growth_lines.badge(plot_left + 9.0, y, report.group_name(index))),
+    label("strong", plot_left + 26.0, y, report.verdict(findings, track)),
+    label("", plot_left + 350.0, y, report.history(track, findings.settings.unit)),
+  ])
 }
 
 // The line that a histogram stands on, and the words above it.

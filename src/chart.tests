@@ -106,3 +106,28 @@ test "each group has a curve in each sample, and one line through its means" {
   expect picture.contains("class='growth' points='{centers[0]} {centers[1]}'")
   expect picture.contains("class='growth' points='{centers[2]} {centers[3]}'")
 }
+
+test "a forecast runs from the last mean to market length, on its date" {
+  picture = picture_of("2026-04-01,34,50\n2026-05-01,37,50\n")
+  [first, last] = tipped(picture, "mean") else panic("the group was seen twice")
+  [forecast] = lines_with(picture, "forecast") else panic("there's one group")
+  month = attribute(last, "cx") - attribute(first, "cx")
+  expect attribute(forecast, "x1") == attribute(last, "cx")
+  expect attribute(forecast, "y1") == attribute(last, "cy")
+  expect attribute(forecast, "x2") == attribute(last, "cx") + month
+  expect attribute(forecast, "y2") == attribute(lines_with(picture, "market")[0], "y1")
+  expect picture.contains(">A: 31 May 2026<")
+  expect picture.contains("should reach 40 cm about 31 May 2026")
+}
+
+test "a distant forecast stops at the edge, and keeps its date" {
+  picture = picture_of("2026-04-01,10,50\n2026-05-01,12,50\n")
+  forecast = lines_with(picture, "forecast")[0]
+  expect attribute(forecast, "x2") == attribute(lines_with(picture, "market")[0], "x2")
+  expect lines_with(picture, "due").is_empty() and picture.contains("A: 25 Jun 2027 →")
+}
+
+test "a group that isn't growing gets a reason and no forecast" {
+  picture = picture_of("2026-04-01,30,50\n2026-05-01,30,50\n")
+  expect lines_with(picture, "forecast").is_empty() and picture.contains("so has no market date")
+}

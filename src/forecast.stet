@@ -15,6 +15,11 @@ pub type Outlook =
   | too_slow
   | lost
 
+// The day on which the group met, or should meet, market length.
+pub fn Outlook.day(self) -> DayNumber? {
+  if self is :reached(day) | :due(day) { day } else { none }
+}
+
 // `is_followed` says whether the group has been seen lately.
 pub fn outlook(track: Track, is_followed: Bool, market: Length) -> Outlook {
   claim (result is :already_there | :reached(_))

@@ -38,7 +38,9 @@ pub fn Layout.new(findings: Study, bar_width: Length) -> Layout {
   }
 
   days = findings.surveys.map(survey => survey.sample.date.day_number())
-  dates = DateAxis.new(days, days[days.size - 1], plot_left + number_room + name_room)
+  market_days = findings.pond.tracks.filter_map(track => findings.outlook(track).day())
+  until = market_days.max() else days[days.size - 1]
+  dates = DateAxis.new(days, until, plot_left + number_room + name_room)
   histograms = findings.surveys.map(survey => Histogram {
     survey,
     x: dates.x(survey.sample.date.day_number()),

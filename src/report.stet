@@ -88,6 +88,7 @@ pub fn assumptions(settings: Settings) -> List<Text> {
   [
     "An extra group has to improve the fit (2 × log likelihood) by more than a penalty of {penalty}.",
     "A linked group never falls more than {settings.limits.max_shrink}% below its longest mean so far, and may grow up to {F64(settings.limits.max_growth)} {unit} a month.",
+    "A market date is for the group's mean, and supposes that its recent growth goes on.",
     match settings.net {
       :tight => "No allowance is made for fish that slip through the mesh."
       :leaky(half, range) => "The mesh lets half of the {F64(half)} {unit} fish slip through, with a range of {F64(range)} {unit}."

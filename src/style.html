@@ -14,12 +14,16 @@ text { fill: currentColor }
 .hatch { stroke: #8a7a55 }
 .count { font-size: 8px; text-anchor: end; fill: #66727a }
 .market { stroke: #27323a; stroke-width: 1.25 }
-.count { paint-order: stroke; stroke: #fdfcf8; stroke-width: 2.5; stroke-linejoin: round }
+.count, .halo { paint-order: stroke; stroke: #fdfcf8; stroke-width: 2.5; stroke-linejoin: round }
+.halo { stroke-width: 4 }
 .band { fill: currentColor; opacity: .09 }
 .bell { fill: none; stroke: currentColor; stroke-width: 1.4; stroke-linejoin: round }
 .growth { fill: none; stroke: currentColor; stroke-width: 2; stroke-linejoin: round }
 .mean { fill: currentColor; stroke: currentColor; stroke-width: 1.5 }
 .unsure { fill: #fdfcf8 }
+.forecast { stroke: currentColor; stroke-width: 2; stroke-dasharray: 6 5 }
+.reached { fill: currentColor; stroke: #fdfcf8 }
+.due { fill: #fdfcf8; stroke: currentColor; stroke-width: 2 }
 .badge { fill: currentColor }
 .badge-name { fill: #fff; font-size: 11px; font-weight: bold; text-anchor: middle }
 .color0 { color: #c2491d }

@@ -27,6 +27,10 @@ pub fn polyline(class: Str, points: [(F64, F64)]) -> Html {
   "<polyline class='{class}' points='{pairs}'/>\n"
 }
 
+pub fn diamond(class: Str, x: F64, y: F64) -> Html {
+  "<path class='{class}' d='M{pixels(x)},{pixels(y)} m-6,0 l6,-6 l6,6 l-6,6 z'/>\n"
+}
+
 pub fn group(class: Str, content: Html) -> Html { "<g class='{class}'>\n{content}</g>\n" }
 
 // A viewer shows the tip when the pointer rests on the content.
