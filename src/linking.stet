@@ -50,6 +50,7 @@ fn Pond.add_sample(edit self, day: time.DayNumber, found: [Group]) {
   partners = align(sightings.map(next => leads.map(lead => @link_score(lead, next))), leads.size)
   for i, sighting in reverse sightings {
     if partners[i] is some(lead) {
+      // allow(slow-guard): this check keeps any slip in the matching from shrinking a group.
       @tracks[leads[lead].track].add(sighting)
     } else {
       @tracks.push(Track.new(sighting, @limits.max_shrink))

@@ -24,7 +24,11 @@ const max_stray_share = 0.02
 const min_relative_spread = 0.03
 const max_relative_spread = 0.25
 
+// Lengths are pooled within this part of each other, which is far less than any curve's spread.
+const pool_width = 0.005
+
 // Every starting point gets a short trial, and only the best one is run until it settles.
+const max_splits = 8
 const trial_rounds = 25
 const final_rounds = 500
 const settled_gain = 0.0005
@@ -33,9 +37,15 @@ const finest_step = 0.0005  // This is a part of a curve's spread.
 // `held` is the part of the fish of this length that the net holds.
 data Point { length: F64, count: F64, held: F64 }
 
-// A sample, prepared for fitting.
+fn Point.new(length: F64, count: F64, net: Mesh) -> Point {
+  Point { length, count, held: net.holds(length) }
+}
+
+// A sample, prepared for fitting. The search runs on `points`, in which lengths that are nearly the
+// same are pooled. The score that it ends with comes from `exact_points`.
 pub type Fitter {
   mesh: Mesh,
+  exact_points: List<Point>,
   points: List<Point>,
   fish_count: F64,
   stray_density: F64,
@@ -43,19 +53,30 @@ pub type Fitter {
 }
 
 pub fn Fitter.new(sample: Sample, net: Mesh) -> Fitter {
-  points = sample.tallies.map(tally => {
-    length = F64(tally.length)
-    Point { length, count: F64(tally.count), held: net.holds(length) }
-  })
-
+  exact_points = sample.tallies.map(tally => Point.new(F64(tally.length), F64(tally.count), net))
   Fitter {
     mesh: net,
-    points,
+    exact_points,
+    points: pooled(exact_points, net),
     fish_count: F64(sample.fish_count()),
-    stray_density: 1.0 / points[points.size - 1].length,
+    stray_density: 1.0 / exact_points[exact_points.size - 1].length,
     // A narrower curve could sit on one mark of the ruler, and make a group of each mark.
-    ruler_spread: 0.6 * ruler_step(points),
+    ruler_spread: 0.6 * ruler_step(exact_points),
   }
+}
+
+fn pooled(points: [Point], net: Mesh) -> List<Point> {
+  var pools = List<Point>(), start = 0
+  while start < points.size {
+    limit = points[start].length * (1.0 + pool_width)
+    end = points.partition_point(point => point.length <= limit)
+    count = points[start..end].sum(point => point.count)
+    total = points[start..end].sum(point => point.count * point.length)
+    pools.push(Point.new(total / count, count, net))
+    start = end
+  }
+
+  pools
 }
 
 // Estimates how finely the fish were measured, from the usual gap between neighboring lengths. In a
@@ -77,18 +98,19 @@ pub fn Fitter.one_curve(self) -> Mixture {
   }
 
   median = @points[middle].length
-  @improve([@curve(1.0, median, median * max_relative_spread)], final_rounds)
+  @finish([@curve(1.0, median, median * max_relative_spread)])
 }
 
 // Returns the best mixture that it finds with one more curve than `fewer` has.
 pub fn Fitter.one_more_curve(self, fewer: Mixture) -> Mixture {
   claim result.curves.size == fewer.curves.size + 1
 
-  var starts = List.filled_by(fewer.curves.size, index => @split(fewer.curves, index))
+  largest_first = fewer.curves.sorted_by(curve => -curve.share)
+  var starts = List.filled_by(min(largest_first.size, max_splits), i => @split(largest_first, i))
   starts.push(@fill_gap(fewer))
   trials = starts.map(start => @improve(start, trial_rounds))
-  best = trials.max_by(trial => trial.score) else panic("there's always a start")
-  @improve(best.curves, final_rounds)
+  best = trials.max_by(trial => trial.log_likelihood) else panic("there's always a start")
+  @finish(best.curves)
 }
 
 // Makes a curve, with its spread moved inside the limits.
@@ -165,12 +187,12 @@ data Moments { count: F64 = 0.0, sum: F64 = 0.0, squares: F64 = 0.0 }
 data Attribution { by_curve: List<Moments>, strays: F64, log_likelihood: F64 }
 
 // Shares each fish among the curves and the strays, by how likely each is to have produced it.
-fn Fitter.attribute(self, curves: [Curve], stray_share: F64) -> Attribution {
+fn Fitter.attribute(self, points: [Point], curves: [Curve], stray_share: F64) -> Attribution {
   bells = curves.map(curve => Bell.new(curve, @mesh))
   stray_density = stray_share * @stray_density
   var by_curve = List.filled(curves.size, Moments {}), densities = List.filled(curves.size, 0.0)
   var strays = 0.0, log_likelihood = 0.0
-  for point in @points {
+  for point in points {
     var total = stray_density
     for i, bell in bells {
       densities[i] = bell.density(point)
@@ -232,14 +254,17 @@ fn Fitter.catch_likelihood(self, curve: Curve, caught_mean: F64, caught_variance
   0.0 - misfit - (curve.spread * @mesh.holds_of_group(curve.mean, curve.spread)).ln()
 }
 
+// A mixture that has only been judged on the pooled lengths.
+data Draft { curves: List<Curve>, stray_share: F64, log_likelihood: F64 }
+
 // Alternates between attributing fish to curves and refitting the curves to their fish.
-fn Fitter.improve(self, start: [Curve], rounds: Int) -> Mixture {
+fn Fitter.improve(self, start: [Curve], rounds: Int) -> Draft {
   claim result.curves.size == start.size
 
   var stray_share = max_stray_share / 2.0
   scale = (1.0 - stray_share) / start.sum(curve => curve.share)
   var curves = start.map(curve => Curve { ..curve, share: curve.share * scale })
-  var attribution = @attribute(curves, stray_share)
+  var attribution = @attribute(@points, curves, stray_share)
   for _ in 0..rounds {
     stray_share = (attribution.strays / @fish_count).clamp(min_stray_share, max_stray_share)
     grouped = attribution.by_curve.sum(fish => fish.count)
@@ -248,11 +273,19 @@ fn Fitter.improve(self, start: [Curve], rounds: Int) -> Mixture {
     }
 
     previous = attribution.log_likelihood
-    attribution = @attribute(curves, stray_share)
+    attribution = @attribute(@points, curves, stray_share)
     if attribution.log_likelihood - previous < settled_gain { break }
   }
 
-  score = Score.from_float(2.0 * attribution.log_likelihood, :half_even)
+  Draft { curves, stray_share, log_likelihood: attribution.log_likelihood }
+}
+
+fn Fitter.finish(self, start: [Curve]) -> Mixture {
+  claim result.curves.size == start.size
+
+  Draft { curves, stray_share, .. } = @improve(start, final_rounds)
+  exact = @attribute(@exact_points, curves, stray_share)
+  score = Score.from_float(2.0 * exact.log_likelihood, :half_even)
     else panic("strays give every length some likelihood")
   Mixture { curves: curves.sorted_by(curve => curve.mean), stray_share, score }
 }

@@ -65,3 +65,11 @@ test "any sample gets a whole mixture with an honest score" (
   expect (F64(mixture.score) - plain_score(sample, mixture, gear)).abs()
     < 0.01 + 1e-9 * F64(sample.fish_count())
 }
+
+test "lengths measured to a hundredth are fitted as well as any" {
+  sample = net([stock(5000, 30.0, 2.0), stock(5000, 38.0, 3.0)], 1, step: 0.01)
+  mixture = fit_curves(sample, 2)
+  expect (mixture.curves[0].mean - 30.0).abs() < 0.15
+    and (mixture.curves[1].spread - 3.0).abs() < 0.15
+  expect (F64(mixture.score) - plain_score(sample, mixture, :tight)).abs() < 0.01
+}
