@@ -13,6 +13,10 @@ const max_missed = 2
 // A link is worth this much of its usual score for each sample that it skips.
 const skip_discount = 0.6
 
+// A blend has its parts' means within this many standard deviations, and is this much wider.
+const blend_reach = 1.5
+const blend_widening = 1.2
+
 // `days` has the day of each sample so far. The tracks are in order of first sighting, and those
 // that began together are longest first, which is usually the order of stocking.
 pub type Pond {
@@ -47,7 +51,7 @@ fn Pond.add_sample(edit self, day: time.DayNumber, found: [Group]) {
 
   sightings = found.map(group => Sighting { day, group })
   leads = @leads(day)
-  partners = align(sightings.map(next => leads.map(lead => @link_score(lead, next))), leads.size)
+  partners = align(@link_scores(leads, sightings), leads.size)
   for i, sighting in reverse sightings {
     if partners[i] is some(lead) {
       // allow(slow-guard): this check keeps any slip in the matching from shrinking a group.
@@ -60,8 +64,10 @@ fn Pond.add_sample(edit self, day: time.DayNumber, found: [Group]) {
   @days.push(day)
 }
 
-// A track that's still being followed, and the length that it should have by now.
-data Lead { track: Size, expected: F64 }
+// A track that's still being followed, and how it should look by now.
+data Lead { track: Size, expected: Shape }
+
+data Shape { mean: F64, spread: F64 }
 
 // Returns the leads, shortest first.
 fn Pond.leads(self, day: time.DayNumber) -> List<Lead> {
@@ -79,14 +85,46 @@ fn Pond.leads(self, day: time.DayNumber) -> List<Lead> {
     track = @tracks[index]
     rate = track.monthly_growth().map(growth => F64(growth)) else usual_rate
     growth = rate.clamp(0.0, max_growth) * months_since(track.latest(), day)
-    Lead { track: index, expected: F64(track.latest().group.mean) + growth }
+    last = track.latest().group
+    Lead {
+      track: index,
+      expected: Shape { mean: F64(last.mean) + growth, spread: F64(last.spread) },
+    }
   })
 
-  leads.sorted_by(lead => lead.expected)
+  leads.sorted_by(lead => lead.expected.mean)
 }
 
 fn months_since(earlier: Sighting, day: time.DayNumber) -> F64 {
   F64(day - earlier.day) / F64(days_per_month)
+}
+
+// Returns a row for each sighting, with a column for each lead. When two groups are fitted as one
+// wide curve, that blend continues neither of them, and neither continues it. Such a link would
+// show a leap in growth, and could pass a group's history on to its neighbor.
+fn Pond.link_scores(self, leads: [Lead], sightings: [Sighting]) -> List<List<F64?>> {
+  expected = leads.map(lead => lead.expected)
+  found =
+    sightings.map(seen => Shape { mean: F64(seen.group.mean), spread: F64(seen.group.spread) })
+  merged = List.filled_by(found.size, row => parts_of(row, found, expected))
+  split = List.filled_by(leads.size, column => parts_of(column, expected, found))
+  List.filled_by(found.size, row => List.filled_by(leads.size, column => {
+    if merged[row].has(column) or split[column].has(row) { return none }
+    @link_score(leads[column], sightings[row])
+  }))
+}
+
+// If `wholes[index]` looks like a blend of two or more of `parts`, returns their positions.
+fn parts_of(index: Size, wholes: [Shape], parts: [Shape]) -> List<Size> {
+  whole = wholes[index]
+  var inside = List<Size>()
+  for i, part in parts {
+    is_nearest = wholes.find_min_by(other => (other.mean - part.mean).abs()) == index
+    is_covered = (whole.mean - part.mean).abs() <= blend_reach * whole.spread
+    if is_nearest and is_covered and whole.spread > blend_widening * part.spread { inside.push(i) }
+  }
+
+  if inside.size >= 2 { inside } else { [] }
 }
 
 // Rates a link from 0 to 1, or returns none if it isn't allowed.
@@ -100,7 +138,7 @@ fn Pond.link_score(self, lead: Lead, next: Sighting) -> F64? {
   most_growth = F64(@limits.max_growth) * months_since(last, next.day)
   if F64(next.group.mean - last.group.mean) > most_growth + chance { return none }
 
-  surprise = (F64(next.group.mean) - lead.expected) / chance.hypot(most_growth / 4.0)
+  surprise = (F64(next.group.mean) - lead.expected.mean) / chance.hypot(most_growth / 4.0)
   skip_discount.powi(@samples_missed(track)) / (1.0 + surprise * surprise)
 }
 

@@ -3,12 +3,17 @@ import ./samples { Distance }
 
 const usual = Limits { max_shrink: 5, max_growth: 6 }
 
-// Links samples that are 30 days apart. Each word is a sample, with commas between its means.
+// Links samples that are 30 days apart. Each word is a sample, with commas between its means. A
+// group's spread is 2, or 4 if its mean is marked with ~.
 fn linked(months: Str) -> List<Text> {
   var pond = Pond { limits: usual }
   for month, word in months.words().list() {
-    means = word.split(',').filter_map(mean => Distance.read(mean))
-    pond.add_sample(day(30 * month).day_number(), means.map(mean => sighting(0, mean).group))
+    found = word.split(',').map(text => {
+      mean = Distance.read(text.trim_prefix("~")) else panic("that's not a mean")
+      Group { ..sighting(0, mean).group, spread: if text.starts_with("~") { 4 } else { 2 } }
+    })
+
+    pond.add_sample(day(30 * month).day_number(), found)
   }
 
   pond.tracks.map(track => track.sightings.map(seen => "{F64(seen.group.mean)}").join(" "))
@@ -37,6 +42,18 @@ test "impossible growth starts a new track" { expect linked("10 18") == ["10", "
 test "a group may go missing for two samples, but not three" {
   expect linked("10,30 12,32 34 36 18,38") == ["30 32 34 36 38", "10 12 18"]
   expect linked("10,30 32 34 36 18,38") == ["30 32 34 36 38", "10", "18"]
+}
+
+test "two groups that are fitted as one for a month keep their own histories" {
+  expect linked("20,26 22,28 ~27 26,32") == ["26 28 32", "20 22 26", "27"]
+}
+
+test "a group that's split in two for a month keeps its history" {
+  expect linked("~20 ~22 23,27 ~26") == ["20 22 26", "27", "23"]
+}
+
+test "a group that only widens is still followed" {
+  expect linked("10,26 12,28 14,~30") == ["26 28 30", "10 12 14"]
 }
 
 type Mean = Int where 10 <= it <= 40
