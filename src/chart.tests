@@ -1,3 +1,4 @@
+import ./bars
 import ./linking { Limits }
 import ./mesh { Mesh }
 import ./ponds { day }
@@ -130,4 +131,17 @@ test "a distant forecast stops at the edge, and keeps its date" {
 test "a group that isn't growing gets a reason and no forecast" {
   picture = picture_of("2026-04-01,30,50\n2026-05-01,30,50\n")
   expect lines_with(picture, "forecast").is_empty() and picture.contains("so has no market date")
+}
+
+test "any lengths and any mesh give a picture made of real numbers" (
+  month: Month,
+  tally: samples.Tally,
+  other_month: Month,
+  length: Length,
+  net: Mesh,
+) {
+  rows = "{day(30 * month)},{tally.length},{tally.count.ceil_div(2)}\n{day(30 * other_month)},{length},1\n"
+  width = bars.automatic_width(samples.read("date,length,count\n{rows}"), :cm)
+  picture = picture_of(rows, net, width)
+  expect not picture.contains("NaN") and not picture.contains("inf")
 }

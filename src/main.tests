@@ -88,3 +88,11 @@ test "the bars' width can be chosen" with scenarios {
     expect run_command("one.csv --bar-width 4").stdout.contains("18 to under 22 cm: 1 measured")
   })
 }
+
+test "a forecast says so if the group may have been harvested" with scenarios {
+  input = "date,length\n2026-04-01,36\n2026-05-01,39\n2026-06-01,12\n"
+  with_tool(() => {
+    expect run_command("--text", input: input).stdout
+      .contains("not in the last sample; due at 40 cm about 11 May 2026")
+  })
+}

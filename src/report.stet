@@ -64,6 +64,8 @@ pub fn verdict(findings: Study, track: Track) -> Text {
   match findings.outlook(track) {
     :already_there => "was already {market} when first seen"
     :reached(day) => "reached {market} about {long_date(day)}"
+    :due(day) if findings.pond.samples_missed(track) > 0 =>
+      "not in the last sample; due at {market} about {long_date(day)}"
     :due(day) => "should reach {market} about {long_date(day)}"
     :seen_once => "needs a second sighting for a forecast"
     :not_growing => "isn't growing, so has no market date"
