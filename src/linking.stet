@@ -10,6 +10,9 @@ pub data Limits { max_shrink: Percent, max_growth: Length }
 // A group can hide behind another, or miss the net, for this many samples in a row.
 const max_missed = 2
 
+// After a longer break than this, there's no telling which group is which.
+const max_unseen_days = 366
+
 // A link is worth this much of its usual score for each sample that it skips.
 const skip_discount = 0.6
 
@@ -39,7 +42,13 @@ pub fn link(surveys: [Survey], limits: Limits) -> Pond {
 }
 
 // Whether a later sample could still continue this track.
-pub fn Pond.is_following(self, track: Track) -> Bool { @samples_missed(track) <= max_missed }
+pub fn Pond.is_following(self, track: Track) -> Bool {
+  @is_following_on(track, @days.last() else panic("a track begins with a sample"))
+}
+
+fn Pond.is_following_on(self, track: Track, day: time.DayNumber) -> Bool {
+  @samples_missed(track) <= max_missed and day - track.latest().day <= max_unseen_days
+}
 
 pub fn Pond.samples_missed(self, track: Track) -> Int {
   @days.size - @days.partition_point(day => day <= track.latest().day)
@@ -73,7 +82,7 @@ data Shape { mean: F64, spread: F64 }
 fn Pond.leads(self, day: time.DayNumber) -> List<Lead> {
   var followed = List<Size>()
   for index, track in @tracks {
-    if @is_following(track) { followed.push(index) }
+    if @is_following_on(track, day) { followed.push(index) }
   }
 
   // A group that was only seen once is expected to grow as its neighbors do.

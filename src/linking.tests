@@ -56,6 +56,15 @@ test "a group that only widens is still followed" {
   expect linked("10,26 12,28 14,~30") == ["26 28 30", "10 12 14"]
 }
 
+test "a group isn't followed across a break of more than a year" {
+  (days, count) = each((366, 1), (367, 2))
+  var pond = Pond { limits: usual }
+  pond.add_sample(day(0).day_number(), [sighting(0, 20).group])
+  pond.add_sample(day(days).day_number(), [sighting(days, 35).group])
+  expect pond.tracks.size == count
+  expect pond.is_following(pond.tracks[0]) == (count == 1)
+}
+
 type Mean = Int where 10 <= it <= 40
 type Gap = Int where 1 <= it <= 200
 
