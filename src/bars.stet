@@ -2,7 +2,8 @@
 import ./samples { Length, Sample, Tally }
 import ./units { Unit }
 
-// The automatic width gives at most this many bars from zero to the longest fish.
+// The automatic width gives at most this many bars from zero to the top of the picture, which is
+// the longest fish or the market length.
 const max_bars = 70
 
 // Bar n is centered on n widths. It includes its lower edge, and not its upper one.
@@ -36,8 +37,8 @@ pub fn count(tallies: [Tally], width: Length) -> Map<Int, Int> {
 
 // Chooses a round width that's a whole number of the ruler's steps. With any other, some bars would
 // cover more marks than their neighbors, and look like peaks.
-pub fn automatic_width(netfuls: [Sample], unit: Unit) -> Length {
-  var step = unit.ruler.units, longest = 0
+pub fn automatic_width(netfuls: [Sample], unit: Unit, market: Length) -> Length {
+  var step = unit.ruler.units, longest = market.units
   for sample in netfuls {
     for tally in sample.tallies {
       step = step.gcd(tally.length.units)

@@ -10,11 +10,15 @@ test "a fish on an edge goes in the upper bar" {
 }
 
 test "the automatic width suits the lengths and the ruler" {
-  expect automatic_width([sample_of("10.1 48.3")], :cm) == 1
-  expect automatic_width([sample_of("10.1 22.3")], :cm) == 0.5
-  expect automatic_width([sample_of("101 483")], :mm) == 10
-  expect automatic_width([sample_of("4 9")], :inch) == 1
-  expect automatic_width([sample_of("4.25 9")], :inch) == 0.5
-  expect automatic_width([sample_of("0.01")], :cm) == 0.01
-  expect automatic_width([sample_of("0.01 100000")], :cm) == 2000
+  expect automatic_width([sample_of("10.1 48.3")], :cm, 40) == 1
+  expect automatic_width([sample_of("10.1 22.3")], :cm, 20) == 0.5
+  expect automatic_width([sample_of("101 483")], :mm, 400) == 10
+  expect automatic_width([sample_of("4 9")], :inch, 16) == 1
+  expect automatic_width([sample_of("4.25 9")], :inch, 16) == 0.5
+  expect automatic_width([sample_of("0.01")], :cm, 0.01) == 0.01
+  expect automatic_width([sample_of("0.01 100000")], :cm, 40) == 2000
+}
+
+test "the bars of small fish stay thick enough to read under a distant market length" {
+  expect automatic_width([sample_of("5.1 9.3")], :cm, 40) == 1
 }

@@ -141,7 +141,7 @@ test "any lengths and any mesh give a picture made of real numbers" (
   net: Mesh,
 ) {
   rows = "{day(30 * month)},{tally.length},{tally.count.ceil_div(2)}\n{day(30 * other_month)},{length},1\n"
-  width = bars.automatic_width(samples.read("date,length,count\n{rows}"), :cm)
+  width = bars.automatic_width(samples.read("date,length,count\n{rows}"), :cm, 40)
   picture = picture_of(rows, net, width)
   expect not picture.contains("NaN") and not picture.contains("inf")
 }

@@ -66,11 +66,13 @@ fn run(options: Options) {
   }
 
   netfuls = read_samples(options.file)
-  findings = study.analyze(netfuls, options.settings())
+  settings = options.settings()
+  findings = study.analyze(netfuls, settings)
   output = if options.text {
     report.text(findings)
   } else {
-    chart.draw(findings, options.bar_width else bars.automatic_width(netfuls, options.unit))
+    width = options.bar_width else bars.automatic_width(netfuls, settings.unit, settings.market)
+    chart.draw(findings, width)
   }
 
   io.save_or_print(options.out?.path(), add => add(output)) catch e {
