@@ -18,9 +18,20 @@ expect_text() {
   grep -qF -- "$2" "$1" || { echo "expected '$2' in $1, but got: $(cat "$1")"; exit 1; }
 }
 
-printf 'date,length\n2026-04-01,20\n' > one.csv
-expect_exit 0 "$PROGRAM" one.csv
-expect_text out '1 fish'
+# The example was made from four stockings that grow 2.2 to 2.5 cm a month.
+example="$(dirname "$0")/../examples/pond.csv"
+expect_exit 0 "$PROGRAM" "$example" --mesh 13 --text
+test "$(grep -c 'lately 2\.[0-9]* cm a month' out)" = 4
+test "$(grep -c 'reach.* 40 cm about' out)" = 4
+
+# The picture is well-formed XML, and its bars add up to the fish in the file.
+expect_exit 0 "$PROGRAM" "$example" --mesh 13 -o pond.svg
+python3 - "$example" <<'END'
+import csv, sys, xml.etree.ElementTree as xml
+tips = [title.text.split() for title in xml.parse("pond.svg").findall(".//{*}title")]
+drawn = sum(int(tip[-2]) for tip in tips if tip[-1] == "measured")
+assert drawn == sum(int(row["count"]) for row in csv.DictReader(open(sys.argv[1]))), drawn
+END
 
 expect_exit 2 "$PROGRAM" missing
 expect_text err 'no such file or folder'

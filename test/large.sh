@@ -1,0 +1,26 @@
+#!/bin/sh
+# Runs the built program, $PROGRAM, on far more data than a farm would have.
+set -eu
+
+# A million fish, one to a line, in 24 samples of three stockings.
+awk 'BEGIN {
+  srand(1)
+  print "date,length"
+  for (i = 0; i < 1000000; i++) {
+    month = i % 24
+    noise = sqrt(-2 * log(1 - 0.999999 * rand())) * cos(6.283185 * rand())
+    size = 12 + 10 * int(3 * rand()) + month + 1.8 * noise
+    printf "%d-%02d-15,%.2f\n", 2026 + int(month / 12), 1 + month % 12, size
+  }
+}' > million.csv
+"$PROGRAM" million.csv > million.svg
+grep -q '1,000,000 fish measured in 24 samples' million.svg
+test "$(grep -c "class='growth' points" million.svg)" = 3
+
+# The most fish that a sample can have, spread evenly up to the greatest length.
+awk 'BEGIN {
+  print "date,length,count"
+  for (i = 1; i <= 100000; i++) print "2026-01-15," i ",10000"
+}' > limits.csv
+"$PROGRAM" limits.csv --mesh 13 > limits.svg
+grep -q '1,000,000,000 fish measured in 1 sample' limits.svg
