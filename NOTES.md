@@ -5,6 +5,8 @@
   from "small fish slipped through", so the farmer states it, and without that nothing is corrected.
 - The spec doesn't put a number on the penalty, on "substantial" shrinking or on market length.
   Each has a default and an option, and the output states the values that were used.
+- The spec doesn't say how to forecast. The program extends recent growth in a straight line, and
+  knows nothing of seasons, so an autumn forecast for an unheated pond will be early.
 
 ## Rules that must always hold
 1. Each bar shows exactly the fish that I measured at that length. None is lost or counted twice.
@@ -14,3 +16,23 @@
 5. Each group in a sample belongs to exactly one line of growth.
 6. I'm never promised a market date for a group that isn't growing, or one that comes before the
    group was last measured.
+
+## Other rules
+- Lengths are rounded to hundredths, and run from 0.01 to 100,000. A sample has at most a billion fish.
+- A bar is centered on a multiple of its width, and includes its lower edge. One that's too thin for
+  its number has the number only in its tip.
+- Groups are added one at a time, and the first that doesn't beat the penalty ends the search.
+- A group's standard deviation is 3% to 25% of its mean, but at least 0.6 of the step that the fish
+  seem to have been measured in.
+- Up to 2% of a sample can be strays that belong to no group. They're still in the bars.
+- With a mesh, the net is taken to hold 2% of even the smallest fish, so a group is never scaled up
+  more than 50 times.
+- A group can miss two samples in a row, or go unseen for 366 days, and still be linked.
+- A link may exceed the limit on growth by half of the group's standard deviation, for chance.
+- Links into one sample keep the groups' expected order. A wide curve that looks like two known
+  groups fitted as one is linked to neither, and gets its own letter. So do the halves of a split.
+- A month is 30 days. Growth is the slope over the last 100 days, or the last two sightings.
+- There's no forecast for a group that was seen once, is no longer followed, or is more than 730 days
+  from market length.
+- The date axis is stretched between close samples and squeezed between distant ones, and then says so.
+- `--out` may not be the input file.
