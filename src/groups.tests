@@ -51,3 +51,9 @@ test "a group that's cut by the mesh gets its true length and number back" {
   expect (small.caught + small.escaped - 4000.0).abs() < 400.0
   expect (large.mean - 27).abs() < 0.25 and large.escaped < 10.0
 }
+
+test "with a mesh, a great many fish of one length are still one group" {
+  rows = [12, 20, 31].map(length => "{day(0)},{length},{10_000_000}\n{day(0)},{length}.1,300\n")
+  sample = samples.read("date,length,count\n{rows.join("")}")[0]
+  expect survey(sample, mesh.leaky(each(5, 15, 25), none), none).groups.size == 3
+}

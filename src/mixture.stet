@@ -32,7 +32,7 @@ const max_splits = 8
 const trial_rounds = 25
 const final_rounds = 500
 const settled_gain = 0.0005
-const finest_step = 0.0005  // This is a part of a curve's spread.
+const finest_step = 0.01  // This is a part of the standard error of a curve's mean.
 
 // `held` is the part of the fish of this length that the net holds.
 data Point { length: F64, count: F64, held: F64 }
@@ -220,18 +220,23 @@ fn Fitter.refit(self, current: Curve, share: F64, fish: Moments) -> Curve {
   variance = max(fish.squares / fish.count - mean * mean, 0.0)  // Rounding can take it below 0.
   match @mesh {
     :tight => @curve(share, mean, variance.sqrt())
-    :leaky(_, _) => @climb(Curve { ..current, share }, mean, variance)
+    :leaky(_, _) => @climb(Curve { ..current, share }, fish.count, mean, variance)
   }
 }
 
 // Searches from `start` for the curve that's likeliest to leave a catch with this mean and variance
-// in a leaky net. It takes any step that helps, and halves its steps when none does.
-fn Fitter.climb(self, start: Curve, caught_mean: F64, caught_variance: F64) -> Curve {
+// in a leaky net. It takes any step that helps, and halves its steps when none does. Any gain
+// that this left behind would be credited to the next extra group.
+fn Fitter.climb(self, start: Curve, caught: F64, caught_mean: F64, caught_variance: F64) -> Curve {
   var best = start, step = start.spread / 4.0
   var best_likelihood = @catch_likelihood(best, caught_mean, caught_variance)
-  while step > start.spread * finest_step {
+  while step > finest_step * start.spread / max(caught, 1.0).sqrt() {
     before = best_likelihood
-    for (longer, wider) in [(step, 0.0), (-step, 0.0), (0.0, step), (0.0, -step)] {
+
+    // The last two steps scale the whole curve, so that it can slide along a limit on its spread.
+    scaled = step * best.spread / best.mean
+    steps = [(step, 0.0), (-step, 0.0), (0.0, step), (0.0, -step), (step, scaled), (-step, -scaled)]
+    for (longer, wider) in steps {
       if best.mean + longer <= 0.0 { continue }
       candidate = @curve(best.share, best.mean + longer, best.spread + wider)
       likelihood = @catch_likelihood(candidate, caught_mean, caught_variance)
