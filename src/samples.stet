@@ -1,4 +1,6 @@
 // The farmer's measurements, and how they're read from CSV.
+part sample_counts
+
 import csv
 import time
 
@@ -31,32 +33,97 @@ pub data NoFish {}
 // Reads CSV that has the columns date, length and optionally count. The rows that share a date are
 // one sample, wherever they are in the file. Returns the samples, earliest first.
 pub fn read(text: Str) -> List<Sample> {
+  // The samples have every fish in the file, at its date and length, and no others.
+  claim if succeeds {
+    every fish: Fish { count_in_samples(result, fish) == count_in_file(text, fish) }
+  }
+
+  // No date has two samples.
+  claim if succeeds {
+    every i in 1..result.size { result[i - 1].date < result[i].date }
+  }
+
   if text.is_blank() { fail NoFish {} }
   var reader = csv.named_reader(text, ',')
+  spec rows = csv.table_of(csv.without_bom(text, true), ',')
+  proof csv.table_splits_at_first_record(reader.names, csv.without_bom(text, true), ',')
   reader.rename_columns(name => name.trim().lower_ascii())
   if not (reader.names.has("date") and reader.names.has("length")) {
     fail BadLine { line: 1, mistake: :no_columns }
   }
 
   var nets = Map<time.Date, Net>()
+  spec names = bytes_of(reader.names)
+  prove rows.size > 0 and rows[1..] == csv.table_of(reader.remaining(), ',')
+  prove names == column_names(rows[0])
   while reader.next() {
+    invariant reader.separator_byte() == ',' and not reader.is_exact()
+    invariant bytes_of(reader.names) == names
+    invariant every fish: Fish {
+      count_in_nets(nets, fish) + count_in_rows(names, csv.table_of(reader.remaining(), ','), fish)
+        == count_in_file(text, fish)
+    }
+
     // A spreadsheet writes an empty row as a line of commas.
-    if reader.row.all(cell => cell.is_blank()) { continue }
+    if reader.row.all(cell => cell.is_blank()) {
+      proof blank_row_has_no_fish(names, reader.row)
+      continue
+    }
+
     add_row(edit nets, reader) catch mistake { fail BadLine { line: reader.line, mistake } }
   }
 
   if nets.is_empty() { fail NoFish {} }
-  nets.map((date, net) => Sample { date, tallies: net.tallies() }).sorted_by(sample => sample.date)
+  samples_of(nets)
+}
+
+fn samples_of(nets: Map<time.Date, Net>) -> List<Sample> {
+  claim every fish: Fish { count_in_samples(result, fish) == count_in_nets(nets, fish) }
+  claim every i in 1..result.size { result[i - 1].date < result[i].date }
+
+  var netfuls = List<Sample>()
+  for date, net in nets {
+    invariant every fish: Fish {
+      count_in_samples(netfuls, fish)
+        == if _rest.has(fish.date) { 0 } else { count_in_nets(nets, fish) }
+    }
+
+    invariant every sample in netfuls { not _rest.has(sample.date) }
+    invariant every j in 0..netfuls.size {
+      every i in 0..j { netfuls[i].date != netfuls[j].date }
+    }
+
+    netfuls.push(Sample { date, tallies: net.tallies() })
+  }
+
+  netfuls.sorted_by(sample => sample.date)
 }
 
 // A sample while it's being read.
 type Net { counts: Map<Length, Int> = Map(), total: Int = 0 }
 
 fn Net.tallies(self) -> List<Tally> {
+  claim every length: Length {
+    count_in_tallies(result, length) == (@counts.get(length) else 0)
+  }
+
+  claim every i in 1..result.size { result[i - 1].length < result[i].length }
+
   @counts.map((length, count) => Tally { length, count }).sorted_by(tally => tally.length)
 }
 
 fn add_row(edit nets: Map<time.Date, Net>, reader: csv.Reader) {
+  claim if succeeds {
+    every fish: Fish {
+      count_in_nets(nets, fish)
+        == count_in_nets(old nets, fish)
+          + count_in_row(bytes_of(reader.names), bytes_of(reader.row), fish)
+    }
+  }
+
+  proof cell_is_found(reader, "date")
+  proof cell_is_found(reader, "length")
+  proof cell_is_found(reader, "count")
   date = time.Date.parse(required_cell(reader, "date")) else fail Mistake.bad_date
   length = parse_length(required_cell(reader, "length")) else fail Mistake.bad_length
   count = (reader.get("count") else "1").trim().to_int() else fail Mistake.bad_count
@@ -74,6 +141,6 @@ fn required_cell(reader: csv.Reader, column: Str) -> Text {
 }
 
 // Rounds to hundredths, since a length that a spreadsheet has converted may have many more digits.
-fn parse_length(text: Str) -> Length? {
+fn parse_length(text: [u8]) -> Length? {
   Length.of(try Distance.from_float(try text.to_float(), :half_up))
 }

@@ -43,3 +43,58 @@ test "damaged input is read or refused, without a panic" (position: u16, new_byt
   if new_byte is some(byte) { input[index] = byte } else { input.truncate(index) }
   _ = read(input.utf8_lossy()) catch _ { [] }
 }
+
+type Thousandths = Int where 5 <= it <= 100_000_004
+
+fn written(thousandths: Int) -> Text { "{thousandths / 1000}.{(thousandths % 1000).zero_pad(3)}" }
+
+// The claim on `read` takes `parse_length`'s word for what a cell says.
+test "a length is rounded to the nearest hundredth, and a tie goes up" (length: Thousandths) {
+  for thousandths in [length, (length - 5) / 10 * 10 + 5] {
+    expect parse_length(written(thousandths))?.units == (thousandths + 5) / 10
+  }
+}
+
+// There are few dates and lengths, so that rows often share one.
+type Month = Int where 1 <= it <= 3
+type NearTwenty = Int where 19_980 <= it <= 20_020
+type Count = Int where 0 <= it <= 1000
+data Row { month: Month, thousandths: NearTwenty, count: Count, follows_gap: Bool }
+
+// The claim on `read` would also hold if every file were refused.
+test "a valid file is accepted, whatever the order of its rows and columns" (rows: List<Row>) {
+  var expected = List<Text>()
+  for month in 1..=3 {
+    var line = "2026-0{month}-01"
+    for hundredths in 1998..=2002 {
+      count = rows
+        .filter(row => row.month == month and -5 <= row.thousandths - 10 * hundredths < 5)
+        .sum(row => row.count)
+      if count > 0 {
+        line.add(" {count}x{hundredths / 100}.{(hundredths % 100).zero_pad(2)}")
+      }
+    }
+
+    if line.contains("x") { expected.push(line) }
+  }
+
+  for order in [[0, 1, 2, 3], [3, 2, 1, 0], [2, 0, 3, 1]] {
+    var text = order.map(i => ["Date", " length", "COUNT ", "note"][i]).join(",")
+    for row in rows {
+      if row.follows_gap { text.add("\r\n\r\n, ,,") }
+      cells: List<Text> = [
+        "2026-0{row.month}-01 ",
+        " {written(row.thousandths)}",
+        "\"{row.count}\"",
+        "\"thin,\npale\"",
+      ]
+      text.add("\n{order.map(i => cells[i]).join(",")}")
+    }
+
+    if expected.is_empty() {
+      expect read(text) fails NoFish {}
+    } else {
+      expect summary(text) == expected
+    }
+  }
+}
