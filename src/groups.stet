@@ -49,6 +49,7 @@ pub fn Choice.best(self) -> Mixture {
 pub fn Choice.gains(self) -> List<Score> {
   claim result.size == @accepted.size - 1
   claim every gain in result { gain > @penalty }
+  claim every i, gain in result { @accepted[i].score + gain == @accepted[i + 1].score }
 
   List.filled_by(@accepted.size - 1, i => @accepted[i + 1].score - @accepted[i].score)
 }
@@ -56,6 +57,7 @@ pub fn Choice.gains(self) -> List<Score> {
 // How much one more group would have improved it.
 pub fn Choice.refused_gain(self) -> Score {
   claim result <= @penalty
+  claim @accepted[@accepted.size - 1].score + result == @refused.score
 
   @refused.score - @best().score
 }
@@ -71,7 +73,7 @@ pub fn survey(sample: Sample, net: Mesh, penalty: Penalty?) -> Survey {
   // Allowing for the mesh leaves the measurements as they were.
   claim result.sample == sample
   claim result.groups.size == result.choice.accepted.size
-  claim if penalty is some(stated) { result.choice.penalty == stated }
+  claim result.choice.penalty == (penalty else default_penalty(sample.fish_count()))
 
   fish_count = sample.fish_count()
   choice = choose(Fitter.new(sample, net), penalty else default_penalty(fish_count))

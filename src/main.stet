@@ -12,7 +12,7 @@ import ./linking { Limits }
 import ./mesh
 import ./report
 import ./samples { Length, Sample }
-import ./study { Settings }
+import ./study { Settings, Study }
 import ./tracks { Percent }
 import ./units { Unit }
 
@@ -59,7 +59,24 @@ fn read_samples(file: cli.File?) -> List<Sample> {
   }
 }
 
+// The findings have all the samples that were read, and follow the user's options.
+spec fn is_as_asked(findings: Study, options: Options) -> Bool {
+  (last samples.read returned netfuls and findings.has_samples(netfuls))
+    and findings.uses_penalty(options.penalty)
+    and findings.settings.penalty == options.penalty
+    and findings.settings.market == (options.market else options.unit.market)
+    and findings.settings.limits.max_shrink == options.max_shrink
+    and every track in findings.pond.tracks { track.max_shrink == options.max_shrink }
+}
+
 fn run(options: Options) {
+  claim before samples.read(text) {
+    last io.Reader.read_all returned input and text.bytes == input
+  }
+
+  claim before chart.draw(findings, _) { is_as_asked(findings, options) }
+  claim before report.text(findings) { is_as_asked(findings, options) }
+
   if options.file is some(file) and options.out is some(out) {
     is_same = io.is_same_file(file.path(), out.path()) catch e { fail Failure.read_failed("{e}") }
     if is_same { fail Failure.out_is_input }

@@ -40,6 +40,16 @@ test "the penalty is stated, and can be changed" with scenarios {
   })
 }
 
+test "each sample has its own default penalty, and a stated one applies to all" with scenarios {
+  input = "date,length,count\n2026-05-01,22,200\n2026-06-01,24,1\n2026-04-01,20,50\n"
+  (options, expected) = each(("", "11.74 15.89 8.99"), ("--penalty 0", "0.00 0.00 0.00"))
+  with_tool(() => {
+    output = run_command("--text {options}", input: input).stdout
+    stated = output.lines().filter_map(line => (try line.strip_prefix("    penalty ")).cut(';').0)
+    expect stated.join(" ") == expected
+  })
+}
+
 test "escaped fish are only estimated when the mesh is given" with scenarios {
   with_tool(() => {
     expect not run_command("--text one.csv").stdout.contains("escaped")

@@ -12,9 +12,24 @@ pub data Settings { unit: Unit, net: Mesh, penalty: Penalty?, limits: Limits, ma
 
 pub data Study { settings: Settings, surveys: List<Survey>, pond: Pond }
 
+// Every sample is there once, in order, and as it was measured.
+pub spec fn Study.has_samples(self, netfuls: [Sample]) -> Bool {
+  @surveys.size == netfuls.size and every i, sample in netfuls { @surveys[i].sample == sample }
+}
+
+// Every sample has as many groups as this penalty allowed it. Choice has the rule itself.
+pub spec fn Study.uses_penalty(self, penalty: Penalty?) -> Bool {
+  every survey in @surveys {
+    survey.groups.size == survey.choice.accepted.size
+      and survey.choice.penalty == (penalty else groups.default_penalty(survey.sample.fish_count()))
+  }
+}
+
 pub fn analyze(netfuls: [Sample], settings: Settings) -> Study {
   claim result.settings == settings
   claim every track in result.pond.tracks { track.max_shrink == settings.limits.max_shrink }
+  claim result.has_samples(netfuls)
+  claim result.uses_penalty(settings.penalty)
 
   surveys = netfuls.map(sample => groups.survey(sample, settings.net, settings.penalty))
   Study { settings, surveys, pond: linking.link(surveys, settings.limits) }
