@@ -29,12 +29,32 @@ pub type Pond {
 }
   claim every track in @tracks { track.max_shrink == @limits.max_shrink }
 
+// The tracks have each of the surveys' groups once, on its sample's day, and have nothing else.
+pub spec fn has_each_group_once(lines: [Track], surveys: [Survey]) -> Bool {
+  every seen: Sighting { times_tracked(lines, seen) == times_found(surveys, seen) }
+}
+
+spec fn times_tracked(lines: [Track], seen: Sighting) -> Int {
+  lines.sum(track => track.sightings.count_of(seen))
+}
+
+spec fn times_found(surveys: [Survey], seen: Sighting) -> Int {
+  surveys.sum(survey => times_found_on(time.epoch_day(survey.sample.date), survey.groups, seen))
+}
+
+spec fn times_found_on(day: Int, found: [Group], seen: Sighting) -> Int {
+  if seen.day == day { found.count_of(seen.group) } else { 0 }
+}
+
 // The surveys have to be in order of date.
 pub fn link(surveys: [Survey], limits: Limits) -> Pond {
   claim result.limits == limits
+  claim has_each_group_once(result.tracks, surveys)
 
   var pond = Pond { limits }
-  for survey in surveys {
+  for at, survey in surveys {
+    invariant has_each_group_once(pond.tracks, surveys[..at])
+
     pond.add_sample(survey.sample.date.day_number(), survey.groups)
   }
 
@@ -57,11 +77,21 @@ pub fn Pond.samples_missed(self, track: Track) -> Int {
 // The groups have to be shortest first.
 fn Pond.add_sample(edit self, day: time.DayNumber, found: [Group]) {
   claim @limits == old @limits
+  claim every seen: Sighting {
+    times_tracked(@tracks, seen)
+      == times_tracked(old @tracks, seen) + times_found_on(day, found, seen)
+  }
 
   sightings = found.map(group => Sighting { day, group })
+  proof sightings_match_groups(sightings, day, found)
   leads = @leads(day)
   partners = align(@link_scores(leads, sightings), leads.size)
   for i, sighting in reverse sightings {
+    invariant every seen: Sighting {
+      times_tracked(@tracks, seen)
+        == times_tracked(old @tracks, seen) + sightings[i..].count_of(seen)
+    }
+
     if partners[i] is some(lead) {
       // allow(slow-guard): this check keeps any slip in the matching from shrinking a group.
       @tracks[leads[lead].track].add(sighting)
@@ -71,6 +101,16 @@ fn Pond.add_sample(edit self, day: time.DayNumber, found: [Group]) {
   }
 
   @days.push(day)
+}
+
+proof fn sightings_match_groups(sightings: [Sighting], day: time.DayNumber, found: [Group]) {
+  require sightings.size == found.size
+  require every i, group in found { identical(sightings[i], Sighting { day, group }) }
+  claim every seen: Sighting { sightings.count_of(seen) == times_found_on(day, found, seen) }
+
+  if found.size > 0 {
+    sightings_match_groups(sightings[..found.size - 1], day, found[..found.size - 1])
+  }
 }
 
 // A track that's still being followed, and how it should look by now.

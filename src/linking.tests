@@ -82,6 +82,84 @@ test "every group is in exactly one track" (months: List<(Gap, List<Mean>)>, lim
   expect kept.sorted() == given
 }
 
+// `link` only looks at a survey's date and groups, so the rest comes from a sample of one fish.
+fn survey_of(days: Int, found: [Group]) -> Survey {
+  sample = samples.Sample { date: day(days), tallies: [samples.Tally { length: 20, count: 1 }] }
+  Survey { ..groups.survey(sample, :tight, none), groups: found }
+}
+
+type Spread = Int where 0 <= it <= 6
+type Netfuls = List<(Gap, List<(Mean, Spread)>)> where it.size <= 12
+
+fn surveys_of(netfuls: Netfuls) -> List<Survey> {
+  var surveys = List<Survey>(), days = 0
+  for (gap, shapes) in netfuls {
+    days += gap
+    surveys.push(survey_of(days, shapes.sorted().map(((mean, spread)) => {
+      Group { ..sighting(days, Distance(mean)).group, spread: Distance(spread) }
+    })))
+  }
+
+  surveys
+}
+
+test "`link` puts every group in exactly one track, within the limits" (
+  netfuls: Netfuls,
+  limits: Limits,
+) {
+  surveys = surveys_of(netfuls)
+  pond = link(surveys, limits)
+  given = surveys.flat_map(survey => {
+    survey.groups.map(group => Sighting { day: survey.sample.date.day_number(), group })
+  })
+
+  kept = pond.tracks.flat_map(track => track.sightings)
+  expect kept.sorted_by(seen => (seen.day, seen.group.mean, seen.group.spread)) == given
+
+  for track in pond.tracks {
+    for i in 1..track.sightings.size {
+      (before, after) = (track.sightings[i - 1], track.sightings[i])
+      days = after.day - before.day
+      expect days <= 366
+      expect surveys.count(survey => before.date() < survey.sample.date < after.date()) <= 2
+
+      chance = F64(max(before.group.spread, after.group.spread)) / 2.0
+      allowed = F64(limits.max_growth) * F64(days) / 30.0 + chance
+      expect F64(after.group.mean - before.group.mean) <= allowed + 1e-9
+    }
+  }
+}
+
+// Tries every way to pair the rows, in order, with the columns from `first` on.
+fn best_total(scores: [List<F64?>], first: Int) -> F64 {
+  row = scores.first() else return 0.0
+  var best = best_total(scores[1..], first)
+  for column in first..row.size {
+    if row[column] is some(score) {
+      best = max(best, score + best_total(scores[1..], column + 1))
+    }
+  }
+
+  best
+}
+
+// Eighths add up exactly, and often tie.
+type Eighths = Int where 0 <= it <= 8
+type ScoreRows = List<[Eighths?; 4]> where it.size <= 6
+
+test "the pairing has the best total of any that doesn't cross" (rows: ScoreRows) {
+  scores = rows.map(row => row.map(cell => cell.map(eighths => F64(eighths) / 8.0)))
+  var total = 0.0, previous = -1
+  for row, partner in align(scores, 4) {
+    column = partner else continue
+    expect column > previous
+    previous = column
+    total += scores[row][column] else panic("that link isn't allowed")
+  }
+
+  expect total == best_total(scores, 0)
+}
+
 test "three stockings are followed through a year of real-sized samples" {
   var right = 0
   for seed in 0..20 {

@@ -59,9 +59,11 @@ fn read_samples(file: cli.File?) -> List<Sample> {
   }
 }
 
-// The findings have all the samples that were read, and follow the user's options.
+// The findings have all the samples that were read and all their groups, and follow the user's
+// options.
 spec fn is_as_asked(findings: Study, options: Options) -> Bool {
   (last samples.read returned netfuls and findings.has_samples(netfuls))
+    and linking.has_each_group_once(findings.pond.tracks, findings.surveys)
     and findings.uses_penalty(options.penalty)
     and findings.settings.penalty == options.penalty
     and findings.settings.market == (options.market else options.unit.market)

@@ -30,6 +30,7 @@ pub fn analyze(netfuls: [Sample], settings: Settings) -> Study {
   claim every track in result.pond.tracks { track.max_shrink == settings.limits.max_shrink }
   claim result.has_samples(netfuls)
   claim result.uses_penalty(settings.penalty)
+  claim linking.has_each_group_once(result.pond.tracks, result.surveys)
 
   surveys = netfuls.map(sample => groups.survey(sample, settings.net, settings.penalty))
   Study { settings, surveys, pond: linking.link(surveys, settings.limits) }
