@@ -20,6 +20,14 @@ pub fn Outlook.day(self) -> DayNumber? {
   if self is :reached(day) | :due(day) { day } else { none }
 }
 
+// Whether a group that grows by `rate` every 30 days after `seen` is at market length on `day`.
+spec fn is_there_by(day: Int, seen: Sighting, rate: Distance, market: Length) -> Bool {
+  seen.group.mean * 30 + rate * (day - seen.day) >= market * 30
+}
+
+// A forecast looks 730 days ahead, but not past 31 December 9999.
+spec fn last_forecast_day(seen: Sighting) -> Int { min(seen.day + 730, 2_932_896) }
+
 // `is_followed` says whether the group has been seen lately.
 pub fn outlook(track: Track, is_followed: Bool, market: Length) -> Outlook {
   claim (result is :already_there | :reached(_))
@@ -27,6 +35,32 @@ pub fn outlook(track: Track, is_followed: Bool, market: Length) -> Outlook {
   claim if result is :reached(day) { track.sightings[0].day < day <= track.latest().day }
   claim if result is :due(day) {
     is_followed and day > track.latest().day and track.monthly_growth() is some(rate) and rate > 0
+  }
+
+  // A group below market length gets a date, or else the true reason why it has none.
+  claim if result is not :already_there | :reached(_) {
+    match track.monthly_growth() {
+      _ if not is_followed => result is :lost
+      none => result is :seen_once
+      some(rate) if rate <= 0 => result is :not_growing
+      some(rate) if is_there_by(last_forecast_day(track.latest()), track.latest(), rate, market) =>
+        result is :due(_)
+      some(_) => result is :too_slow
+    }
+  }
+
+  // The date is the first day on which its line of growth is at market length.
+  claim if result is :due(day) and track.monthly_growth() is some(rate) {
+    every other: DayNumber {
+      is_there_by(other, track.latest(), rate, market) == (other >= day)
+    }
+  }
+
+  // No sighting before the day that it reached market length shows it there already, and the next
+  // one does.
+  claim if result is :reached(day) {
+    track.sightings.find_where(seen => seen.day >= day)
+      == track.sightings.find_where(seen => seen.group.mean >= market)
   }
 
   if track.sightings.find_where(seen => seen.group.mean >= market) is some(first) {

@@ -29,3 +29,26 @@ test "a date past the end of the calendar isn't given" {
   track.add(sighting(days, 32))
   expect outlook(track, true, 40) == :too_slow
 }
+
+test "a date may be 730 days off, but no more" {
+  expect outlook_at_40([32.4, 32.7]) == :due(day(30 + 730).day_number())
+  expect outlook_at_40([32.39, 32.69]) == :too_slow
+}
+
+type ShortOfMarket = Length where it < 100_000
+type Gap = Int where 1 <= it <= 366
+type Caught = Int where 0 <= it <= samples.max_fish
+
+// The claims take `monthly_growth`'s word for whether a group is growing, and this doesn't.
+test "a group whose mean never rose is never promised a date" (
+  start: ShortOfMarket,
+  steps: List<(Gap, u8, Caught)>,
+) {
+  var track = Track.new(sighting(0, start), 100), days = 0, mean: Distance = start
+  for (gap, fall, caught) in steps.first_items(30) {
+    days += gap
+    mean = max(mean - Distance.units(Int(fall) / 2), 0.01)
+    track.add(sighting(days, mean, F64(caught)))
+    expect outlook(track, true, start + 0.01) == :not_growing
+  }
+}

@@ -46,23 +46,47 @@ spec fn times_found_on(day: Int, found: [Group], seen: Sighting) -> Int {
   if seen.day == day { found.count_of(seen.group) } else { 0 }
 }
 
-// The surveys have to be in order of date.
+// The group is in one of the last three samples, at most 366 days before the last of them.
+pub spec fn was_seen_lately(track: Track, surveys: [Survey]) -> Bool {
+  every i, survey in surveys {
+    days_later = time.epoch_day(survey.sample.date) - track.latest().day
+    days_later <= if i >= surveys.size - 2 { 366 } else { 0 }
+  }
+}
+
 pub fn link(surveys: [Survey], limits: Limits) -> Pond {
+  proved require every i in 1..surveys.size { surveys[i - 1].sample.date < surveys[i].sample.date }
   claim result.limits == limits
   claim has_each_group_once(result.tracks, surveys)
+  claim every track in result.tracks {
+    result.is_following(track) == was_seen_lately(track, surveys)
+  }
 
   var pond = Pond { limits }
   for at, survey in surveys {
     invariant has_each_group_once(pond.tracks, surveys[..at])
+    invariant pond.days.size == at and (at > 0 or pond.tracks.is_empty())
+    invariant every i, day in pond.days { day == time.epoch_day(surveys[i].sample.date) }
 
     pond.add_sample(survey.sample.date.day_number(), survey.groups)
   }
 
+  prove every i in 1..surveys.size { pond.days[i - 1] < pond.days[i] } by {
+    time.epoch_day_is_monotonic(surveys[i - 1].sample.date, surveys[i].sample.date)
+  }
+
+  prove pond.days.is_sorted()
   pond
 }
 
 // Whether a later sample could still continue this track.
 pub fn Pond.is_following(self, track: Track) -> Bool {
+  claim if @days.is_sorted() {
+    result == every i, day in @days {
+      day - track.latest().day <= if i >= @days.size - max_missed { max_unseen_days } else { 0 }
+    }
+  }
+
   @is_following_on(track, @days.last() else panic("a track begins with a sample"))
 }
 

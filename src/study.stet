@@ -26,16 +26,23 @@ pub spec fn Study.uses_penalty(self, penalty: Penalty?) -> Bool {
 }
 
 pub fn analyze(netfuls: [Sample], settings: Settings) -> Study {
+  proved require every i in 1..netfuls.size { netfuls[i - 1].date < netfuls[i].date }
   claim result.settings == settings
   claim every track in result.pond.tracks { track.max_shrink == settings.limits.max_shrink }
   claim result.has_samples(netfuls)
   claim result.uses_penalty(settings.penalty)
   claim linking.has_each_group_once(result.pond.tracks, result.surveys)
+  claim every track in result.pond.tracks {
+    result.pond.is_following(track) == linking.was_seen_lately(track, result.surveys)
+  }
 
   surveys = netfuls.map(sample => groups.survey(sample, settings.net, settings.penalty))
   Study { settings, surveys, pond: linking.link(surveys, settings.limits) }
 }
 
 pub fn Study.outlook(self, track: Track) -> Outlook {
+  // This carries the claims on `forecast.outlook` over to what the report and the picture ask for.
+  claim result == forecast.outlook(track, @pond.is_following(track), @settings.market)
+
   forecast.outlook(track, @pond.is_following(track), @settings.market)
 }

@@ -35,7 +35,12 @@ pub fn Track.new(first: Sighting, max_shrink: Percent) -> Track {
   Track { max_shrink, sightings: [first] }
 }
 
-pub fn Track.latest(self) -> Sighting { @sightings[@sightings.size - 1] }
+pub fn Track.latest(self) -> Sighting {
+  claim any seen in @sightings { identical(seen, result) }
+  claim every seen in @sightings { seen.day <= result.day }
+
+  @sightings[@sightings.size - 1]
+}
 
 pub fn Track.may_add(self, next: Sighting) -> Bool {
   @sightings.all(earlier => {

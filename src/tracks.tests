@@ -32,3 +32,50 @@ test "a sighting of few fish barely moves the rate" {
   track.add(sighting(90, 29, caught: 1.0))
   expect track.monthly_growth() is some(growth) and 2 < growth < 2.05
 }
+
+test "a sighting counts for a hundred days, and no longer" {
+  (days, counts) = each((100, true), (101, false))
+  var track = monthly_track([10, 20])
+  track.add(sighting(days, 20))
+  expect (track.monthly_growth() != 0) == counts
+}
+
+// The weighted slope, from every pair of sightings and with no averages.
+fn slope_by_pairs(sightings: [Sighting]) -> F64 {
+  var rise = 0.0, run = 0.0
+  for a in sightings {
+    for b in sightings {
+      sureness = [a.group, b.group].map(
+        group => group.caught * group.caught / (group.caught + group.escaped)
+      )
+      days = F64(b.day - a.day)
+      rise += sureness[0] * sureness[1] * days * F64(b.group.mean - a.group.mean)
+      run += sureness[0] * sureness[1] * days * days
+    }
+  }
+
+  rise / run
+}
+
+type Gap = Int where 1 <= it <= 120
+type Caught = Int where 1 <= it <= samples.max_fish
+type EscapedPerFish = Int where 0 <= it <= 49
+data Visit { gap: Gap, mean: samples.Length, caught: Caught, escaped: EscapedPerFish }
+
+fn Visit.sighting(self, days: Int) -> Sighting {
+  var seen = sighting(days, @mean, F64(@caught))
+  seen.group.escaped = F64(@caught * @escaped)
+  seen
+}
+
+test "the rate is the slope of the recent sightings" (first: Visit, later: List<Visit>) {
+  var track = Track.new(first.sighting(0), 100), days = 0
+  for visit in later.first_items(30) {
+    days += visit.gap
+    previous = track.latest().day
+    track.add(visit.sighting(days))
+    recent = track.sightings.filter(seen => seen.day >= min(track.latest().day - 100, previous))
+    rate = track.monthly_growth() else panic("it has been seen twice")
+    expect (F64(rate) - 30.0 * slope_by_pairs(recent)).abs() < 0.0051
+  }
+}
