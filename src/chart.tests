@@ -62,6 +62,122 @@ test "the drawn bars are the measured counts, on one scale" (
   }
 }
 
+// Fish are placed by bar, so that at any width they often share one, or lie on its edges.
+type BarNumber = Int where 0 <= it <= 150
+type Place = lowest | highest | inside(u32)
+data Placed { month: Month, bar: BarNumber, place: Place, count: Count }
+type Placements = List<Placed> where 1 <= it.size <= 9
+
+// In hundredths. Fish that would be too short or too long get the nearest valid length.
+fn Placed.length(self, width: Length) -> Int {
+  lowest = @bar * width.units - width.units / 2
+  above = match @place {
+    :lowest => 0
+    :highest => width.units - 1
+    :inside(offset) => Int(offset) % width.units
+  }
+
+  (lowest + above).clamp(1, 10_000_000)
+}
+
+fn picture_of_placed(rows: [Placed], net: Mesh, width: Length) -> Text {
+  lines = rows.map(
+    row => "{day(30 * row.month)},{samples.Distance.units(row.length(width))},{row.count}\n"
+  )
+  picture_of(lines.join(""), net, width)
+}
+
+type Edge = Decimal(3)
+
+fn thousandths(text: Str) -> Int { (Edge.read(text) else panic("{text} isn't an edge")).units }
+
+// The lengths that a bar's tip says it covers, in thousandths.
+fn edges(bar: Str) -> (Int, Int) {
+  (thousandths(between(bar, "<title>", " ")), thousandths(between(bar, "under ", " ")))
+}
+
+fn middle_y(bar: Str) -> F64 { attribute(bar, "y") + attribute(bar, "height") / 2.0 }
+
+// Finds a length as a reader would, by the numbers on the axis.
+fn y_by_axis(picture: Str, length: F64) -> F64 {
+  ticks = lines_with(picture, "end").map(tick => {
+    (between(tick, "em'>", "<").to_float() else panic("a tick has a number"), attribute(tick, "y"))
+  })
+
+  ((low, low_y), (high, high_y)) = (ticks[0], ticks[ticks.size - 1])
+  low_y + (high_y - low_y) * (length - low) / (high - low)
+}
+
+// Finds where a sample's bars start, by the date above them.
+fn x_by_caption(picture: Str, month: Month) -> F64? {
+  date = report.long_date(day(30 * month).day_number())
+  words = try lines_with(picture, "strong").first_where(row => row.contains(">{date}<"))
+  attribute(words, "x") - 4.0
+}
+
+test "bars of any width show the fish in their range, at that place on the axes" (
+  rows: Placements,
+  width: Length,
+  net: Mesh,
+) {
+  picture = picture_of_placed(rows, net, width)
+  drawn = tipped(picture, "measured")
+  starts = [0, 1, 2].map(month => x_by_caption(picture, month))
+  fish_count = rows.sum(row => row.count)
+  key = lines_with(picture, "measured")[0]
+  scale = attribute(key, "width")
+    / (between(key, "em'>", " fish").to_float() else panic("the legend has a scale"))
+  thickness = y_by_axis(picture, 0.0) - y_by_axis(picture, F64(width))
+  numbers = lines_with(picture, "count")
+  expect numbers.size == drawn.size or (numbers.is_empty() and thickness < 7.51)
+
+  var seen = Set<(Int, Int)>(), total = 0
+  for i, bar in drawn {
+    month = starts.find(attribute(bar, "x")) else panic("a bar stands under its date")
+    (low, high) = edges(bar)
+    middle = high - 5 * width.units
+    expect middle % (10 * width.units) == 0 and low == max(middle - 5 * width.units, 0)
+
+    count = rows
+      .filter(row => row.month == month and low <= 10 * row.length(width) < high)
+      .sum(row => row.count)
+    expect count > 0 and between(bar, ": ", "<") == "{count} measured"
+    expect (attribute(bar, "width") - scale * F64(count)).abs() < 0.001
+    expect (middle_y(bar) - y_by_axis(picture, F64(middle) / 1000.0)).abs() < 0.02
+    expect (attribute(bar, "height") - 0.9 * thickness).abs() < 0.03
+    if numbers.get(i) is some(number) {
+      expect between(number, "em'>", "<") == "{count}"
+      expect attribute(number, "x") == attribute(bar, "x") - 6.0
+      expect (attribute(number, "y") - middle_y(bar)).abs() < 0.02
+    }
+
+    seen.add((month, middle))
+    total += count
+  }
+
+  expect seen.size == drawn.size and total == fish_count
+}
+
+test "at any width, a mesh correction starts where the measured bar of its lengths ends" (
+  placed: Placements,
+  width: Length,
+) {
+  rows = placed.map(row => Placed { ..row, month: 0 })
+  picture =
+    picture_of_placed(rows, mesh.leaky(samples.Distance.units(rows[0].length(width)), none), width)
+  measured = tipped(picture, "measured")
+  start = x_by_caption(picture, 0) else panic("there's a sample")
+  (zero_y, one_y) = (y_by_axis(picture, 0.0), y_by_axis(picture, 1.0))
+  for bar in tipped(picture, "escaped") {
+    beside = measured.filter(other => edges(other) == edges(bar))
+    expect (attribute(bar, "x") - start - beside.sum(other => attribute(other, "width"))).abs()
+      < 0.01
+
+    middle = F64(edges(bar).1) / 1000.0 - F64(width) / 2.0
+    expect (middle_y(bar) - zero_y - (one_y - zero_y) * middle).abs() < 0.02
+  }
+}
+
 test "a bar is at its length, with its number beside it" {
   picture = picture_of("2026-04-01,20,7\n2026-04-01,40,3\n")
   at_market = tipped(picture, "measured")[1]
