@@ -1,3 +1,4 @@
+import ./plain_fit { Search }
 import ./ponds { Stock, day, leaky_net, net, sample_of_rows, stock }
 
 // Counts the ponds, out of 40, in which the number of groups comes out right.
@@ -56,4 +57,26 @@ test "with a mesh, a great many fish of one length are still one group" {
   rows = [12, 20, 31].map(length => "{day(0)},{length},{10_000_000}\n{day(0)},{length}.1,300\n")
   sample = samples.read("date,length,count\n{rows.join("")}")[0]
   expect survey(sample, mesh.leaky(each(5, 15, 25), none), none).groups.size == 3
+}
+
+// How far each accepted fit's score is below the best that the independent search finds. That much
+// of the next group's gain isn't its own.
+fn shortfalls(sample: Sample, gear: Mesh = :tight) -> List<F64> {
+  search = Search.new(sample, gear)
+  survey(sample, gear, none).choice.accepted
+    .map(fit => search.best_score(fit.curves.size) - F64(fit.score))
+}
+
+// This goes both ways, so that a search which found nothing wouldn't pass.
+test "an independent search finds the same scores" {
+  stocks: List<Stock> = each(
+    [stock(150, 20.0, 2.5)],
+    [stock(120, 20.0, 2.0), stock(100, 28.0, 2.4)],
+    [stock(200, 20.0, 1.2), stock(150, 26.0, 1.5), stock(70, 33.0, 2.0)],
+  )
+  seed = u64(each(1, 2))
+  for gap in shortfalls(net(stocks, seed, step: 0.5)) { expect gap.abs() < 0.1 }
+  for gap in shortfalls(leaky_net(stocks, seed, 19.0, 3.0), mesh.leaky(19, 3)) {
+    expect gap.abs() < 0.1
+  }
 }
