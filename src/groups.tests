@@ -80,3 +80,9 @@ test "an independent search finds the same scores" {
     expect gap.abs() < 0.1
   }
 }
+
+test "a curve that's as wide as allowed is still put where it fits best" {
+  sample =
+    net(each([stock(100, 20.0, 6.0)], [stock(60, 14.0, 2.0), stock(60, 28.0, 3.0)]), 1, step: 0.5)
+  expect shortfalls(sample)[0].abs() < 0.1
+}

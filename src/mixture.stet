@@ -219,9 +219,21 @@ fn Fitter.refit(self, current: Curve, share: F64, fish: Moments) -> Curve {
   mean = fish.sum / fish.count
   variance = max(fish.squares / fish.count - mean * mean, 0.0)  // Rounding can take it below 0.
   match @mesh {
+    :tight if variance.sqrt() > mean * max_relative_spread => @widest_curve(share, mean, variance)
     :tight => @curve(share, mean, variance.sqrt())
     :leaky(_, _) => @climb(Curve { ..current, share }, fish.count, mean, variance)
   }
+}
+
+// The likeliest curve for fish that vary more than a curve may. Its mean is above theirs, since
+// that lets it be wider, unless the ruler has made it wider already.
+fn Fitter.widest_curve(self, share: F64, mean: F64, variance: F64) -> Curve {
+  ratio = max_relative_spread * max_relative_spread
+  longer = ((mean * mean + 4.0 * ratio * (variance + mean * mean)).sqrt() - mean) / (2.0 * ratio)
+  [mean, longer]
+      .map(middle => @curve(share, middle, middle * max_relative_spread))
+      .max_by(curve => @catch_likelihood(curve, mean, variance))
+    else panic("there are two")
 }
 
 // Searches from `start` for the curve that's likeliest to leave a catch with this mean and variance
