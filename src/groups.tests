@@ -86,3 +86,8 @@ test "a curve that's as wide as allowed is still put where it fits best" {
     net(each([stock(100, 20.0, 6.0)], [stock(60, 14.0, 2.0), stock(60, 28.0, 3.0)]), 1, step: 0.5)
   expect shortfalls(sample)[0].abs() < 0.1
 }
+
+test "a small stocking beside a large one isn't taken for strays" {
+  sample = net([stock(3000, 38.0, 3.5), stock(25, 16.0, 1.2)], u64(each(1..=5)), step: 0.5)
+  expect survey(sample, :tight, none).groups.map(group => F64(group.mean).round()) == [16.0, 38.0]
+}

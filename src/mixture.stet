@@ -34,6 +34,10 @@ const final_rounds = 500
 const settled_gain = 0.0005
 const finest_step = 0.01  // This is a part of the standard error of a curve's mean.
 
+// A curve that's put in a gap is tried with each of these shares. The larger one overlooks a group
+// that's small enough to pass for strays.
+const gap_shares = [0.04, 0.002]
+
 // `held` is the part of the fish of this length that the net holds.
 data Point { length: F64, count: F64, held: F64 }
 
@@ -107,7 +111,7 @@ pub fn Fitter.one_more_curve(self, fewer: Mixture) -> Mixture {
 
   largest_first = fewer.curves.sorted_by(curve => -curve.share)
   var starts = List.filled_by(min(largest_first.size, max_splits), i => @split(largest_first, i))
-  starts.push(@fill_gap(fewer))
+  for share in gap_shares { starts.push(@fill_gap(fewer, share)) }
   trials = starts.map(start => @improve(start, trial_rounds))
   best = trials.max_by(trial => trial.log_likelihood) else panic("there's always a start")
   @finish(best.curves)
@@ -133,10 +137,9 @@ fn Fitter.split(self, curves: [Curve], index: Int) -> List<Curve> {
 
 // Adds a small curve where it raises the likelihood most. This finds a small group beside a large
 // one, which splitting misses.
-fn Fitter.fill_gap(self, fewer: Mixture) -> List<Curve> {
+fn Fitter.fill_gap(self, fewer: Mixture, share: F64) -> List<Curve> {
   claim result.size == fewer.curves.size + 1
 
-  share = 0.04
   bells = fewer.curves.map(curve => Bell.new(curve, @mesh))
   densities = @points.map(point => {
     fewer.stray_share * @stray_density + bells.sum(bell => bell.density(point))
