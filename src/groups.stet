@@ -29,9 +29,17 @@ pub fn choose(fitter: Fitter, penalty: Penalty) -> Choice {
 
   var accepted: List<Mixture> = [fitter.one_curve()]
   loop {
-    best = accepted[accepted.size - 1]
-    candidate = fitter.one_more_curve(best)
-    if candidate.score - best.score <= penalty {
+    last = accepted.size - 1
+    candidate = fitter.one_more_curve(accepted[last])
+
+    // If the last fit stopped short, some of the gain isn't the extra group's. So before that group
+    // is accepted, see how well the candidate can do without it.
+    if candidate.score - accepted[last].score > penalty {
+      rival = fitter.one_fewer_curve(candidate)
+      if rival.score > accepted[last].score { accepted[last] = rival }
+    }
+
+    if candidate.score - accepted[last].score <= penalty {
       return Choice { penalty, accepted, refused: candidate }
     }
 

@@ -1,5 +1,5 @@
 import ./plain_fit { Search }
-import ./ponds { Stock, day, leaky_net, net, sample_of_rows, stock }
+import ./ponds { Stock, day, ideal_net, leaky_net, net, sample_of_rows, stock }
 
 // Counts the ponds, out of 40, in which the number of groups comes out right.
 fn times_right(stocks: [Stock], step: F64 = 0.1) -> Int {
@@ -90,4 +90,31 @@ test "a curve that's as wide as allowed is still put where it fits best" {
 test "a small stocking beside a large one isn't taken for strays" {
   sample = net([stock(3000, 38.0, 3.5), stock(25, 16.0, 1.2)], u64(each(1..=5)), step: 0.5)
   expect survey(sample, :tight, none).groups.map(group => F64(group.mean).round()) == [16.0, 38.0]
+}
+
+// Judges each extra group against the independent search's fit with one fewer.
+fn expect_groups_are_earned(seed: Int) {
+  (sample, gear) = ponds.any_pond(seed)
+  choice = survey(sample, gear, none).choice
+  search = Search.new(sample, gear)
+  for fit in choice.accepted[1..] {
+    // The two scores that the program compared were each rounded to a hundredth.
+    expect F64(fit.score) - search.best_score(fit.curves.size - 1) > F64(choice.penalty) - 0.01
+  }
+}
+
+test "an extra group also beats the independent search's fit by the penalty" {
+  set_time_limit(120s)
+  expect_groups_are_earned(each(0..100))
+}
+
+test "a fit that settled on the wrong peak doesn't buy an extra group" {
+  expect_groups_are_earned(each(177, 1257, 1262, 1311))
+}
+
+test "a slow climb in a huge sample doesn't buy an extra group" {
+  fish = each(100_000, 10_000_000, 100_000_000)
+  sample = ideal_net([stock(fish, 35.0, 5.0), stock(fish, 42.0, 4.5)])
+  expect survey(sample, :tight, none).groups.size == 2
+  for gap in shortfalls(sample) { expect gap < 1.0 }
 }

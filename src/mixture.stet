@@ -29,9 +29,11 @@ const pool_width = 0.005
 
 // Every starting point gets a short trial, and only the best one is run until it settles.
 const max_splits = 8
-const trial_rounds = 25
-const final_rounds = 500
+const max_joins = 3
+const trial_rounds = 6
+const final_rounds = 150
 const settled_gain = 0.0005
+const longest_leap = 0.5  // This is a distance between two of `Draft.position`'s lists.
 const finest_step = 0.01  // This is a part of the standard error of a curve's mean.
 
 // A curve that's put in a gap is tried with each of these shares. The larger one overlooks a group
@@ -112,8 +114,27 @@ pub fn Fitter.one_more_curve(self, fewer: Mixture) -> Mixture {
   largest_first = fewer.curves.sorted_by(curve => -curve.share)
   var starts = List.filled_by(min(largest_first.size, max_splits), i => @split(largest_first, i))
   for share in gap_shares { starts.push(@fill_gap(fewer, share)) }
+  @finish_best(starts)
+}
+
+// Returns the best mixture that it finds by joining two neighbors in `more`, or by leaving its
+// smallest curve's fish to the others and the strays.
+pub fn Fitter.one_fewer_curve(self, more: Mixture) -> Mixture {
+  require more.curves.size >= 2
+  claim result.curves.size == more.curves.size - 1
+
+  var starts = List.filled_by(more.curves.size - 1, i => @join(more.curves, i))
+  starts.push(copy more.curves.sorted_by(curve => curve.share)[1..])
+  likeliest_first =
+    starts.map(start => @improve(start, 0)).sorted_by(draft => -draft.log_likelihood())
+  @finish_best(likeliest_first.first_items(max_joins).map(draft => draft.curves))
+}
+
+fn Fitter.finish_best(self, starts: [List<Curve>]) -> Mixture {
+  claim any start in starts { result.curves.size == start.size }
+
   trials = starts.map(start => @improve(start, trial_rounds))
-  best = trials.max_by(trial => trial.log_likelihood) else panic("there's always a start")
+  best = trials.max_by(trial => trial.log_likelihood()) else panic("there's always a start")
   @finish(best.curves)
 }
 
@@ -133,6 +154,25 @@ fn Fitter.split(self, curves: [Curve], index: Int) -> List<Curve> {
   parts[index] = @curve(whole.share / 2.0, whole.mean - offset, 0.6 * whole.spread)
   parts.push(@curve(whole.share / 2.0, whole.mean + offset, 0.6 * whole.spread))
   parts
+}
+
+// Replaces a curve and the next with one that has the mean and spread of both together.
+fn Fitter.join(self, curves: [Curve], index: Int) -> List<Curve> {
+  claim result.size == curves.size - 1
+
+  (lower, upper) = (curves[index], curves[index + 1])
+  share = lower.share + upper.share
+  upper_part = if share > 0.0 { upper.share / share } else { 0.5 }
+  lower_part = 1.0 - upper_part
+  gap = upper.mean - lower.mean
+  variance = lower_part * lower.spread.powi(2)
+    + upper_part * upper.spread.powi(2)
+    + lower_part * upper_part * gap * gap
+
+  var fewer = copy curves
+  fewer[index] = @curve(share, lower.mean + upper_part * gap, variance.sqrt())
+  fewer.remove(index + 1)
+  fewer
 }
 
 // Adds a small curve where it raises the likelihood most. This finds a small group beside a large
@@ -275,29 +315,88 @@ fn Fitter.catch_likelihood(self, curve: Curve, caught_mean: F64, caught_variance
 }
 
 // A mixture that has only been judged on the pooled lengths.
-data Draft { curves: List<Curve>, stray_share: F64, log_likelihood: F64 }
+data Draft { curves: List<Curve>, stray_share: F64, attribution: Attribution }
 
-// Alternates between attributing fish to curves and refitting the curves to their fish.
+fn Fitter.draft(self, take curves: List<Curve>, strays: F64) -> Draft {
+  claim result.curves.size == old curves.size
+
+  stray_share = strays.clamp(min_stray_share, max_stray_share)
+  scale = (1.0 - stray_share) / curves.sum(curve => curve.share)
+  for edit curve in curves { curve.share *= scale }
+  attribution = @attribute(@points, curves, stray_share)
+  Draft { curves, stray_share, attribution }
+}
+
+fn Draft.log_likelihood(self) -> F64 { @attribution.log_likelihood }
+
+// Refits the curves to their fish, and then attributes the fish again.
+fn Fitter.step(self, from: Draft) -> Draft {
+  claim result.curves.size == from.curves.size
+
+  curves = List.filled_by(from.curves.size, i => {
+    fish = from.attribution.by_curve[i]
+    @refit(from.curves[i], fish.count / @fish_count, fish)
+  })
+
+  @draft(curves, from.attribution.strays / @fish_count)
+}
+
+// A draft as a list of roots and logs, so that its numbers stay positive wherever a leap lands.
+fn Draft.position(self) -> List<F64> {
+  var numbers: List<F64> = [@stray_share.sqrt()]
+  for curve in @curves {
+    numbers.extend([curve.share.sqrt(), curve.mean.ln(), curve.spread.ln()])
+  }
+
+  numbers
+}
+
+fn Fitter.draft_at(self, position: [F64], curve_count: Size) -> Draft {
+  claim result.curves.size == curve_count
+
+  curves = List.filled_by(curve_count, i => {
+    @curve(position[3 * i + 1].powi(2), position[3 * i + 2].exp(), position[3 * i + 3].exp())
+  })
+
+  @draft(curves, position[0].powi(2))
+}
+
+fn magnitude(numbers: [F64]) -> F64 { numbers.sum(number => number * number).sqrt() }
+
+// Where curves overlap, the steps are tiny long before the fit is at its best. So this takes two,
+// and leaps to where they're heading (the SQUAREM method). A leap that doesn't help is shortened.
+fn Fitter.leap(self, from: Draft) -> Draft {
+  claim result.curves.size == from.curves.size
+
+  first = @step(from)
+  second = @step(first)
+  (start, middle, end) = (from.position(), first.position(), second.position())
+  pace = List.filled_by(start.size, i => middle[i] - start[i])
+  bend = List.filled_by(start.size, i => end[i] - middle[i] - pace[i])
+
+  // `reach` is in steps, and a reach of 1 would land on the second.
+  var reach = min(magnitude(pace) / magnitude(bend), longest_leap / magnitude(pace))
+  while reach > 1.5 {
+    position = List.filled_by(start.size, i => start[i] + reach * (2.0 * pace[i] + reach * bend[i]))
+    landed = @step(@draft_at(position, from.curves.size))
+    if landed.log_likelihood() > second.log_likelihood() { return landed }
+    reach /= 2.0
+  }
+
+  second
+}
+
 fn Fitter.improve(self, start: [Curve], rounds: Int) -> Draft {
   claim result.curves.size == start.size
 
-  var stray_share = max_stray_share / 2.0
-  scale = (1.0 - stray_share) / start.sum(curve => curve.share)
-  var curves = start.map(curve => Curve { ..curve, share: curve.share * scale })
-  var attribution = @attribute(@points, curves, stray_share)
+  var draft = @draft(start, max_stray_share / 2.0)
   for _ in 0..rounds {
-    stray_share = (attribution.strays / @fish_count).clamp(min_stray_share, max_stray_share)
-    grouped = attribution.by_curve.sum(fish => fish.count)
-    for i, fish in attribution.by_curve {
-      curves[i] = @refit(curves[i], (1.0 - stray_share) * fish.count / grouped, fish)
-    }
-
-    previous = attribution.log_likelihood
-    attribution = @attribute(@points, curves, stray_share)
-    if attribution.log_likelihood - previous < settled_gain { break }
+    previous = draft.log_likelihood()
+    draft = @leap(draft)
+    if draft.log_likelihood() - previous < settled_gain { break }
   }
 
-  Draft { curves, stray_share, log_likelihood: attribution.log_likelihood }
+  draft
 }
 
 fn Fitter.finish(self, start: [Curve]) -> Mixture {

@@ -2,6 +2,7 @@
 import random
 import time
 import ./groups { Group }
+import ./mesh { Mesh }
 import ./samples { Distance, Sample }
 import ./tracks { Sighting, Track }
 
@@ -42,6 +43,39 @@ pub fn leaky_net(stocks: [Stock], seed: u64, half: F64, range: F64) -> Sample {
   }
 
   sample_of_rows(held)
+}
+
+// A netful with no chance in it, whose counts follow the stocks' curves. It can be of any size.
+pub fn ideal_net(stocks: [Stock]) -> Sample {
+  var rows = "date,length,count\n"
+  for halves in 1..200 {
+    length = F64(halves) / 2.0
+    count = stocks.sum(fish => {
+      z = (length - fish.mean) / fish.spread
+      0.5 * F64(fish.count) * (-z * z / 2.0).exp() / (fish.spread * 2.5066)
+    })
+
+    rows.add("{day(0)},{length},{count.to_fixed(0)}\n")
+  }
+
+  samples.read(rows)[0]
+}
+
+// One to four stockings of any lengths, however they overlap. The seed also sets the size of the
+// netful, which is up to 12,000 fish, and whether it has a mesh.
+pub fn any_pond(seed: Int) -> (Sample, Mesh) {
+  var rng = random.new(u64(seed)), stocks = List<Stock>()
+  for _ in 0..1 + rng.below(4) {
+    mean = 8.0 + 40.0 * rng.float()
+    count = 5 + rng.below([30, 100, 300, 3000][seed % 4])
+    stocks.push(stock(count, mean, mean * (0.04 + 0.14 * rng.float())))
+  }
+
+  if seed % 3 == 0 and stocks.any(fish => fish.mean > 20.0) {
+    return (leaky_net(stocks, u64(seed), 18.0, 3.0), mesh.leaky(18, 3))
+  }
+
+  (net(stocks, u64(seed), [0.1, 0.5, 1.0][rng.below(3)]), :tight)
 }
 
 pub fn sighting(days: Int, mean: Distance, caught: F64 = 100.0) -> Sighting {
