@@ -15,13 +15,16 @@
 4. A linked group never shrinks by more than the stated allowance, at once or little by little.
 5. Each group in a sample belongs to exactly one line of growth.
 6. I'm never promised a market date for a group that isn't growing, or one that comes before the
-   group was last measured.
+   group was last measured. A growing group that's still followed gets the first day on which its
+   line reaches market length, unless that's more than 730 days off.
 
 ## Other rules
 - Lengths are rounded to hundredths, and run from 0.01 to 100,000. A sample has at most a billion fish.
 - A bar is centered on a multiple of its width, and includes its lower edge. One that's too thin for
-  its number has the number only in its tip.
-- Groups are added one at a time, and the first that doesn't beat the penalty ends the search.
+  its number has the number only in its tip. One with less than about a millionth of the longest
+  bar's fish is drawn with no length.
+- Groups are added one at a time, and the first that doesn't beat the penalty ends the search. Its
+  gain is measured against the best fit found without it, which includes a refit of the larger mixture.
 - A group's standard deviation is 3% to 25% of its mean, but at least 0.6 of the step that the fish
   seem to have been measured in.
 - Up to 2% of a sample can be strays that belong to no group. They're still in the bars.
