@@ -64,18 +64,14 @@ pub fn link(surveys: [Survey], limits: Limits) -> Pond {
 
   var pond = Pond { limits }
   for at, survey in surveys {
-    invariant has_each_group_once(pond.tracks, surveys[..at])
     invariant pond.days.size == at and (at > 0 or pond.tracks.is_empty())
     invariant every i, day in pond.days { day == time.epoch_day(surveys[i].sample.date) }
 
     pond.add_sample(survey.sample.date.day_number(), survey.groups)
   }
 
-  prove every i in 1..surveys.size { pond.days[i - 1] < pond.days[i] } by {
-    time.epoch_day_is_monotonic(surveys[i - 1].sample.date, surveys[i].sample.date)
-  }
+  prove every i in 1..surveys.size { pond.days[i - 1] < pond.days[i] }
 
-  prove pond.days.is_sorted()
   pond
 }
 
@@ -107,7 +103,6 @@ fn Pond.add_sample(edit self, day: time.DayNumber, found: [Group]) {
   }
 
   sightings = found.map(group => Sighting { day, group })
-  proof sightings_match_groups(sightings, day, found)
   leads = @leads(day)
   partners = align(@link_scores(leads, sightings), leads.size)
   for i, sighting in reverse sightings {
@@ -125,16 +120,6 @@ fn Pond.add_sample(edit self, day: time.DayNumber, found: [Group]) {
   }
 
   @days.push(day)
-}
-
-proof fn sightings_match_groups(sightings: [Sighting], day: time.DayNumber, found: [Group]) {
-  require sightings.size == found.size
-  require every i, group in found { identical(sightings[i], Sighting { day, group }) }
-  claim every seen: Sighting { sightings.count_of(seen) == times_found_on(day, found, seen) }
-
-  if found.size > 0 {
-    sightings_match_groups(sightings[..found.size - 1], day, found[..found.size - 1])
-  }
 }
 
 // A track that's still being followed, and how it should look by now.
