@@ -17,11 +17,12 @@ awk 'BEGIN {
 grep -q '1,000,000 fish measured in 24 samples' million.svg
 test "$(grep -c "class='growth' points" million.svg)" = 3
 
-# The most fish that a sample can have, spread evenly up to the greatest length. slow/ has this
-# case with a mesh.
+# The most fish that a sample can have, spread evenly up to the greatest length.
 awk 'BEGIN {
   print "date,length,count"
   for (i = 1; i <= 100000; i++) print "2026-01-15," i ",10000"
 }' > limits.csv
 "$PROGRAM" limits.csv > limits.svg
 grep -q '1,000,000,000 fish measured in 1 sample' limits.svg
+"$PROGRAM" limits.csv --mesh 13 > limits_with_mesh.svg
+grep -q '1,000,000,000 fish measured in 1 sample' limits_with_mesh.svg
