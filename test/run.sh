@@ -33,6 +33,12 @@ drawn = sum(int(tip[-2]) for tip in tips if tip[-1] == "measured")
 assert drawn == sum(int(row["count"]) for row in csv.DictReader(open(sys.argv[1]))), drawn
 END
 
+# The measurements aren't overwritten when they come from standard input.
+cp "$example" pond.csv
+expect_exit 2 "$PROGRAM" -o pond.csv < pond.csv
+expect_text err 'would overwrite the measurements'
+cmp "$example" pond.csv
+
 expect_exit 2 "$PROGRAM" missing
 expect_text err 'no such file or folder'
 
