@@ -1,5 +1,5 @@
 // These tests run the real main on a simulated machine.
-import server/scenarios { CommandResult, read_file, run_command }
+import server/scenarios { CommandResult, read_file, run_command, write_file }
 
 const one_fish = "date,length\n2026-04-01,20\n"
 
@@ -90,6 +90,44 @@ test "the picture can be saved, but not over the measurements" with scenarios {
       == refusal(2, "--out would overwrite the measurements")
     expect read_file("one.csv") == one_fish
     expect run_command("one.csv -o missing/one.svg").exit_code == 3
+  })
+}
+
+type Source = same_file | other_file | piped_whole | piped_in_part
+type Header = plain | reordered | exported
+
+test "--out replaces an earlier result but never measurements, wherever the input is from" (
+  source: Source,
+  header: Header,
+  row_count: u8,
+  has_bad_row: Bool,
+  as_text: Bool,
+) with scenarios {
+  (names, row) = match header {
+    :plain => ("date,length\n", "2026-04-01,20\n")
+    :reordered => ("count,length,date\n", "3,20,2026-04-01\n")
+    :exported => ("\u{feff}Note,\"Date\", LENGTH\r\n", "20°,2026-04-01,20\r\n")
+  }
+
+  valid = "{names}{row.repeat(Int(row_count) + 1)}"
+  whole = concat([valid, if has_bad_row { [u8(0xb0), '"'][..] } else { [] }])
+  with_tool(() => {
+    write_file("pond.csv", whole)
+    options = if as_text { "--text -o" } else { "-o" }
+    outcome = match source {
+      :same_file => run_command("pond.csv {options} pond.csv")
+      :other_file => run_command("one.csv {options} pond.csv")
+      :piped_whole => run_command("{options} pond.csv", input: whole)
+      :piped_in_part => run_command("{options} pond.csv", input: "{names}{row}")
+    }
+
+    expect scenarios.read_file_bytes("pond.csv") == whole
+    expect outcome == refusal(2, "--out would overwrite the measurements")
+
+    write_file("result", run_command("one.csv {if as_text { "" } else { "--text" }}").stdout)
+    expect run_command("{options} result", input: valid) == CommandResult {}
+    expect read_file("result")
+      == run_command(if as_text { "--text" } else { "" }, input: valid).stdout
   })
 }
 
