@@ -17,6 +17,7 @@
 6. I'm never promised a market date for a group that isn't growing, or one that comes before the
    group was last measured. A growing group that's still followed gets the first day on which its
    line reaches market length, unless that's more than 730 days off.
+7. Saving a result never overwrites my measurements.
 
 ## Other rules
 - Lengths are rounded to hundredths, and run from 0.01 to 100,000. A sample has at most a billion fish.
@@ -38,4 +39,4 @@
 - There's no forecast for a group that was seen once, is no longer followed, or is more than 730 days
   from market length.
 - The date axis is stretched between close samples and squeezed between distant ones, and then says so.
-- `--out` may not be the input file.
+- `--out` won't replace a file whose first line names the columns date and length.

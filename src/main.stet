@@ -45,7 +45,7 @@ fn Options.settings(self) -> Settings {
 }
 
 // The ways that a run can fail. A Text is the message for the user.
-type Failure = bad_data(Text) | read_failed(Text) | write_failed(Text) | out_is_input
+type Failure = bad_data(Text) | read_failed(Text) | write_failed(Text) | out_has_measurements
 
 fn read_samples(file: cli.File?) -> List<Sample> {
   bytes = io.reader_or_stdin(file?.path()).read_all() catch e { fail Failure.read_failed("{e}") }
@@ -57,6 +57,15 @@ fn read_samples(file: cli.File?) -> List<Sample> {
       csv.ParseError(reason) => "{reason}"
     })
   }
+}
+
+// This goes by what the file holds, since a pipe doesn't say which file its input came from.
+fn has_measurements(path: Path) -> Bool {
+  if io.stat(path)?.kind != :file { return false }  // Reading a pipe or a terminal would wait.
+
+  // A file that can't be read can't be the input, and may still be a place to write.
+  contents = io.read(path) catch io.Error { reason: :denied, .. } { return false }
+  samples.has_header(contents.utf8_lossy())
 }
 
 // The findings have all the samples that were read and all their groups, and follow the user's
@@ -79,9 +88,9 @@ fn run(options: Options) {
   claim before chart.draw(findings, _) { is_as_asked(findings, options) }
   claim before report.text(findings) { is_as_asked(findings, options) }
 
-  if options.file is some(file) and options.out is some(out) {
-    is_same = io.is_same_file(file.path(), out.path()) catch e { fail Failure.read_failed("{e}") }
-    if is_same { fail Failure.out_is_input }
+  if options.out is some(out) {
+    is_taken = has_measurements(out.path()) catch e { fail Failure.write_failed("{e}") }
+    if is_taken { fail Failure.out_has_measurements }
   }
 
   netfuls = read_samples(options.file)
@@ -109,7 +118,7 @@ fn main() -> u8 {
     return match failure {
       :bad_data(message) => report_error(1, message)
       :read_failed(message) => report_error(2, message)
-      :out_is_input => report_error(2, "--out would overwrite the measurements")
+      :out_has_measurements => report_error(2, "--out would overwrite the measurements")
       :write_failed(message) => report_error(3, message)
     }
   }

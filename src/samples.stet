@@ -47,10 +47,8 @@ pub fn read(text: Str) -> List<Sample> {
   var reader = csv.named_reader(text, ',')
   spec rows = csv.table_of(csv.without_bom(text, true), ',')
   proof csv.table_splits_at_first_record(reader.names, csv.without_bom(text, true), ',')
-  reader.rename_columns(name => name.trim().lower_ascii())
-  if not (reader.names.has("date") and reader.names.has("length")) {
-    fail BadLine { line: 1, mistake: :no_columns }
-  }
+  reader.rename_columns(name => column_name(name))
+  if not has_needed_columns(reader.names) { fail BadLine { line: 1, mistake: :no_columns } }
 
   var nets = Map<time.Date, Net>()
   spec names = bytes_of(reader.names)
@@ -76,6 +74,16 @@ pub fn read(text: Str) -> List<Sample> {
   if nets.is_empty() { fail NoFish {} }
   samples_of(nets)
 }
+
+// Whether this begins as a file of measurements does, whatever its other rows hold.
+pub fn has_header(text: Str) -> Bool {
+  reader = csv.named_reader(text, ',') catch _ { return false }
+  has_needed_columns(reader.names.map(name => column_name(name)))
+}
+
+fn column_name(cell: Str) -> Text { cell.trim().lower_ascii() }
+
+fn has_needed_columns(names: [Text]) -> Bool { names.has("date") and names.has("length") }
 
 fn samples_of(nets: Map<time.Date, Net>) -> List<Sample> {
   claim every fish: Fish { count_in_samples(result, fish) == count_in_nets(nets, fish) }
