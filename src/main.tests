@@ -144,3 +144,16 @@ test "a forecast says so if the group may have been harvested" with scenarios {
       .contains("not in the last sample; due at 40 cm about 11 May 2026")
   })
 }
+
+test "samples on neighboring days don't set a group's growth by themselves" with scenarios {
+  two_days = "date,length\n2026-05-31,30\n2026-06-01,30.4\n"
+  with_tool(() => {
+    alone = run_command("--text", input: two_days).stdout
+    expect alone.contains("A: 30.0 cm on 2026-05-31 to 30.4 cm on 2026-06-01\n")
+    expect not alone.contains("should reach")
+
+    after_winter = run_command("--text", input: "{two_days}2026-01-31,22\n").stdout
+    expect after_winter.contains("lately 2.04 cm a month")
+    expect after_winter.contains("should reach 40 cm about 21 Oct 2026")
+  })
+}
