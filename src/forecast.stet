@@ -37,6 +37,12 @@ pub fn outlook(track: Track, is_followed: Bool, market: Length) -> Outlook {
     is_followed and day > track.latest().day and track.monthly_growth() is some(rate) and rate > 0
   }
 
+  // Nothing is said of a group's future until it has been watched for two weeks, and that excuse
+  // isn't used any later.
+  claim if result is :due(_) | :not_growing | :too_slow | :seen_once {
+    (result is :seen_once) == (track.latest().day - track.sightings[0].day < 14)
+  }
+
   // A group below market length gets a date, or else the true reason why it has none.
   claim if result is not :already_there | :reached(_) {
     match track.monthly_growth() {

@@ -79,3 +79,31 @@ test "the rate is the slope of the recent sightings" (first: Visit, later: List<
     expect (F64(rate) - 30.0 * slope_by_pairs(recent)).abs() < 0.0051
   }
 }
+
+type FewDays = Int where 1 <= it <= 5
+type ManyDays = Int where 1 <= it <= 366
+type Pause = short(FewDays) | long(ManyDays)
+
+// These are in hundredths.
+type DailyGrowth = Int where 0 <= it <= 20
+type Chance = Int where -10 <= it <= 10
+
+test "a millimeter of chance in the means barely moves the rate, whatever the dates" (
+  daily: DailyGrowth,
+  visits: List<(Pause, Chance)>,
+) {
+  var track = Track.new(sighting(0, 20), 5), days = 0
+  for (pause, chance) in visits.first_items(30) {
+    days += match pause {
+      :short(gap) => Int(gap)
+      :long(gap) => Int(gap)
+    }
+
+    track.add(sighting(days, 20 + Distance.units(daily * days + chance)))
+    if track.monthly_growth() is some(rate) {
+      expect (rate - Distance.units(30 * daily)).abs() < 0.7
+    } else {
+      expect days < 14
+    }
+  }
+}
