@@ -15,8 +15,8 @@
 4. A linked group never shrinks by more than the stated allowance, at once or little by little.
 5. Each group in a sample belongs to exactly one line of growth.
 6. I'm never promised a market date for a group that isn't growing, or one that comes before the
-   group was last measured. A growing group that's still followed gets the first day on which its
-   line reaches market length, unless that's more than 730 days off.
+   group was last measured. A growing group that's been watched for two weeks and is still followed
+   gets the first day on which its line reaches market length, unless that's more than 730 days off.
 7. Saving a result never overwrites my measurements.
 
 ## Other rules
@@ -35,8 +35,9 @@
 - A link may exceed the limit on growth by half of the group's standard deviation, for chance.
 - Links into one sample keep the groups' expected order. A wide curve that looks like two known
   groups fitted as one is linked to neither, and gets its own letter. So do the halves of a split.
-- A month is 30 days. Growth is the slope over the last 100 days, or the last two sightings.
-- There's no forecast for a group that was seen once, is no longer followed, or is more than 730 days
-  from market length.
+- A month is 30 days. Growth is the slope over the last 100 days, going further back if that's needed
+  to take in a sighting at least 14 days before the latest.
+- There's no forecast for a group whose sightings span less than 14 days, that's no longer followed, or
+  that's more than 730 days from market length.
 - The date axis is stretched between close samples and squeezed between distant ones, and then says so.
 - `--out` won't replace a file whose first line names the columns date and length.

@@ -10,7 +10,7 @@ pub type Outlook =
   | already_there  // It was at market length when it was first seen.
   | reached(DayNumber)
   | due(DayNumber)
-  | seen_once
+  | too_early  // It hasn't been watched for long enough to have a rate of growth.
   | not_growing
   | too_slow
   | lost
@@ -37,17 +37,16 @@ pub fn outlook(track: Track, is_followed: Bool, market: Length) -> Outlook {
     is_followed and day > track.latest().day and track.monthly_growth() is some(rate) and rate > 0
   }
 
-  // Nothing is said of a group's future until it has been watched for two weeks, and that excuse
-  // isn't used any later.
-  claim if result is :due(_) | :not_growing | :too_slow | :seen_once {
-    (result is :seen_once) == (track.latest().day - track.sightings[0].day < 14)
+  // It's too early to speak of a group's future exactly until it has been watched for two weeks.
+  claim if result is :due(_) | :not_growing | :too_slow | :too_early {
+    (result is :too_early) == (track.latest().day - track.sightings[0].day < 14)
   }
 
   // A group below market length gets a date, or else the true reason why it has none.
   claim if result is not :already_there | :reached(_) {
     match track.monthly_growth() {
       _ if not is_followed => result is :lost
-      none => result is :seen_once
+      none => result is :too_early
       some(rate) if rate <= 0 => result is :not_growing
       some(rate) if is_there_by(last_forecast_day(track.latest()), track.latest(), rate, market) =>
         result is :due(_)
@@ -75,7 +74,7 @@ pub fn outlook(track: Track, is_followed: Bool, market: Length) -> Outlook {
   }
 
   if not is_followed { return :lost }
-  growth = track.monthly_growth() else return :seen_once
+  growth = track.monthly_growth() else return :too_early
   if growth <= 0 { return :not_growing }
 
   days = days_to_cover(market - track.latest().group.mean, growth, days_per_month)

@@ -14,7 +14,7 @@ test "a group that has got there is dated by its first crossing" {
 }
 
 test "no date is given without grounds for one" {
-  expect outlook_at_40([30]) == :seen_once
+  expect outlook_at_40([30]) == :too_early
   expect outlook_at_40([30, 30, 30]) == :not_growing
   expect outlook_at_40([30, 29.5]) == :not_growing
   expect outlook_at_40([20, 25, 30, 30, 30, 30]) == :not_growing
@@ -49,6 +49,7 @@ test "a group whose mean never rose is never promised a date" (
     days += gap
     mean = max(mean - Distance.units(Int(fall) / 2), 0.01)
     track.add(sighting(days, mean, F64(caught)))
-    expect outlook(track, true, start + 0.01) == :not_growing
+    expect outlook(track, true, start + 0.01)
+      == if days < 14 { Outlook.too_early } else { :not_growing }
   }
 }

@@ -134,7 +134,7 @@ fn Pond.leads(self, day: time.DayNumber) -> List<Lead> {
     if @is_following_on(track, day) { followed.push(index) }
   }
 
-  // A group that was only seen once is expected to grow as its neighbors do.
+  // A group that has no rate yet is expected to grow as its neighbors do.
   max_growth = F64(@limits.max_growth)
   rates = followed.filter_map(index => @tracks[index].monthly_growth()).map(rate => F64(rate))
   usual_rate = if rates.is_empty() { max_growth / 3.0 } else { rates.sum() / F64(rates.size) }

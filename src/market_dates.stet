@@ -27,7 +27,7 @@ pub fn draw(plan: Layout, findings: Study) -> Html {
       // A label here would hide bars, so this date is only given below the plot.
       :reached(day) => svg.diamond("reached", plan.dates.x(day), y)
       :due(day) => forecast(plan, track.latest(), day, y, report.group_name(index), edit taken)
-      :already_there | :seen_once | :not_growing | :too_slow | :lost => continue
+      :already_there | :too_early | :not_growing | :too_slow | :lost => continue
     }
 
     parts.push(svg.group(color(index), mark))

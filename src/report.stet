@@ -53,8 +53,9 @@ pub fn evidence(choice: Choice) -> Text {
 pub fn history(track: Track, unit: Unit) -> Text {
   first = track.sightings[0]
   start = "{tenths(first.group.mean)} {unit.symbol} on {first.date()}"
-  growth = track.monthly_growth() else return start
+  if track.sightings.size == 1 { return start }
   end = "{tenths(track.latest().group.mean)} {unit.symbol} on {track.latest().date()}"
+  growth = track.monthly_growth() else return "{start} to {end}"
   "{start} to {end}, lately {growth} {unit.symbol} a month"
 }
 
@@ -67,7 +68,7 @@ pub fn verdict(findings: Study, track: Track) -> Text {
     :due(day) if findings.pond.samples_missed(track) > 0 =>
       "not in the last sample; due at {market} about {long_date(day)}"
     :due(day) => "should reach {market} about {long_date(day)}"
-    :seen_once => "needs a second sighting for a forecast"
+    :too_early => "needs sightings {tracks.min_growth_days} days apart for a forecast"
     :not_growing => "isn't growing, so has no market date"
     :too_slow => "won't reach {market} within two years at this rate"
     :lost => "hasn't been seen since {long_date(track.latest().day)}"

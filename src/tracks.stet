@@ -11,6 +11,9 @@ pub const days_per_month = 30
 // Growth changes with the season, so only this much of the past says how fast a group grows now.
 const recent_days = 100
 
+// Over fewer days than this, chance moves a mean further than growth does.
+pub const min_growth_days = 14
+
 // A group in the sample of one day.
 pub data Sighting { day: time.DayNumber, group: Group }
 
@@ -55,14 +58,16 @@ pub fn Track.add(edit self, next: Sighting) {
   @sightings.push(next)
 }
 
-// How much the group has lately grown in a month, or none if it was only seen once. This is the
+// How much the group has lately grown in a month, or none if it's too early to tell. This is the
 // slope of a line through the recent sightings, in which the surer ones count for more.
 pub fn Track.monthly_growth(self) -> Distance? {
-  claim (result is none) == (@sightings.size == 1)
+  claim (result is none) == (@latest().day - @sightings[0].day < min_growth_days)
 
-  if @sightings.size == 1 { return none }
+  // If the recent sightings are all too close together, this goes back to one that isn't.
   today = @latest().day
-  recent = @sightings.last_items(max(@sightings.count(seen => today - seen.day <= recent_days), 2))
+  far_enough = try @sightings.find_last_where(seen => today - seen.day >= min_growth_days)
+  first_recent = @sightings.partition_point(seen => today - seen.day > recent_days)
+  recent = @sightings[min(first_recent, far_enough)..]
   total = recent.sum(seen => weight(seen.group))
   middle_day = recent.sum(seen => weight(seen.group) * F64(seen.day - today)) / total
   middle_length = recent.sum(seen => weight(seen.group) * F64(seen.group.mean)) / total

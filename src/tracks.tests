@@ -27,6 +27,13 @@ test "after a long break, growth is measured across it" {
   expect track.monthly_growth() == 1
 }
 
+test "a rate needs sightings that are two weeks apart" {
+  days = each(13, 14)
+  var track = monthly_track([20])
+  track.add(sighting(days, 21.4))
+  expect track.monthly_growth() == if days == 14 { Distance(3) } else { none }
+}
+
 test "a sighting of few fish barely moves the rate" {
   var track = monthly_track([20, 22, 24])
   track.add(sighting(90, 29, caught: 1.0))
@@ -72,10 +79,15 @@ test "the rate is the slope of the recent sightings" (first: Visit, later: List<
   var track = Track.new(first.sighting(0), 100), days = 0
   for visit in later.first_items(30) {
     days += visit.gap
-    previous = track.latest().day
     track.add(visit.sighting(days))
-    recent = track.sightings.filter(seen => seen.day >= min(track.latest().day - 100, previous))
-    rate = track.monthly_growth() else panic("it has been seen twice")
+    today = track.latest().day
+    older = track.sightings.map(seen => seen.day).filter(day => day <= today - 14).max() else {
+      expect track.monthly_growth() is none
+      continue
+    }
+
+    recent = track.sightings.filter(seen => seen.day >= min(today - 100, older))
+    rate = track.monthly_growth() else panic("it has been watched for two weeks")
     expect (F64(rate) - 30.0 * slope_by_pairs(recent)).abs() < 0.0051
   }
 }
