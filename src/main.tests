@@ -50,6 +50,15 @@ test "each sample has its own default penalty, and a stated one applies to all" 
   })
 }
 
+test "one stocking that's measured in whole inches is one group" with scenarios {
+  // The first is of fingerlings. In the second, three of the fish were written down to the half.
+  rows = each("2,7 3,143 4,143 5,7", "4,9 5,70 5.5,1 6,139 6.5,1 7,70 7.5,1 8,9")
+  input = "date,length,count\n{rows.words().map(row => "2026-04-01,{row}\n").join("")}"
+  with_tool(() => {
+    expect run_command("--text --unit inch", input: input).stdout.contains("300 fish in 1 group\n")
+  })
+}
+
 test "escaped fish are only estimated when the mesh is given" with scenarios {
   with_tool(() => {
     expect not run_command("--text one.csv").stdout.contains("escaped")
