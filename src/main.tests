@@ -1,5 +1,6 @@
 // These tests run the real main on a simulated machine.
 import server/scenarios { CommandResult, read_file, run_command, write_file }
+import ./ponds { rounded_rows, stock }
 
 const one_fish = "date,length\n2026-04-01,20\n"
 
@@ -56,6 +57,53 @@ test "one stocking that's measured in whole inches is one group" with scenarios 
   input = "date,length,count\n{rows.words().map(row => "2026-04-01,{row}\n").join("")}"
   with_tool(() => {
     expect run_command("--text --unit inch", input: input).stdout.contains("300 fish in 1 group\n")
+  })
+}
+
+table Ruler         | unit: Str | step: F64 {
+  inches            | "inch"    | 1.0
+  half_inches       | "inch"    | 0.5
+  quarter_inches    | "inch"    | 0.25
+  centimeters       | "cm"      | 1.0
+  half_centimeters  | "cm"      | 0.5
+  inches_as_cm      | "cm"      | 2.54
+  half_inches_as_cm | "cm"      | 1.27
+  centimeters_as_mm | "mm"      | 10.0
+  fives_of_mm       | "mm"      | 5.0
+  inches_as_mm      | "mm"      | 25.4
+  half_inches_as_mm | "mm"      | 12.7
+}
+
+type TenthsOfSteps = Int where 20 <= it <= 150
+type SpreadPercent = Int where 8 <= it <= 20
+type Slices = Int where 2 <= it <= 10
+type FinePercent = Int where 0 <= it <= 50
+type Stockings = Int where 1 <= it <= 2
+type StockSize = Int where 30 <= it <= 1000
+
+// Up to half of the fish are measured more finely than the rest, in `slices` of the ruler's step.
+test "each stocking is one group, however its fish were rounded" (
+  ruler: Ruler,
+  tenths: TenthsOfSteps,
+  spread_percent: SpreadPercent,
+  slices: Slices,
+  fine_percent: FinePercent,
+  size: StockSize,
+  stockings: Stockings,
+) with scenarios {
+  mean = F64(tenths) / 10.0 * ruler.step
+  spread = mean * F64(spread_percent) / 100.0
+  fine = size * fine_percent / 100
+  var input = "date,length,count\n"
+  for times in [1.0, 4.0].first_items(stockings) {
+    input.add(rounded_rows(stock(size - fine, times * mean, times * spread), ruler.step))
+    input.add(rounded_rows(stock(fine, times * mean, times * spread), ruler.step / F64(slices)))
+  }
+
+  with_tool(() => {
+    census =
+      run_command("--text --unit {ruler.unit}", input: input).stdout.lines()[1].cut_text(" in ").1
+    expect census == stockings.with_noun("group", "groups")
   })
 }
 

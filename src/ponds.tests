@@ -61,6 +61,20 @@ pub fn ideal_net(stocks: [Stock]) -> Sample {
   samples.read(rows)[0]
 }
 
+// Rows with counts, for a stock that's measured to the nearest `step` with no chance in it.
+pub fn rounded_rows(fish: Stock, step: F64) -> Text {
+  var rows = "", counted = 0, mark = 0
+  while counted < fish.count {
+    mark += 1
+    z = ((F64(mark) + 0.5) * step - fish.mean) / fish.spread
+    below = (F64(fish.count) * mesh.part_below(z)).round().to_int() else panic("it's a count")
+    if below > counted { rows.add("{day(0)},{F64(mark) * step},{below - counted}\n") }
+    counted = below
+  }
+
+  rows
+}
+
 // One to four stockings of any lengths, however they overlap. The seed also sets the size of the
 // netful, which is up to 12,000 fish, and whether it has a mesh.
 pub fn any_pond(seed: Int) -> (Sample, Mesh) {
