@@ -7,6 +7,10 @@
   Each has a default and an option, and the output states the values that were used.
 - The spec doesn't say how to forecast. The program extends recent growth in a straight line, and
   knows nothing of seasons, so an autumn forecast for an unheated pond will be early.
+- Is one netful ever measured with two rulers? That's allowed for, except in two cases, where the counts
+  look like real groups and can be reported as such. One is rounding some fish to more than an inch, such
+  as 5 cm. The other is a stocking whose standard deviation is under a third of the coarser step. An
+  option that states the step would settle both.
 
 ## Rules that must always hold
 1. Each bar shows exactly the fish that I measured at that length. None is lost or counted twice.
@@ -27,7 +31,9 @@
 - Groups are added one at a time, and the first that doesn't beat the penalty ends the search. Its
   gain is measured against the best fit found without it, which includes a refit of the larger mixture.
 - A group's standard deviation is 3% to 25% of its mean, but at least 0.6 of the step that the fish
-  seem to have been measured in.
+  seem to have been measured in. If they heap on whole or half centimeters, or on whole, half or
+  quarter inches, that's the step, even where some were measured more finely. If most fish are on such
+  marks with no dip between them, it's at least half of that. One step serves the whole sample.
 - Up to 2% of a sample can be strays that belong to no group. They're still in the bars.
 - With a mesh, the net is taken to hold 2% of even the smallest fish, so a group is never scaled up
   more than 50 times.

@@ -2,6 +2,7 @@
 import ./mesh { Mesh }
 import ./mixture { Curve, Fitter, Mixture, Score }
 import ./samples { Distance, Sample }
+import ./units { Unit }
 
 pub type Penalty = Score where it >= 0
 
@@ -77,14 +78,14 @@ pub data Group { mean: Distance, spread: Distance, caught: F64, escaped: F64 }
 // A sample and its groups, shortest first.
 pub data Survey { sample: Sample, choice: Choice, groups: List<Group> }
 
-pub fn survey(sample: Sample, net: Mesh, penalty: Penalty?) -> Survey {
+pub fn survey(sample: Sample, net: Mesh, penalty: Penalty?, unit: Unit = :cm) -> Survey {
   // Allowing for the mesh leaves the measurements as they were.
   claim result.sample == sample
   claim result.groups.size == result.choice.accepted.size
   claim result.choice.penalty == (penalty else default_penalty(sample.fish_count()))
 
   fish_count = sample.fish_count()
-  choice = choose(Fitter.new(sample, net), penalty else default_penalty(fish_count))
+  choice = choose(Fitter.new(sample, net, unit), penalty else default_penalty(fish_count))
   groups = choice.best().curves.map(curve => group_of(curve, net, fish_count))
   Survey { sample, choice, groups }
 }

@@ -1,5 +1,5 @@
 import ./plain_fit { Search }
-import ./ponds { Stock, day, ideal_net, leaky_net, net, sample_of_rows, stock }
+import ./ponds { Stock, day, ideal_net, leaky_net, net, rounded_rows, sample_of_rows, stock }
 
 // Counts the ponds, out of 40, in which the number of groups comes out right.
 fn times_right(stocks: [Stock], step: F64 = 0.1) -> Int {
@@ -23,6 +23,16 @@ test "overlapping stockings are told apart" {
 test "the marks of a coarse ruler aren't groups" {
   expect times_right([stock(300, 6.0, 0.7)], step: 1.0) >= 38
   expect times_right([stock(300, 6.0, 0.7), stock(200, 13.0, 1.2)], step: 1.0) >= 38
+}
+
+test "a narrow stocking's one heap of rounded fish isn't a group" {
+  rows = rounded_rows(stock(193, 2.0, 0.16), 1.0) + rounded_rows(stock(178, 2.0, 0.16), 1.0 / 6.0)
+  expect survey(samples.read("date,length,count\n{rows}")[0], :tight, none).groups.size == 1
+}
+
+test "a slight dip between two marks doesn't make two groups" {
+  rows = rounded_rows(stock(35, 2.4, 0.384), 1.0) + rounded_rows(stock(35, 2.4, 0.384), 0.5)
+  expect survey(samples.read("date,length,count\n{rows}")[0], :tight, none).groups.size == 1
 }
 
 test "a gain that only equals the penalty doesn't add a group" {

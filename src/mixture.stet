@@ -2,7 +2,9 @@
 // number is the job of the groups module.
 import math { tau }
 import ./mesh { Mesh }
+import ./ruler
 import ./samples { Sample }
+import ./units { Unit }
 
 // A bell curve of the lengths in the pond, before any fish slip through the mesh. `spread` is its
 // standard deviation, and `share` is its part of the fish that were caught.
@@ -58,7 +60,7 @@ pub type Fitter {
   ruler_spread: F64,
 }
 
-pub fn Fitter.new(sample: Sample, net: Mesh) -> Fitter {
+pub fn Fitter.new(sample: Sample, net: Mesh, unit: Unit) -> Fitter {
   exact_points = sample.tallies.map(tally => Point.new(F64(tally.length), F64(tally.count), net))
   Fitter {
     mesh: net,
@@ -67,7 +69,7 @@ pub fn Fitter.new(sample: Sample, net: Mesh) -> Fitter {
     fish_count: F64(sample.fish_count()),
     stray_density: 1.0 / exact_points[exact_points.size - 1].length,
     // A narrower curve could sit on one mark of the ruler, and make a group of each mark.
-    ruler_spread: 0.6 * ruler_step(exact_points),
+    ruler_spread: 0.6 * ruler.step(sample.tallies, unit),
   }
 }
 
@@ -83,14 +85,6 @@ fn pooled(points: [Point], net: Mesh) -> List<Point> {
   }
 
   pools
-}
-
-// Estimates how finely the fish were measured, from the usual gap between neighboring lengths. In a
-// tiny sample that gap may be the one between two groups, so it's limited.
-fn ruler_step(points: [Point]) -> F64 {
-  if points.size == 1 { return 0.0 }
-  gaps = List.filled_by(points.size - 1, i => points[i + 1].length - points[i].length)
-  min(gaps.sorted_by(gap => gap)[(gaps.size - 1) / 2], points[(points.size - 1) / 2].length / 4.0)
 }
 
 pub fn Fitter.one_curve(self) -> Mixture {

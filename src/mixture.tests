@@ -1,7 +1,7 @@
 import ./ponds { day, net, net_rows, sample_of_rows, stock }
 
 fn fit_curves(sample: Sample, count: Int, gear: Mesh = :tight) -> Mixture {
-  fitter = Fitter.new(sample, gear)
+  fitter = Fitter.new(sample, gear, :cm)
   var mixture = fitter.one_curve()
   for _ in 1..count { mixture = fitter.one_more_curve(mixture) }
   mixture

@@ -20,6 +20,7 @@ pub fn Search.new(sample: Sample, net: Mesh) -> Search {
     }
   })
 
+  // The samples that it judges were each measured with one ruler, so it doesn't look for heaps.
   gaps = List.filled_by(fish.size - 1, i => fish[i + 1].length - fish[i].length)
   ruler_step = if gaps.is_empty() {
     0.0

@@ -36,7 +36,8 @@ pub fn analyze(netfuls: [Sample], settings: Settings) -> Study {
     result.pond.is_following(track) == linking.was_seen_lately(track, result.surveys)
   }
 
-  surveys = netfuls.map(sample => groups.survey(sample, settings.net, settings.penalty))
+  surveys =
+    netfuls.map(sample => groups.survey(sample, settings.net, settings.penalty, settings.unit))
   Study { settings, surveys, pond: linking.link(surveys, settings.limits) }
 }
 
