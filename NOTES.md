@@ -6,7 +6,21 @@
 - The spec doesn't put a number on the penalty, on "substantial" shrinking or on market length.
   Each has a default and an option, and the output states the values that were used.
 - The spec doesn't say how to forecast. The program extends recent growth in a straight line, and
-  knows nothing of seasons, so an autumn forecast for an unheated pond will be early.
+  knows nothing of seasons, so an autumn forecast for an unheated pond will be early. Fish last measured
+  in September can be promised for January. An option could name the months with no growth.
+- Should a group keep its line through months in which it can't be told from its neighbor? Today its
+  line ends after three such samples, and the blend gets a letter and a market date of its own, with no
+  warning. With three stockings 7 cm apart and 80 fish of each, nearly every simulated pond got an extra
+  line within eight months. The alternative is to fit each sample with the earlier groups in mind.
+- Will a sample ever have a million fish? In simulations 5 in 100 of those got too many groups, and none
+  of 100,000 fish did. At that size a bar of one fish may also be drawn with no length, though its
+  number is right. A larger `--penalty` helps with the first.
+- Is the file ever typed by hand? CSV takes a lone `"` to open a quoted cell, so two ditto marks in a
+  column of notes turn the rows between them into one note, and those fish aren't counted. Refusing
+  cells of several lines would catch that, but would also refuse a spreadsheet's long notes.
+- Does one file ever hold several ponds? A `pond` column is ignored like any other, so they'd be pooled.
+  So is a column of counts that isn't named `count`, and each row is then one fish. The alternative is
+  to warn of columns that aren't used.
 - Is one netful ever measured with two rulers? That's allowed for, except in two cases, where the counts
   look like real groups and can be reported as such. One is rounding some fish to more than an inch, such
   as 5 cm. The other is a stocking whose standard deviation is under a third of the coarser step. An
@@ -25,6 +39,7 @@
 
 ## Other rules
 - Lengths are rounded to hundredths, and run from 0.01 to 100,000. A sample has at most a billion fish.
+- The file has to be UTF-8, and no two columns may have the same name, even ones that are ignored.
 - A bar is centered on a multiple of its width, and includes its lower edge. One that's too thin for
   its number has the number only in its tip. One with less than about a millionth of the longest
   bar's fish is drawn with no length.
