@@ -221,3 +221,143 @@ test "samples on neighboring days don't set a group's growth by themselves" with
     expect after_winter.contains("should reach 40 cm about 21 Oct 2026")
   })
 }
+
+// The numbers of fish in one group, at each centimeter from its shortest to its longest.
+const narrow: List<Int> = [2, 10, 15, 10, 2]
+const wide: List<Int> = [1, 1, 3, 4, 6, 8, 10, 11, 10, 8, 6, 4, 3, 1, 1]
+const wider: List<Int> = [1, 1, 2, 3, 4, 5, 7, 9, 11, 12, 12, 12, 11, 9, 7, 5, 4, 3, 2, 1, 1]
+
+// Rows for a group around each of the means.
+fn groups_on(date: Str, counts: [Int], means: [Int]) -> Text {
+  var rows = ""
+  for mean in means {
+    for i, count in counts { rows.add("{date},{mean - counts.size / 2 + i},{count}\n") }
+  }
+
+  rows
+}
+
+// What a successful `--text` prints, with the default options.
+fn report_of(findings: Str) -> Text {
+  """
+    {findings}
+
+    An extra group has to improve the fit (2 × log likelihood) by more than a penalty of 3 × ln(fish measured, or 20 if fewer).
+    A linked group never falls more than 5% below its longest mean so far, and may grow up to 6 cm a month.
+    A market date is for the group's mean, and supposes that its recent growth goes on.
+    No allowance is made for fish that slip through the mesh.
+
+    """
+}
+
+test "two stockings that are seen as one get a warning" with scenarios {
+  input = "date,length,count\n"
+    + groups_on("2026-03-01", narrow, [20, 26])
+    + groups_on("2026-03-31", narrow, [22, 28])
+    + groups_on("2026-04-30", wide, [27])
+    + groups_on("2026-05-30", wide, [29])
+  findings = """
+    Samples
+      2026-03-01: 78 fish in 2 groups
+        20.0 ± 1.0 cm, about 39 fish
+        26.0 ± 1.0 cm, about 39 fish
+        penalty 13.07; extra groups gained 77.12; another would gain 0.42
+      2026-03-31: 78 fish in 2 groups
+        22.0 ± 1.0 cm, about 39 fish
+        28.0 ± 1.0 cm, about 39 fish
+        penalty 13.07; extra groups gained 77.12; another would gain 0.42
+      2026-04-30: 77 fish in 1 group
+        27.0 ± 2.9 cm, about 77 fish
+        penalty 13.03; another would gain 0.18
+      2026-05-30: 77 fish in 1 group
+        29.0 ± 2.9 cm, about 77 fish
+        penalty 13.03; another would gain 0.24
+
+    Groups
+      A: 26.0 cm on 2026-03-01 to 28.0 cm on 2026-03-31, lately 2.00 cm a month
+        not in the last sample; due at 40 cm about 27 Sep 2026
+      B: 20.0 cm on 2026-03-01 to 22.0 cm on 2026-03-31, lately 2.00 cm a month
+        not in the last sample; due at 40 cm about 26 Dec 2026
+      C: 27.0 cm on 2026-04-30 to 29.0 cm on 2026-05-30, lately 2.00 cm a month
+        should reach 40 cm about 11 Nov 2026
+        may be A and B seen as one, so don't rely on its growth or date
+    """
+  with_tool(() => {
+    expect run_command("--text", input: input) == CommandResult { stdout: report_of(findings) }
+    expect run_command("", input: input).stdout.count("may be A and B seen as one") == 1
+  })
+}
+
+test "a blend of three stockings names them all" with scenarios {
+  input = "date,length,count\n"
+    + groups_on("2026-03-01", narrow, [20, 25, 30])
+    + groups_on("2026-03-31", wider, [27])
+  findings = """
+    Samples
+      2026-03-01: 117 fish in 3 groups
+        20.0 ± 1.0 cm, about 39 fish
+        25.0 ± 1.0 cm, about 39 fish
+        30.0 ± 1.0 cm, about 39 fish
+        penalty 14.29; extra groups gained 41.99, 46.88; another would gain 0.29
+      2026-03-31: 122 fish in 1 group
+        27.0 ± 4.0 cm, about 122 fish
+        penalty 14.41; another would gain 0.28
+
+    Groups
+      A: 30.0 cm on 2026-03-01
+        needs sightings 14 days apart for a forecast
+      B: 25.0 cm on 2026-03-01
+        needs sightings 14 days apart for a forecast
+      C: 20.0 cm on 2026-03-01
+        needs sightings 14 days apart for a forecast
+      D: 27.0 cm on 2026-03-31
+        needs sightings 14 days apart for a forecast
+        may be A, B and C seen as one, so don't rely on its growth or date
+    """
+  with_tool(() => {
+    expect run_command("--text", input: input) == CommandResult { stdout: report_of(findings) }
+  })
+}
+
+test "an older group that a blend continues gets the warning, and its halves don't" with scenarios {
+  input = "date,length,count\n"
+    + groups_on("2026-03-01", wide, [25])
+    + groups_on("2026-03-31", narrow, [12, 24, 30])
+    + groups_on("2026-04-30", narrow, [14])
+    + groups_on("2026-04-30", wide, [29])
+    + groups_on("2026-05-30", narrow, [16, 28, 34])
+  findings = """
+    Samples
+      2026-03-01: 77 fish in 1 group
+        25.0 ± 2.9 cm, about 77 fish
+        penalty 13.03; another would gain 0.18
+      2026-03-31: 117 fish in 3 groups
+        12.0 ± 1.0 cm, about 39 fish
+        24.0 ± 1.0 cm, about 39 fish
+        30.0 ± 1.0 cm, about 39 fish
+        penalty 14.29; extra groups gained 170.21, 77.12; another would gain 0.47
+      2026-04-30: 116 fish in 2 groups
+        14.0 ± 1.0 cm, about 39 fish
+        29.0 ± 2.9 cm, about 77 fish
+        penalty 14.26; extra groups gained 169.93; another would gain 0.42
+      2026-05-30: 117 fish in 3 groups
+        16.0 ± 1.0 cm, about 39 fish
+        28.0 ± 1.0 cm, about 39 fish
+        34.0 ± 1.0 cm, about 39 fish
+        penalty 14.29; extra groups gained 152.97, 76.86; another would gain 0.47
+
+    Groups
+      A: 25.0 cm on 2026-03-01 to 29.0 cm on 2026-04-30, lately 2.00 cm a month
+        not in the last sample; due at 40 cm about 12 Oct 2026
+        may be B and C seen as one, so don't rely on its growth or date
+      B: 30.0 cm on 2026-03-31 to 34.0 cm on 2026-05-30, lately 2.00 cm a month
+        should reach 40 cm about 28 Aug 2026
+      C: 24.0 cm on 2026-03-31 to 28.0 cm on 2026-05-30, lately 2.00 cm a month
+        should reach 40 cm about 26 Nov 2026
+      D: 12.0 cm on 2026-03-31 to 16.0 cm on 2026-05-30, lately 2.00 cm a month
+        should reach 40 cm about 25 May 2027
+    """
+  with_tool(() => {
+    expect run_command("--text", input: input) == CommandResult { stdout: report_of(findings) }
+  })
+}
