@@ -1,7 +1,9 @@
 import ./bars
+import ./groups { Group }
 import ./linking { Limits }
 import ./mesh { Mesh }
-import ./ponds { day }
+import ./ponds { day, sighting, study_of, survey_of }
+import ./samples { Distance }
 import ./study { Settings }
 
 fn picture_of(rows: Str, net: Mesh = :tight, bar_width: Length = 1) -> Text {
@@ -260,4 +262,63 @@ test "any lengths and any mesh give a picture made of real numbers" (
   width = bars.automatic_width(samples.read("date,length,count\n{rows}"), :cm, 40)
   picture = picture_of(rows, net, width)
   expect not picture.contains("NaN") and not picture.contains("inf")
+}
+
+// How many stockings lie around each of up to three lengths. In the next sample, each such cluster
+// is one curve.
+type ClusterSize = Int where 1 <= it <= 60
+type Clusters = List<ClusterSize> where 1 <= it.size <= 3
+
+fn study_of_clusters(sizes: [ClusterSize]) -> Study {
+  var apart = List<Group>(), together = List<Group>()
+  for i, size in sizes {
+    middle = Distance(20 + 30 * i)
+    for n in 0..size {
+      apart.push(sighting(0, middle + Distance.units(5 * n)).group)
+    }
+
+    together.push(Group { ..sighting(30, middle + 3).group, spread: 4 })
+  }
+
+  study_of([survey_of(0, apart), survey_of(30, together)])
+}
+
+fn words(element: Str) -> Text { between(element, "em'>", "<").replace("&#39;", "'") }
+
+test "a group's summary has the report's lines, each in a clear place" (sizes: Clusters) {
+  findings = study_of_clusters(sizes)
+  picture = draw(findings, 1)
+  page = picture.lines()[0].replace("\"", "'")
+  axis_y = attribute(lines_with(picture, "axis")[0], "y1")
+  below = picture.lines()
+    .filter(row => row.contains("<text"))
+    .map(row => "<text{between(row, "<text", "</text>")}<")
+    .filter(text => attribute(text, "y") > axis_y + 40.0)
+
+  // In the report, a group's history comes before its verdict.
+  var expected = List<Text>()
+  for row in between(report.text(findings), "\nGroups\n", "\n\n").lines() {
+    match row.cut_text(": ") {
+      (name, some(history)) => expected.append([name.trim(), history])
+      (_, none) => if row.contains("seen as one") {
+        expected.push(row.trim())
+      } else {
+        expected.insert(expected.size - 1, row.trim())
+      }
+    }
+  }
+
+  expect expected.count(text => text.contains("seen as one")) == sizes.count(size => size >= 2)
+  expect below.map(text => words(text)) == expected + report.assumptions(findings.settings)
+
+  // A warning has a line to itself, and there's room on it for capitals of 9 pixels.
+  for i, text in below {
+    if not text.contains("seen as one") { continue }
+    y = attribute(text, "y")
+    expect attribute(below[i - 1], "y") <= y - 16.0 and y + 18.0 <= attribute(below[i + 1], "y")
+    length = words(text).bytes.sum(byte => if byte is 'A'..='Z' { 9.0 } else { 5.5 })
+    expect attribute(text, "x") + length < attribute(page, "width")
+  }
+
+  expect below.all(text => attribute(text, "y") + 8.0 < attribute(page, "height"))
 }

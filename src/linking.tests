@@ -1,4 +1,5 @@
-import ./ponds { Stock, day, net_rows, sighting, stock }
+import ./ponds { Stock, day, net_rows, sighting, stock, study_of, survey_of }
+import ./report
 import ./samples { Distance }
 
 const usual = Limits { max_shrink: 5, max_growth: 6 }
@@ -82,12 +83,6 @@ test "every group is in exactly one track" (months: List<(Gap, List<Mean>)>, lim
   expect kept.sorted() == given
 }
 
-// `link` only looks at a survey's date and groups, so the rest comes from a sample of one fish.
-fn survey_of(days: Int, found: [Group]) -> Survey {
-  sample = samples.Sample { date: day(days), tallies: [samples.Tally { length: 20, count: 1 }] }
-  Survey { ..groups.survey(sample, :tight, none), groups: found }
-}
-
 type Spread = Int where 0 <= it <= 6
 type Netfuls = List<(Gap, List<(Mean, Spread)>)> where it.size <= 12
 
@@ -128,6 +123,65 @@ test "`link` puts every group in exactly one track, within the limits" (
       expect F64(after.group.mean - before.group.mean) <= allowed + 1e-9
     }
   }
+}
+
+// Groups are close together and often seen, so that many curves are blends.
+type NearMean = Int where 20 <= it <= 32
+type Curves = List<(NearMean, Spread)> where 1 <= it.size <= 4
+type CrowdedMonths = List<Curves> where 2 <= it.size <= 10
+
+// The groups that linking takes each of the survey's curves for, which is none for most curves.
+fn taken_for(earlier: Pond, survey: Survey) -> List<List<Size>> {
+  leads = earlier.leads(survey.sample.date.day_number())
+  found = survey.groups.map(group => Shape { mean: F64(group.mean), spread: F64(group.spread) })
+  List.filled_by(found.size, row => {
+    parts_of(row, found, leads.map(lead => lead.expected)).map(part => leads[part].track)
+  })
+}
+
+test "a group has a warning exactly when one of its curves was taken for a blend" (
+  months: CrowdedMonths,
+) {
+  // Each curve has its own number of fish, so that it can be found again in the tracks.
+  surveys = List.filled_by(months.size, month => {
+    curves = months[month].sorted()
+    survey_of(30 * month, List.filled_by(curves.size, i => {
+      (mean, spread) = curves[i]
+      Group { ..sighting(0, Distance(mean), F64(100 + i)).group, spread: Distance(spread) }
+    }))
+  })
+
+  findings = study_of(surveys)
+  followed = findings.pond.tracks
+  var warnings = List<Text?>.filled(followed.size, none)
+  for month, survey in surveys {
+    for row, parts in taken_for(link(surveys[..month], findings.pond.limits), survey) {
+      if parts.is_empty() { continue }
+      seen = Sighting { day: survey.sample.date.day_number(), group: survey.groups[row] }
+      blend = followed.find_where(track => track.sightings.has(seen)) else panic("it's in a track")
+      expect not parts.has(blend)
+
+      var names = ""
+      for i, part in parts.sorted() {
+        if i > 0 {
+          names.add(if i == parts.size - 1 { " and " } else { ", " })
+        }
+
+        names.add(report.group_name(part))
+      }
+
+      warnings[blend] = "may be {names} seen as one, so don't rely on its growth or date"
+    }
+  }
+
+  var listed = "\nGroups\n"
+  for index, track in followed {
+    listed.add("  {report.group_name(index)}: {report.history(track, :cm)}\n")
+    listed.add("    {report.verdict(findings, track)}\n")
+    if warnings[index] is some(warning) { listed.add("    {warning}\n") }
+  }
+
+  expect report.text(findings).contains("{listed}\nAn extra group")
 }
 
 // Tries every way to pair the rows, in order, with the columns from `first` on.

@@ -1,9 +1,11 @@
 // Made-up ponds for the tests, in which the right answer is known.
 import random
 import time
-import ./groups { Group }
+import ./groups { Group, Survey }
+import ./linking { Limits }
 import ./mesh { Mesh }
 import ./samples { Distance, Sample }
+import ./study { Settings, Study }
 import ./tracks { Sighting, Track }
 
 // `count` fish whose lengths follow a bell curve.
@@ -101,4 +103,17 @@ pub fn monthly_track(means: [Distance]) -> Track {
   var track = Track.new(sighting(0, means[0]), 5)
   for month in 1..means.size { track.add(sighting(30 * month, means[month])) }
   track
+}
+
+// `link` only looks at a survey's date and groups, so the rest comes from a sample of one fish.
+pub fn survey_of(days: Int, found: [Group]) -> Survey {
+  sample = samples.Sample { date: day(days), tallies: [samples.Tally { length: 20, count: 1 }] }
+  Survey { ..groups.survey(sample, :tight, none), groups: found }
+}
+
+// The findings from these surveys, with the default options.
+pub fn study_of(surveys: [Survey]) -> Study {
+  limits = Limits { max_shrink: 5, max_growth: 6 }
+  settings = Settings { unit: :cm, net: :tight, penalty: none, limits, market: 40 }
+  Study { settings, surveys, pond: linking.link(surveys, limits) }
 }
