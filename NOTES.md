@@ -8,10 +8,6 @@
 - The spec doesn't say how to forecast. The program extends recent growth in a straight line, and
   knows nothing of seasons, so an autumn forecast for an unheated pond will be early. Fish last measured
   in September can be promised for January. An option could name the months with no growth.
-- Should a group keep its line through months in which it can't be told from its neighbor? Today its
-  line ends after three such samples, and the blend gets a letter and a market date of its own, with no
-  warning. With three stockings 7 cm apart and 80 fish of each, nearly every simulated pond got an extra
-  line within eight months. The alternative is to fit each sample with the earlier groups in mind.
 - Will a sample ever have a million fish? In simulations 5 in 100 of those got too many groups, and none
   of 100,000 fish did. At that size a bar of one fish may also be drawn with no length, though its
   number is right. A larger `--penalty` helps with the first.
@@ -36,6 +32,8 @@
    group was last measured. A growing group that's been watched for two weeks and is still followed
    gets the first day on which its line reaches market length, unless that's more than 730 days off.
 7. Saving a result never overwrites my measurements.
+8. A group is marked as a possible blend exactly when the program took one of its curves for known
+   groups fitted as one.
 
 ## Other rules
 - Lengths are rounded to hundredths, and run from 0.01 to 100,000. A sample has at most a billion fish.
@@ -54,8 +52,11 @@
   more than 50 times.
 - A group can miss two samples in a row, or go unseen for 366 days, and still be linked.
 - A link may exceed the limit on growth by half of the group's standard deviation, for chance.
-- Links into one sample keep the groups' expected order. A wide curve that looks like two known
-  groups fitted as one is linked to neither, and gets its own letter. So do the halves of a split.
+- Each sample is fitted by itself, so a group that can't be told from its neighbor for three samples
+  loses its line.
+- Links into one sample keep the groups' expected order. A wide curve that looks like known groups
+  fitted as one is linked to none of them, though it may continue another line. The halves of a split
+  aren't linked to the curve that split, and a split alone puts a warning on no group.
 - A month is 30 days. Growth is the slope over the last 100 days, going further back if that's needed
   to take in a sighting at least 14 days before the latest.
 - There's no forecast for a group whose sightings span less than 14 days, that's no longer followed, or

@@ -13,8 +13,10 @@ import ./units { Unit }
 
 const style: Html = embed "style.html"
 
-// This fits the longest line of text.
+// This fits the longest line of text, apart from a warning that names very many groups.
 const min_width = 940.0
+const char_width = 7.0
+const summary_left = plot_left + 26.0
 const row_height = 23.0
 const line_height = 18.0
 
@@ -45,9 +47,15 @@ pub fn draw(findings: Study, bar_width: Length) -> Text {
   // The numbers go on top, so that no line hides one.
   for histogram in plan.histograms { parts.push(bar_numbers(plan, histogram)) }
 
-  var y = plan.lengths.bottom + 64.0
+  var y = plan.lengths.bottom + 64.0, right = max(plan.dates.right + 70.0, min_width)
   for index in 0..followed.size {
     parts.push(summary_row(findings, index, y))
+    if report.blend_warning(findings, index) is some(warning) {
+      y += line_height
+      parts.push(label("strong", summary_left, y, warning))
+      right = max(right, summary_left + char_width * F64(warning.size))
+    }
+
     y += row_height
   }
 
@@ -57,7 +65,7 @@ pub fn draw(findings: Study, bar_width: Length) -> Text {
     y += line_height
   }
 
-  width = svg.pixels(max(plan.dates.right + 70.0, min_width).ceil())
+  width = svg.pixels(right.ceil())
   height = svg.pixels(y + 12.0)
   picture: Html = """
     <svg xmlns="http://www.w3.org/2000/svg" width="{width}" height="{height}" viewBox="0 0 {width} {height}">
@@ -110,7 +118,7 @@ fn summary_row(findings: Study, index: Size, y: F64) -> Html {
   track = findings.pond.tracks[index]
   Html.join([
     svg.group(color(index), growth_lines.badge(plot_left + 9.0, y, report.group_name(index))),
-    label("strong", plot_left + 26.0, y, report.verdict(findings, track)),
+    label("strong", summary_left, y, report.verdict(findings, track)),
     label("", plot_left + 400.0, y, report.history(track, findings.settings.unit)),
   ])
 }

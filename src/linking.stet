@@ -22,9 +22,12 @@ const blend_widening = 1.2
 
 // `days` has the day of each sample so far. The tracks are in order of first sighting, and those
 // that began together are longest first, which is usually the order of stocking.
+// If a track has a curve that was taken for other tracks fitted as one, `blends` has those others,
+// in order, for the latest such curve. It refers to tracks by their indexes.
 pub type Pond {
   pub readonly limits: Limits,
   pub readonly tracks: List<Track> = [],
+  pub readonly blends: Map<Size, List<Size>> = Map(),
   days: List<time.DayNumber> = [],
 }
   claim every track in @tracks { track.max_shrink == @limits.max_shrink }
@@ -104,18 +107,28 @@ fn Pond.add_sample(edit self, day: time.DayNumber, found: [Group]) {
 
   sightings = found.map(group => Sighting { day, group })
   leads = @leads(day)
-  partners = align(@link_scores(leads, sightings), leads.size)
+  expected = leads.map(lead => lead.expected)
+  shapes = found.map(group => Shape { mean: F64(group.mean), spread: F64(group.spread) })
+  merged = List.filled_by(shapes.size, row => parts_of(row, shapes, expected))
+  split = List.filled_by(leads.size, column => parts_of(column, expected, shapes))
+  partners = align(@link_scores(leads, sightings, merged, split), leads.size)
   for i, sighting in reverse sightings {
     invariant every seen: Sighting {
       times_tracked(@tracks, seen)
         == times_tracked(old @tracks, seen) + sightings[i..].count_of(seen)
     }
 
-    if partners[i] is some(lead) {
+    index = if partners[i] is some(lead) {
       // allow(slow-guard): this check keeps any slip in the matching from shrinking a group.
       @tracks[leads[lead].track].add(sighting)
+      leads[lead].track
     } else {
       @tracks.push(Track.new(sighting, @limits.max_shrink))
+      @tracks.size - 1
+    }
+
+    if not merged[i].is_empty() {
+      @blends[index] = merged[i].map(lead => leads[lead].track).sorted()
     }
   }
 
@@ -159,14 +172,16 @@ fn months_since(earlier: Sighting, day: time.DayNumber) -> F64 {
 
 // Returns a row for each sighting, with a column for each lead. When two groups are fitted as one
 // wide curve, that blend continues neither of them, and neither continues it. Such a link would
-// show a leap in growth, and could pass a group's history on to its neighbor.
-fn Pond.link_scores(self, leads: [Lead], sightings: [Sighting]) -> List<List<F64?>> {
-  expected = leads.map(lead => lead.expected)
-  found =
-    sightings.map(seen => Shape { mean: F64(seen.group.mean), spread: F64(seen.group.spread) })
-  merged = List.filled_by(found.size, row => parts_of(row, found, expected))
-  split = List.filled_by(leads.size, column => parts_of(column, expected, found))
-  List.filled_by(found.size, row => List.filled_by(leads.size, column => {
+// show a leap in growth, and could pass a group's history on to its neighbor. `merged` has the
+// leads that each sighting is a blend of, and `split` the sightings that each lead is a blend of.
+fn Pond.link_scores(
+  self,
+  leads: [Lead],
+  sightings: [Sighting],
+  merged: [List<Size>],
+  split: [List<Size>],
+) -> List<List<F64?>> {
+  List.filled_by(sightings.size, row => List.filled_by(leads.size, column => {
     if merged[row].has(column) or split[column].has(row) { return none }
     @link_score(leads[column], sightings[row])
   }))

@@ -20,6 +20,7 @@ pub fn text(findings: Study) -> Text {
   for index, track in findings.pond.tracks {
     lines.push("  {group_name(index)}: {history(track, unit)}")
     lines.push("    {verdict(findings, track)}")
+    if blend_warning(findings, index) is some(warning) { lines.push("    {warning}") }
   }
 
   lines.push("")
@@ -73,6 +74,12 @@ pub fn verdict(findings: Study, track: Track) -> Text {
     :too_slow => "won't reach {market} within two years at this rate"
     :lost => "hasn't been seen since {long_date(track.latest().day)}"
   }
+}
+
+pub fn blend_warning(findings: Study, index: Size) -> Text? {
+  names = (try findings.pond.blends.get(index)).map(part => group_name(part))
+  last = names.size - 1
+  "may be {names[..last].join(", ")} and {names[last]} seen as one, so don't rely on its growth or date"
 }
 
 pub fn long_date(day: time.DayNumber) -> Text {
