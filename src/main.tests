@@ -361,3 +361,24 @@ test "an older group that a blend continues gets the warning, and its halves don
     expect run_command("--text", input: input) == CommandResult { stdout: report_of(findings) }
   })
 }
+
+fn ditto_refusal(line: Int) -> CommandResult {
+  refusal(1, "line {line}: a quote here swallows the rows below. Was a \" meant as a ditto mark?")
+}
+
+test "ditto marks that would swallow rows are refused" with scenarios {
+  under_a_note = """
+    date,length,notes
+    2026-03-01,20,north end
+    2026-03-01,21,"
+    2026-03-01,22,"
+    2026-03-01,20,"
+    2026-03-01,21,"
+
+    """
+  before_the_date = "notes,length,date\n\",20,2026-03-01\n\",21,2026-03-01\n"
+  with_tool(() => {
+    expect run_command("--text", input: under_a_note) == ditto_refusal(3)
+    expect run_command("--text", input: before_the_date) == ditto_refusal(2)
+  })
+}
