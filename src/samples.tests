@@ -1,3 +1,5 @@
+import arrays
+
 fn summary(text: Str) -> List<Text> {
   read(text).map(sample => {
     tallies = sample.tallies.map(tally => "{tally.count}x{tally.length}")
@@ -96,5 +98,67 @@ test "a valid file is accepted, whatever the order of its rows and columns" (row
     } else {
       expect summary(text) == expected
     }
+  }
+}
+
+// What a person or a spreadsheet may put in a column of notes.
+table Note      | typed: Str                     | is_stray: Bool {
+  empty         | ""                             | false
+  plain         | "thin"                         | false
+  dated         | "2026-02-01"                   | false
+  with_comma    | "\"thin, 2026-02-01\""         | false
+  two_lines     | "\"as on 2026-02-01,\nthin\""  | false
+  quotes_a_date | "\"thin\n\"\"2026-02-01\"\"\"" | false
+  no_such_day   | "\"thin\n2026-02-30,22,pale\"" | false
+  ditto         | "\""                           | true
+  never_closed  | "\"thin"                       | true
+  inch_mark     | "5\""                          | true
+}
+
+type NotesBefore = Int where 0 <= it <= 4
+
+// A file with one fish in each row. The date and the length come after `before` of the notes.
+fn typed_file(rows: [[Note; 4]], before: NotesBefore, ending: Str) -> Text {
+  var header: List<Text> = ["a", "b", "c", "d"]
+  header.insert(before, "date,length")
+  var text = header.join(",")
+  for row in rows {
+    var cells = row.map(note => "{note.typed}")
+    cells.insert(before, "2026-03-01,20")
+    text.add("\n{cells.join(",")}")
+  }
+
+  text.replace("\n", ending)
+}
+
+fn fish_read(text: Str) -> Int? {
+  netfuls = read(text) catch _ { return none }
+  netfuls.sum(sample => sample.fish_count())
+}
+
+// Most rows of real files have few notes, and a file with quotes everywhere is nearly always
+// refused.
+type Remark = (Int, Int, Note) where 0 <= it.0 < 4 and 0 <= it.1 < 4
+type Remarks = List<Remark> where it.size <= 5
+
+test "every row that was typed is counted, unless a stray quote gets the file refused" (
+  remarks: Remarks,
+  before: NotesBefore,
+  is_windows: Bool,
+) {
+  var rows = List.filled(4, [Note.empty; 4])
+  for (row, column, note) in remarks { rows[row][column] = note }
+  fish = fish_read(typed_file(rows, before, if is_windows { "\r\n" } else { "\n" }))
+  expect fish == 4 or (fish is none and rows.any(row => row.any(note => note.is_stray)))
+}
+
+test "no pattern of ditto marks in three rows loses one of them" {
+  before = each(0..=4)
+  for pattern in 1..1 << 12 {
+    rows = List.filled_by(3, row => arrays.map([0, 1, 2, 3], column => {
+      if ((pattern >> (4 * row + column)) & 1) == 1 { Note.ditto } else { Note.plain }
+    }))
+
+    expect fish_read(typed_file(rows, before, "\n")) is none | some(3)
   }
 }
