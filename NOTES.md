@@ -11,9 +11,6 @@
 - Will a sample ever have a million fish? In simulations 5 in 100 of those got too many groups, and none
   of 100,000 fish did. At that size a bar of one fish may also be drawn with no length, though its
   number is right. A larger `--penalty` helps with the first.
-- Is the file ever typed by hand? CSV takes a lone `"` to open a quoted cell, so two ditto marks in a
-  column of notes turn the rows between them into one note, and those fish aren't counted. Refusing
-  cells of several lines would catch that, but would also refuse a spreadsheet's long notes.
 - Does one file ever hold several ponds? A `pond` column is ignored like any other, so they'd be pooled.
   So is a column of counts that isn't named `count`, and each row is then one fish. The alternative is
   to warn of columns that aren't used.
@@ -34,10 +31,16 @@
 7. Saving a result never overwrites my measurements.
 8. A group is marked as a possible blend exactly when the program took one of its curves for known
    groups fitted as one.
+9. A stray quote never costs me a row of fish without my being told.
 
 ## Other rules
 - Lengths are rounded to hundredths, and run from 0.01 to 100,000. A sample has at most a billion fish.
 - The file has to be UTF-8, and no two columns may have the same name, even ones that are ignored.
+- A ditto mark is reported before any other mistake in the file, even if its quote is never closed or
+  is in the header. A lone CR counts as a line end there.
+- Ditto marks in several columns can join two rows with neither date inside the cell that joins them.
+  That's refused too, when two lines of one row each have a piece for every column, and a valid date
+  in the same place.
 - A bar is centered on a multiple of its width, and includes its lower edge. One that's too thin for
   its number has the number only in its tip. One with less than about a millionth of the longest
   bar's fish is drawn with no length.

@@ -417,7 +417,7 @@ test "a ditto mark's row is named, whatever comes before it and whatever closes 
 test "a swallowed row is found wherever its quote opens" with scenarios {
   (input, line) = each(
     ("date,length,\"\n2026-03-01,20,\"\n2026-03-01,21,\n", 1),
-    ("\u{feff}\",date,length\n\",2026-03-01,20\n,2026-03-01,21\n", 1),
+    ("\u{feff}\",date,length\n,2026-03-01,20\n\",2026-03-01,21\n", 1),
     ("date,length,count,notes\n2026-03-01,20,0,\"\n2026-03-01,21,9,\"\n2026-03-01,22,1,\n", 2),
     ("date,length,a,b\n2026-03-01,20,\"thin,\npale\",\"\n2026-03-01,21,,\"\n", 2),
     ("date,length,notes\n2026-03-01,20,\"\r2026-03-01,21,\"\n", 2),

@@ -3,6 +3,7 @@ part sample_counts
 
 import csv
 import time
+import ./dittos
 
 // A distance along a fish, in whichever unit the farmer measures.
 pub type Distance = Decimal(2)
@@ -25,6 +26,7 @@ pub table Mistake | message: Str {
   bad_length      | "expected a length from 0.01 to 100000"
   bad_count       | "expected a count from 0 to 1000000000"
   too_many_fish   | "one sample has more than a billion fish"
+  ditto_mark      | "a quote here swallows the rows below. Was a \" meant as a ditto mark?"
 }
 
 pub data BadLine { line: Int, mistake: Mistake }
@@ -44,6 +46,7 @@ pub fn read(text: Str) -> List<Sample> {
   }
 
   if text.is_blank() { fail NoFish {} }
+  if dittos.find(text) is some(line) { fail BadLine { line, mistake: :ditto_mark } }
   var reader = csv.named_reader(text, ',')
   spec rows = csv.table_of(csv.without_bom(text, true), ',')
   proof csv.table_splits_at_first_record(reader.names, csv.without_bom(text, true), ',')

@@ -26,7 +26,8 @@ test "a file without fish is refused" {
 }
 
 test "a mistake is reported with its line" {
-  expect read("2026-04-01,9\n") fails BadLine { line: 1, mistake: :no_columns }
+  headless = each("2026-04-01,9\n", "\u{feff}\",date,length\n\",2026-03-01,20\n,2026-03-01,21\n")
+  expect read(headless) fails BadLine { line: 1, mistake: :no_columns }
 
   start = "date,length,count\n2026-04-01,9,1\n"
   expect read("{start}2026-02-30,9,1") fails BadLine { line: 3, mistake: :bad_date }

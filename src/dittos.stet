@@ -1,0 +1,66 @@
+// Finds rows of fish that a stray quote has swallowed. A `"` that's typed as a ditto mark opens a
+// quoted cell, which runs on to the next quote.
+//
+// This cuts the text into cells by itself, because what follows such a mark often isn't valid CSV,
+// and the CSV reader then gives no cells to look at.
+import time
+
+const line_ends = ascii_set("\r\n")
+const piece_ends = ascii_set(",\r\n")
+
+// Returns the line on which the first row that has swallowed another begins.
+pub fn find(text: Str) -> Int? {
+  if not text.has('"') { return none }
+
+  var rest = text.trim_prefix("\u{feff}"), line = 1, cells = List<Str>()
+  loop {
+    (cell, after) = cut_cell(rest)
+    cells.push(cell)
+    end = after.bytes.find_in_or_end(piece_ends)
+    if after.get(end) != ',' {
+      if has_swallowed_row(cells) { return line }
+      line += cells.sum(finished => finished.count("\n"))
+      if after.get(end) == '\n' { line += 1 }
+      cells.clear()
+    }
+
+    if end == after.size { return none }
+    rest = after[end + 1..]
+  }
+}
+
+// Returns the first cell, without the quotes around it, and the text after it. A quote that's never
+// closed takes all the rest.
+fn cut_cell(text: Str) -> (Str, Str) {
+  quoted = text.strip_prefix("\"") else {
+    end = text.bytes.find_in_or_end(piece_ends)
+    return (text[..end], text[end..])
+  }
+
+  var end = quoted.bytes.find_or_end('"')
+  while quoted[end..].starts_with("\"\"") { end += 2 + quoted[end + 2..].bytes.find_or_end('"') }
+  (quoted[..end], quoted[end..])
+}
+
+fn has_swallowed_row(cells: [Str]) -> Bool {
+  long_cells = cells.filter(cell => cell.bytes.find_in(line_ends) is not none)
+  if long_cells.is_empty() { return false }
+  long_cells.any(cell => cell.split_in(piece_ends).any(piece => is_date(piece)))
+    or has_two_whole_rows(cells)
+}
+
+// Marks in several columns can join two rows and leave both dates outside the cell that joins them.
+// Each of those lines still has a piece for every cell, with its date in the same place.
+fn has_two_whole_rows(cells: [Str]) -> Bool {
+  typed = cells.join(",")
+  rows = typed.split_in(line_ends)
+    .map(line => line.split(',').list())
+    .filter(pieces => pieces.size == cells.size)
+  for column in 0..cells.size {
+    if rows.count(pieces => is_date(pieces[column])) >= 2 { return true }
+  }
+
+  false
+}
+
+fn is_date(piece: Str) -> Bool { time.Date.parse(piece.trim()) is not none }
