@@ -425,3 +425,11 @@ test "a swallowed row is found wherever its quote opens" with scenarios {
   )
   with_tool(() => { expect run_command("", input: input) == ditto_refusal(line) })
 }
+
+test "fish from two ponds aren't pooled" with scenarios {
+  input = "Pond,date,length\nnorth,2026-03-01,20\n,2026-03-01,21\nsouth,2026-04-01,25\n"
+  message = "line 4: pond \"south\" follows pond \"north\". Give each pond a file of its own"
+  with_tool(() => {
+    expect run_command("--text", input: input) == refusal(1, message)
+  })
+}
