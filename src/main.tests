@@ -433,3 +433,42 @@ test "fish from two ponds aren't pooled" with scenarios {
     expect run_command("--text", input: input) == refusal(1, message)
   })
 }
+
+// Cells with the same number name the same pond, and those with none are blank.
+table PondCell | typed: Str  | shown: Str | pond: Int? {
+  empty        | ""          | ""         | none
+  spaces       | " \t\u{a0}" | ""         | none
+  north        | "north"     | "north"    | 1
+  north_padded | " North "   | "North"    | 1
+  north_quoted | "\"NORTH\"" | "NORTH"    | 1
+  north_two    | "north 2"   | "north 2"  | 2
+  accented     | "étang"     | "étang"    | 3
+  capital      | "Étang"     | "Étang"    | 4
+}
+
+type PondRows = List<(PondCell, Bool)> where it.size <= 6
+
+// The claim on `samples.read` would also hold if every file with a pond column were refused.
+test "a pond column refuses the file at its second name, and otherwise changes nothing" (
+  rows: PondRows,
+) with scenarios {
+  var input = "date, POND ,length,count\n2026-03-01,,20,1\n"
+  var without_ponds = "date,length,count\n2026-03-01,20,1\n"
+  for (cell, has_fish) in rows {
+    input.add("2026-04-01,{cell.typed},22,{Int(has_fish)}\n")
+    without_ponds.add("2026-04-01,22,{Int(has_fish)}\n")
+  }
+
+  cells = rows.map(row => row.0)
+  first = cells.first_where(cell => cell.pond is not none) else PondCell.empty
+  second = cells.find_where(cell => cell.pond is not none and cell.pond != first.pond)
+  with_tool(() => {
+    outcome = run_command("--text", input: input)
+    if second is some(at) {
+      names = "pond \"{cells[at].shown}\" follows pond \"{first.shown}\""
+      expect outcome == refusal(1, "line {at + 3}: {names}. Give each pond a file of its own")
+    } else {
+      expect outcome == run_command("--text", input: without_ponds)
+    }
+  })
+}

@@ -1,5 +1,5 @@
-// Counts the fish in a file and in its samples, so that a claim can compare them. None of this
-// runs.
+// Counts the fish in a file and in its samples, so that a claim can compare them, and finds the
+// file's ponds. None of this runs.
 part of samples
 
 import csv
@@ -37,6 +37,21 @@ spec fn count_in_row(names: [List<u8>], row: [List<u8>], fish: Fish) -> Int {
 spec fn cell_under(names: [List<u8>], row: [List<u8>], column: [u8]) -> [u8]? {
   at = names.find_where(name => name == column) else return none
   if at < row.size { row[at].trim() } else { none }
+}
+
+// Whether a row of the file has this pond, whose name is given trimmed and in lower case.
+pub spec fn names_pond(text: [u8], pond: [u8]) -> Bool {
+  rows = csv.table_of(csv.without_bom(text, true), ',')
+  rows.size > 0 and rows_in_pond(column_names(rows[0]), rows[1..], pond) > 0
+}
+
+spec fn rows_in_pond(names: [List<u8>], rows: [List<List<u8>>], pond: [u8]) -> Int {
+  rows.count(row => is_in_pond(names, row, pond))
+}
+
+spec fn is_in_pond(names: [List<u8>], row: [List<u8>], pond: [u8]) -> Bool {
+  cell = cell_under(names, row, "pond") else return false
+  cell.lower_ascii() == pond and any char in utf8_chars(cell) { not is_blank_char(char) }
 }
 
 pub spec fn count_in_samples(netfuls: [Sample], fish: Fish) -> Int {

@@ -40,6 +40,15 @@ pub fn read(text: Str) -> List<Sample> {
     every fish: Fish { count_in_samples(result, fish) == count_in_file(text, fish) }
   }
 
+  // Fish that the file puts in different ponds are never pooled.
+  claim if succeeds {
+    every one: List<u8> {
+      every other: List<u8> {
+        if names_pond(text, one) and names_pond(text, other) { one == other }
+      }
+    }
+  }
+
   // No date has two samples.
   claim if succeeds {
     every i in 1..result.size { result[i - 1].date < result[i].date }
