@@ -53,6 +53,7 @@ fn read_samples(file: cli.File?) -> List<Sample> {
   samples.read(text) catch e {
     fail Failure.bad_data(match e {
       samples.BadLine(bad) => "line {bad.line}: {bad.mistake.message}"
+      samples.TwoPonds(two) => "line {two.line}: pond \"{two.second}\" follows pond \"{two.first}\". Give each pond a file of its own"
       samples.NoFish(_) => "the input has no fish"
       csv.ParseError(reason) => "{reason}"
     })

@@ -32,8 +32,11 @@ pub table Mistake | message: Str {
 pub data BadLine { line: Int, mistake: Mistake }
 pub data NoFish {}
 
-// Reads CSV that has the columns date, length and optionally count. The rows that share a date are
-// one sample, wherever they are in the file. Returns the samples, earliest first.
+// `line` is where the second name first appears.
+pub data TwoPonds { line: Int, first: Text, second: Text }
+
+// Reads CSV that has the columns date, length and optionally count and pond. The rows that share a
+// date are one sample, wherever they are in the file. Returns the samples, earliest first.
 pub fn read(text: Str) -> List<Sample> {
   // The samples have every fish in the file, at its date and length, and no others.
   claim if succeeds {
@@ -62,7 +65,7 @@ pub fn read(text: Str) -> List<Sample> {
   reader.rename_columns(name => column_name(name))
   if not has_needed_columns(reader.names) { fail BadLine { line: 1, mistake: :no_columns } }
 
-  var nets = Map<time.Date, Net>()
+  var nets = Map<time.Date, Net>(), pond: Text? = none
   spec names = bytes_of(reader.names)
   prove rows.size > 0 and rows[1..] == csv.table_of(reader.remaining(), ',')
   prove names == column_names(rows[0])
@@ -73,6 +76,14 @@ pub fn read(text: Str) -> List<Sample> {
       count_in_nets(nets, fish) + count_in_rows(names, csv.table_of(reader.remaining(), ','), fish)
         == count_in_file(text, fish)
     }
+
+    invariant every name: List<u8> {
+      (pond is some(first) and first.bytes.lower_ascii() == name)
+        or rows_in_pond(names, csv.table_of(reader.remaining(), ','), name)
+          == rows_in_pond(names, rows[1..], name)
+    }
+
+    check_pond(edit pond, reader)
 
     // A spreadsheet writes an empty row as a line of commas.
     if reader.row.all(cell => cell.is_blank()) {
@@ -130,6 +141,30 @@ fn Net.tallies(self) -> List<Tally> {
   claim every i in 1..result.size { result[i - 1].length < result[i].length }
 
   @counts.map((length, count) => Tally { length, count }).sorted_by(tally => tally.length)
+}
+
+// `pond` is the first pond that the file has named so far, as it was spelled there.
+fn check_pond(edit pond: Text?, reader: csv.Reader) {
+  claim old pond is none or pond == old pond
+  claim if succeeds {
+    every name: List<u8> {
+      if is_in_pond(bytes_of(reader.names), bytes_of(reader.row), name) {
+        pond is some(first) and first.bytes.lower_ascii() == name
+      }
+    }
+  }
+
+  proof cell_is_found(reader, "pond")
+  name = (reader.get("pond") else return).trim()
+  if name.is_blank() { return }
+  first = pond else {
+    pond = name
+    return
+  }
+
+  if not name.equals_no_case_ascii(first) {
+    fail TwoPonds { line: reader.line, first, second: name }
+  }
 }
 
 fn add_row(edit nets: Map<time.Date, Net>, reader: csv.Reader) {
