@@ -472,3 +472,52 @@ test "a pond column refuses the file at its second name, and otherwise changes n
     }
   })
 }
+
+const one_fish_a_row = ". There's no count column, so each row was taken as one fish"
+
+test "counts under another name are ignored, with a warning" with scenarios {
+  input =
+    "pond,date,length,qty\nNorth,2026-03-01,20,40\n,2026-03-01,21,60\n north ,2026-03-01,22,40\n"
+  findings = """
+    Samples
+      2026-03-01: 3 fish in 1 group
+        21.0 ± 0.8 cm, about 3 fish
+        penalty 8.99; another would gain 0.27
+
+    Groups
+      A: 21.0 cm on 2026-03-01
+        needs sightings 14 days apart for a forecast
+    """
+  with_tool(() => {
+    expect run_command("--text", input: input) == CommandResult {
+      stdout: report_of(findings),
+      stderr: "sizegroups: ignored columns: \"qty\"{one_fish_a_row}\n",
+    }
+  })
+}
+
+test "a long note that mentions a date is accepted, and its column is listed" with scenarios {
+  input = """
+    date,length,count,remarks
+    2026-03-01,20,2,"thin, as on 2026-02-01
+    fin rot"
+    2026-03-01,21,1,2026-02-01
+
+    """
+  findings = """
+    Samples
+      2026-03-01: 3 fish in 1 group
+        20.3 ± 0.6 cm, about 3 fish
+        penalty 8.99; another would gain 0.00
+
+    Groups
+      A: 20.3 cm on 2026-03-01
+        needs sightings 14 days apart for a forecast
+    """
+  with_tool(() => {
+    expect run_command("--text", input: input) == CommandResult {
+      stdout: report_of(findings),
+      stderr: "sizegroups: ignored columns: \"remarks\"\n",
+    }
+  })
+}
