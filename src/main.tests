@@ -521,3 +521,54 @@ test "a long note that mentions a date is accepted, and its column is listed" wi
     }
   })
 }
+
+// `listed` is how the warning gives a column's name, if it does.
+table Column | typed: Str      | cell: Str | listed: Str? {
+  count      | " Count"        | "7"       | none
+  pond       | "POND "         | "north"   | none
+  unnamed    | ""              | "5"       | none
+  blank      | " \u{a0}"       | "5"       | none
+  qty        | " Qty "         | "40"      | "\"Qty\""
+  counts     | "counts"        | "40"      | "\"counts\""
+  with_comma | "\"weight, g\"" | "90"      | "\"weight, g\""
+  two_lines  | "\"fin\nrot\""  | ""        | "\"fin\\nrot\""
+}
+
+type Extras = List<Column> where it.size <= 8
+
+test "a run that succeeds lists each named column that it didn't use" (
+  extras: Extras,
+  before: FewRows,
+  options_number: FewRows,
+) with scenarios {
+  columns = Set.of(extras).keys()
+  var names = columns.map(column => "{column.typed}")
+  var cells = columns.map(column => "{column.cell}")
+  names.insert(min(before, columns.size), "Length,date")
+  cells.insert(min(before, columns.size), "20,2026-04-01")
+  input = "{names.join(",")}\n{cells.join(",")}\n"
+  plain = "date,length,count\n2026-04-01,20,{if columns.has(:count) { 7 } else { 1 }}\n"
+
+  listed = columns.filter_map(column => column.listed).join(", ")
+  ending = if columns.has(:count) { "" } else { one_fish_a_row }
+  warning = if listed == "" { "" } else { "sizegroups: ignored columns: {listed}{ending}\n" }
+  options = ["", "--text", "-o result", "--text -o result"][options_number]
+  with_tool(() => {
+    expect run_command(options, input: input)
+      == CommandResult { ..run_command(options, input: plain), stderr: warning }
+
+    // A run that fails only says why.
+    expect run_command("-o missing/result", input: input)
+      == run_command("-o missing/result", input: plain)
+    expect run_command(options, input: "{names.join(",")}\n") == refusal(1, "the input has no fish")
+  })
+}
+
+test "the list of ignored columns is whole, however long it is" with scenarios {
+  names = List.filled_by(500, i => "\"cage {i}\"")
+  input = "date,length,{names.join(",")}\n2026-04-01,20{",".repeat(500)}\n"
+  with_tool(() => {
+    expect run_command("", input: input).stderr
+      == "sizegroups: ignored columns: {names.join(", ")}{one_fish_a_row}\n"
+  })
+}
