@@ -11,8 +11,6 @@
 - Will a sample ever have a million fish? In simulations 5 in 100 of those got too many groups, and none
   of 100,000 fish did. At that size a bar of one fish may also be drawn with no length, though its
   number is right. A larger `--penalty` helps with the first.
-- A column of counts that isn't named `count` is ignored, and each row is then one fish. The
-  alternative is to warn of columns that aren't used.
 - Is one netful ever measured with two rulers? That's allowed for, except in two cases, where the counts
   look like real groups and can be reported as such. One is rounding some fish to more than an inch, such
   as 5 cm. The other is a stocking whose standard deviation is under a third of the coarser step. An
@@ -42,6 +40,8 @@
   That's refused too, when two lines of one row each have a piece for every column, and a valid date
   in the same place.
 - A pond's name counts even in a row whose count is 0. The line given for it is the row's first.
+- Ignored columns are listed as they're spelled, but trimmed and with control characters escaped. One
+  with a blank name isn't listed.
 - A bar is centered on a multiple of its width, and includes its lower edge. One that's too thin for
   its number has the number only in its tip. One with less than about a millionth of the longest
   bar's fish is drawn with no length.

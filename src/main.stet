@@ -11,7 +11,7 @@ import ./groups
 import ./linking { Limits }
 import ./mesh
 import ./report
-import ./samples { Length, Sample }
+import ./samples { Columns, Length, Sample }
 import ./study { Settings, Study }
 import ./tracks { Percent }
 import ./units { Unit }
@@ -47,10 +47,10 @@ fn Options.settings(self) -> Settings {
 // The ways that a run can fail. A Text is the message for the user.
 type Failure = bad_data(Text) | read_failed(Text) | write_failed(Text) | out_has_measurements
 
-fn read_samples(file: cli.File?) -> List<Sample> {
+fn read_samples(file: cli.File?) -> (List<Sample>, Columns) {
   bytes = io.reader_or_stdin(file?.path()).read_all() catch e { fail Failure.read_failed("{e}") }
   text = bytes.utf8() else fail Failure.bad_data("the input isn't UTF-8 text")
-  samples.read(text) catch e {
+  (samples.read(text), samples.columns(text)) catch e {
     fail Failure.bad_data(match e {
       samples.BadLine(bad) => "line {bad.line}: {bad.mistake.message}"
       samples.TwoPonds(two) => "line {two.line}: pond \"{two.second}\" follows pond \"{two.first}\". Give each pond a file of its own"
@@ -94,7 +94,7 @@ fn run(options: Options) {
     if is_taken { fail Failure.out_has_measurements }
   }
 
-  netfuls = read_samples(options.file)
+  (netfuls, columns) = read_samples(options.file)
   settings = options.settings()
   findings = study.analyze(netfuls, settings)
   output = if options.text {
@@ -107,6 +107,19 @@ fn run(options: Options) {
   io.save_or_print(options.out?.path(), add => add(output)) catch e {
     fail Failure.write_failed("{e}")
   }
+
+  if not columns.unused.is_empty() { warn_of_unused(columns) }
+}
+
+fn warn_of_unused(columns: Columns) {
+  names = columns.unused.map(name => "\"{name}\"").join(", ")
+  ending = if columns.has_count {
+    ""
+  } else {
+    ". There's no count column, so each row was taken as one fish"
+  }
+
+  Log.line("sizegroups: {system.unquoted_line("ignored columns: {names}{ending}")}")
 }
 
 fn report_error(exit_code: u8, message: Str) -> u8 {

@@ -189,7 +189,9 @@ test "--out replaces an earlier result but never measurements, wherever the inpu
     expect outcome == refusal(2, "--out would overwrite the measurements")
 
     write_file("result", run_command("one.csv {if as_text { "" } else { "--text" }}").stdout)
-    expect run_command("{options} result", input: valid) == CommandResult {}
+    warning = "sizegroups: ignored columns: \"Note\"{one_fish_a_row}\n"
+    expect run_command("{options} result", input: valid)
+      == CommandResult { stderr: if header is :exported { warning } else { "" } }
     expect read_file("result")
       == run_command(if as_text { "--text" } else { "" }, input: valid).stdout
   })
@@ -531,7 +533,7 @@ table Column | typed: Str      | cell: Str | listed: Str? {
   qty        | " Qty "         | "40"      | "\"Qty\""
   counts     | "counts"        | "40"      | "\"counts\""
   with_comma | "\"weight, g\"" | "90"      | "\"weight, g\""
-  two_lines  | "\"fin\nrot\""  | ""        | "\"fin\\nrot\""
+  two_lines  | "\"fin\nrot\""  | ""        | "\"fin\\x0arot\""
 }
 
 type Extras = List<Column> where it.size <= 8

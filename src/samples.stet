@@ -104,6 +104,21 @@ pub fn has_header(text: Str) -> Bool {
   has_needed_columns(reader.names.map(name => column_name(name)))
 }
 
+// `unused` has the names of the columns that `read` ignores, in order and as they're spelled.
+pub data Columns { unused: List<Text>, has_count: Bool }
+
+const used_columns: List<Text> = ["date", "length", "count", "pond"]
+
+pub fn columns(text: Str) -> Columns {
+  names = csv.named_reader(text, ',').names.filter(name => not name.is_blank())
+  Columns {
+    unused: names
+      .filter(name => not used_columns.has(column_name(name)))
+      .map(name => "{name.trim()}"),
+    has_count: names.any(name => column_name(name) == "count"),
+  }
+}
+
 fn column_name(cell: Str) -> Text { cell.trim().lower_ascii() }
 
 fn has_needed_columns(names: [Text]) -> Bool { names.has("date") and names.has("length") }
