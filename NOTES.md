@@ -1,20 +1,9 @@
 # Notes
 
 ## Open questions
-- The spec doesn't say where the mesh's effect comes from. One netful can't tell "few small fish"
-  from "small fish slipped through", so the farmer states it, and without that nothing is corrected.
-- The spec doesn't put a number on the penalty, on "substantial" shrinking or on market length.
-  Each has a default and an option, and the output states the values that were used.
 - The spec doesn't say how to forecast. The program extends recent growth in a straight line, and
   knows nothing of seasons, so an autumn forecast for an unheated pond will be early. Fish last measured
   in September can be promised for January. An option could name the months with no growth.
-- Will a sample ever have a million fish? In simulations 5 in 100 of those got too many groups, and none
-  of 100,000 fish did. At that size a bar of one fish may also be drawn with no length, though its
-  number is right. A larger `--penalty` helps with the first.
-- Is one netful ever measured with two rulers? That's allowed for, except in two cases, where the counts
-  look like real groups and can be reported as such. One is rounding some fish to more than an inch, such
-  as 5 cm. The other is a stocking whose standard deviation is under a third of the coarser step. An
-  option that states the step would settle both.
 
 ## Rules that must always hold
 1. Each bar shows exactly the fish that I measured at that length. None is lost or counted twice.
@@ -43,8 +32,7 @@
 - Ignored columns are listed as they're spelled, but trimmed and with control characters escaped. One
   with a blank name isn't listed.
 - A bar is centered on a multiple of its width, and includes its lower edge. One that's too thin for
-  its number has the number only in its tip. One with less than about a millionth of the longest
-  bar's fish is drawn with no length.
+  its number has the number only in its tip.
 - Groups are added one at a time, and the first that doesn't beat the penalty ends the search. Its
   gain is measured against the best fit found without it, which includes a refit of the larger mixture.
 - A group's standard deviation is 3% to 25% of its mean, but at least 0.6 of the step that the fish
@@ -52,6 +40,8 @@
   quarter inches, that's the step, even where some were measured more finely. If most fish are on such
   marks with no dip between them, it's at least half of that. One step serves the whole sample.
 - Up to 2% of a sample can be strays that belong to no group. They're still in the bars.
+- The farmer states the mesh, since one netful can't tell "few small fish" from "small fish slipped
+  through". Without that, nothing is corrected.
 - With a mesh, the net is taken to hold 2% of even the smallest fish, so a group is never scaled up
   more than 50 times.
 - A group can miss two samples in a row, or go unseen for 366 days, and still be linked.
