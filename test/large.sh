@@ -17,6 +17,18 @@ awk 'BEGIN {
 grep -q '1,000,000 fish measured in 24 samples' million.svg
 test "$(grep -c "class='growth' points" million.svg)" = 3
 
+# The same fish with a pond and a note of two lines each, and then with a ditto mark near the end.
+awk 'NR == 1 { print $0 ",pond,notes"; next } { print $0 ",north,\"thin,\npale\"" }' million.csv > noted.csv
+"$PROGRAM" noted.csv > noted.svg 2> err
+cmp million.svg noted.svg
+grep -q 'ignored columns: "notes"' err
+printf '2026-01-15,20,north,"\n2026-01-15,21,north,"\n' >> noted.csv
+code=0
+"$PROGRAM" noted.csv > noted.svg 2> err || code=$?
+test "$code" = 1
+test ! -s noted.svg
+grep -q 'line 2000002: .* ditto mark' err
+
 # The most fish that a sample can have, spread evenly up to the greatest length.
 awk 'BEGIN {
   print "date,length,count"
