@@ -29,8 +29,8 @@ pub fn find(text: Str) -> Int? {
   }
 }
 
-// Returns the first cell, without the quotes around it, and the text after it. A quote that's never
-// closed takes all the rest.
+// Returns the first cell's text, without the quotes around it, and the rest, which begins with any
+// closing quote. A quote that's never closed takes all that's left.
 fn cut_cell(text: Str) -> (Str, Str) {
   quoted = text.strip_prefix("\"") else {
     end = text.bytes.find_in_or_end(piece_ends)

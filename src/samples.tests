@@ -1,5 +1,3 @@
-import arrays
-
 fn summary(text: Str) -> List<Text> {
   read(text).map(sample => {
     tallies = sample.tallies.map(tally => "{tally.count}x{tally.length}")
@@ -156,9 +154,10 @@ test "every row that was typed is counted, unless a stray quote gets the file re
 test "no pattern of ditto marks in three rows loses one of them" {
   before = each(0..=4)
   for pattern in 1..1 << 12 {
-    rows = List.filled_by(3, row => arrays.map([0, 1, 2, 3], column => {
-      if ((pattern >> (4 * row + column)) & 1) == 1 { Note.ditto } else { Note.plain }
-    }))
+    var rows = List.filled(3, [Note.plain; 4])
+    for cell in 0..12 {
+      if ((pattern >> cell) & 1) == 1 { rows[cell / 4][cell % 4] = :ditto }
+    }
 
     expect fish_read(typed_file(rows, before, "\n")) is none | some(3)
   }
