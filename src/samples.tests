@@ -153,8 +153,10 @@ test "every row that was typed is counted, unless a stray quote gets the file re
 
 test "no pattern of ditto marks in three rows loses one of them" {
   before = each(0..=4)
+  first = each(Note.plain, Note.with_comma, Note.two_lines)
+  last = each(Note.plain, Note.with_comma, Note.two_lines)
   for pattern in 1..1 << 12 {
-    var rows = List.filled(3, [Note.plain; 4])
+    var rows = List.filled(3, [first, Note.plain, Note.plain, last])
     for cell in 0..12 {
       if ((pattern >> cell) & 1) == 1 { rows[cell / 4][cell % 4] = :ditto }
     }
