@@ -27,7 +27,7 @@
   is in the header. A lone CR counts as a line end there.
 - Ditto marks in several columns can join two rows with neither date inside the cell that joins them.
   That's refused too, when two lines of one row each have a piece for every column, and a valid date
-  in the same place.
+  in the same place. A quoted note may count as one piece there.
 - A pond's name counts even in a row whose count is 0. The line given for it is the row's first.
 - Ignored columns are listed as they're spelled, but trimmed and with control characters escaped. One
   with a blank name isn't listed.

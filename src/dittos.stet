@@ -47,6 +47,14 @@ fn has_swallowed_row(cells: [Str]) -> Bool {
   if long_cells.is_empty() { return false }
   long_cells.any(cell => cell.split_in(piece_ends).any(piece => is_date(piece)))
     or has_two_whole_rows(cells)
+    or has_two_whole_rows(cells.map(cell => if is_quoted_note(cell) { "" } else { cell }))
+}
+
+// A real note is one cell of its row, however many pieces it has. The text between two ditto marks
+// differs from one in that it begins and ends at the edge of a cell.
+fn is_quoted_note(cell: Str) -> Bool {
+  pieces = cell.split_in(piece_ends)
+  pieces.size > 1 and (pieces[0] != "" or pieces[pieces.size - 1] != "")
 }
 
 // Marks in several columns can join two rows and leave both dates outside the cell that joins them.
