@@ -1,9 +1,7 @@
 # Notes
 
 ## Open questions
-- The spec doesn't say how to forecast. The program extends recent growth in a straight line, and
-  knows nothing of seasons, so an autumn forecast for an unheated pond will be early. Fish last measured
-  in September can be promised for January. An option could name the months with no growth.
+None.
 
 ## Rules that must always hold
 1. Each bar shows exactly the fish that I measured at that length. None is lost or counted twice.
@@ -12,13 +10,16 @@
 4. A linked group never shrinks by more than the stated allowance, at once or little by little.
 5. Each group in a sample belongs to exactly one line of growth.
 6. I'm never promised a market date for a group that isn't growing, or one that comes before the
-   group was last measured. A growing group that's been watched for two weeks and is still followed
-   gets the first day on which its line reaches market length, unless that's more than 730 days off.
+   group was last measured. A growing group that's been watched for 14 growing days and is still
+   followed gets the first day on which its growth, at my season's pace, takes it to market length,
+   unless that's more than 730 days off.
 7. Saving a result never overwrites my measurements.
 8. A group is marked as a possible blend exactly when the program took one of its curves for known
    groups fitted as one.
 9. A stray quote never costs me a row of fish without my being told.
 10. Fish that my file puts in different ponds are never pooled.
+11. I'm never given a forecast date in a month in which I said that the fish don't grow.
+12. A season of twelve 100s gives the same groups, links, warnings, rates and dates as no season.
 
 ## Other rules
 - Lengths are rounded to hundredths, and run from 0.01 to 100,000. A sample has at most a billion fish.
@@ -51,9 +52,17 @@
 - Links into one sample keep the groups' expected order. A wide curve that looks like known groups
   fitted as one is linked to none of them, though it may continue another line. The halves of a split
   aren't linked to the curve that split, and a split alone puts a warning on no group.
-- A month is 30 days. Growth is the slope over the last 100 days, going further back if that's needed
-  to take in a sighting at least 14 days before the latest.
-- There's no forecast for a group whose sightings span less than 14 days, that's no longer followed, or
-  that's more than 730 days from market length.
+- A season's numbers are plain digits, with no sign or decimal point, and only spaces may surround them.
+- Without a season, every day is a whole growing day. A season is never guessed from the samples.
+- A month of growth is 30 growing days. Growth is the slope over the last 100 of them, going further
+  back if that's needed to take in a sighting at least 14 before the latest.
+- A "reached" date is the first day on which the line between two sightings, going by growing days, is
+  at market length. With none between them it goes by the calendar, so it can be in a month at 0.
+- Linking, and the search for blends, expect a group to have grown by its rate over the growing days
+  since it was seen, but by no more than `--max-growth` allows over the calendar days.
+- There's no forecast for a group whose sightings span less than 14 growing days, that's no longer
+  followed, or that's more than 730 calendar days from market length.
+- With a season, the picture's lines follow the growing days, apart from one between two sightings with
+  none between them, which is straight. Months at 0 are shaded from their first date to their last.
 - The date axis is stretched between close samples and squeezed between distant ones, and then says so.
 - `--out` won't replace a file whose first line names the columns date and length.
