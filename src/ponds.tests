@@ -5,6 +5,7 @@ import ./groups { Group, Survey }
 import ./linking { Limits }
 import ./mesh { Mesh }
 import ./samples { Distance, Sample }
+import ./seasons { GrowingDays, Season }
 import ./study { Settings, Study }
 import ./tracks { Sighting, Track }
 
@@ -15,6 +16,20 @@ pub fn stock(count: Int, mean: F64, spread: F64) -> Stock { Stock { count, mean,
 
 // The date that's `days` after the first day of 2026.
 pub fn day(days: Int) -> time.Date { time.Date.from_day_number(20_454 + days) }
+
+pub fn on(date: Str) -> time.DayNumber {
+  (time.Date.parse(date) else panic("{date} isn't a date")).day_number()
+}
+
+pub const catfish_season = Season.monthly([0, 0, 20, 60, 100, 100, 100, 100, 90, 50, 15, 0])
+
+// Counts growing days one at a time, as the farmer would.
+pub fn growing_days_by_hand(season: Season, from: Int, to: Int) -> GrowingDays {
+  :monthly(paces) = season else return GrowingDays(to - from)
+  var percent = 0
+  for day in from + 1..=to { percent += paces[time.Date.from_day_number(day).month - 1] }
+  GrowingDays.units(percent)
+}
 
 // Returns a line of CSV for each fish, measured to the nearest `step`.
 pub fn net_rows(date: time.Date, stocks: [Stock], seed: u64, step: F64 = 0.1) -> Text {

@@ -1,0 +1,49 @@
+// How fast the fish grow in each month, and the growing days that this puts between two dates.
+import time { Date, DayNumber }
+
+// A month's growth, as a percentage of full pace.
+pub type Pace = Int where 0 <= it <= 100
+
+// The paces run from January to December. If the farmer gives none, growth is steady all year.
+pub type Season = steady | monthly([Pace; 12])
+
+// A day counts as its month's percentage of a growing day, so two places hold any total exactly.
+pub type GrowingDays = Decimal(2)
+
+pub fn Season.pace_on(self, day: DayNumber) -> Pace {
+  match self {
+    :steady => 100
+    :monthly(paces) => paces[Date.from_day_number(day).month - 1]
+  }
+}
+
+// Adds up the days after `from`, up to and including `to`.
+pub fn Season.growing_days(self, from: DayNumber, to: DayNumber) -> GrowingDays {
+  GrowingDays.units(match self {
+    :steady => 100 * (to - from)
+    :monthly(paces) => total_through(paces, Date.from_day_number(to))
+      - total_through(paces, Date.from_day_number(from))
+  })
+}
+
+// The paces of all the days from the start of the year 0 through `date`, added up.
+fn total_through(paces: [Pace; 12], date: Date) -> Int {
+  leap_days = (date.year + 3) / 4 - (date.year + 99) / 100 + (date.year + 399) / 400
+  date.year * total_before(paces, common_year, 13)
+    + leap_days * paces[1]
+    + total_before(paces, date.year, date.month)
+    + date.day * paces[date.month - 1]
+}
+
+// Any year that isn't a leap year.
+const common_year = 1
+
+// The paces of a year's days before the start of `month`, added up.
+fn total_before(paces: [Pace; 12], year: Int, month: Int) -> Int {
+  var total = 0
+  for earlier in 1..month {
+    total += time.days_in_month(year, earlier) * paces[earlier - 1]
+  }
+
+  total
+}
