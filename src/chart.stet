@@ -119,7 +119,7 @@ fn summary_row(findings: Study, index: Size, y: F64) -> Html {
   Html.join([
     svg.group(color(index), growth_lines.badge(plot_left + 9.0, y, report.group_name(index))),
     label("strong", summary_left, y, report.verdict(findings, track)),
-    label("", plot_left + 400.0, y, report.history(track, findings.settings.unit)),
+    label("", plot_left + 400.0, y, report.history(track, findings.settings)),
   ])
 }
 

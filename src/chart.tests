@@ -8,7 +8,7 @@ import ./study { Settings }
 
 fn picture_of(rows: Str, net: Mesh = :tight, bar_width: Length = 1) -> Text {
   limits = Limits { max_shrink: 5, max_growth: 6 }
-  settings = Settings { unit: :cm, net, penalty: none, limits, market: 40 }
+  settings = Settings { unit: :cm, net, penalty: none, limits, market: 40, season: :steady }
   draw(study.analyze(samples.read("date,length,count\n{rows}"), settings), bar_width)
 }
 

@@ -1,6 +1,7 @@
 // When a group's mean reaches market length.
 import time { DayNumber }
 import ./samples { Distance, Length }
+import ./seasons { Season }
 import ./tracks { Sighting, Track, days_per_month }
 
 // A few months' growth says nothing about a day that's further off than this.
@@ -29,12 +30,15 @@ spec fn is_there_by(day: Int, seen: Sighting, rate: Distance, market: Length) ->
 spec fn last_forecast_day(seen: Sighting) -> Int { min(seen.day + 730, 2_932_896) }
 
 // `is_followed` says whether the group has been seen lately.
-pub fn outlook(track: Track, is_followed: Bool, market: Length) -> Outlook {
+pub fn outlook(track: Track, is_followed: Bool, market: Length, season: Season) -> Outlook {
   claim (result is :already_there | :reached(_))
     == track.sightings.any(seen => seen.group.mean >= market)
   claim if result is :reached(day) { track.sightings[0].day < day <= track.latest().day }
   claim if result is :due(day) {
-    is_followed and day > track.latest().day and track.monthly_growth() is some(rate) and rate > 0
+    is_followed
+      and day > track.latest().day
+      and track.monthly_growth(season) is some(rate)
+      and rate > 0
   }
 
   // It's too early to speak of a group's future exactly until it has been watched for two weeks.
@@ -44,7 +48,7 @@ pub fn outlook(track: Track, is_followed: Bool, market: Length) -> Outlook {
 
   // A group below market length gets a date, or else the true reason why it has none.
   claim if result is not :already_there | :reached(_) {
-    match track.monthly_growth() {
+    match track.monthly_growth(season) {
       _ if not is_followed => result is :lost
       none => result is :too_early
       some(rate) if rate <= 0 => result is :not_growing
@@ -55,7 +59,7 @@ pub fn outlook(track: Track, is_followed: Bool, market: Length) -> Outlook {
   }
 
   // The date is the first day on which its line of growth is at market length.
-  claim if result is :due(day) and track.monthly_growth() is some(rate) {
+  claim if result is :due(day) and track.monthly_growth(season) is some(rate) {
     every other: DayNumber {
       is_there_by(other, track.latest(), rate, market) == (other >= day)
     }
@@ -74,7 +78,7 @@ pub fn outlook(track: Track, is_followed: Bool, market: Length) -> Outlook {
   }
 
   if not is_followed { return :lost }
-  growth = track.monthly_growth() else return :too_early
+  growth = track.monthly_growth(season) else return :too_early
   if growth <= 0 { return :not_growing }
 
   days = days_to_cover(market - track.latest().group.mean, growth, days_per_month)

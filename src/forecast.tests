@@ -1,6 +1,6 @@
 import ./ponds { day, monthly_track, sighting }
 
-fn outlook_at_40(means: [Distance]) -> Outlook { outlook(monthly_track(means), true, 40) }
+fn outlook_at_40(means: [Distance]) -> Outlook { outlook(monthly_track(means), true, 40, :steady) }
 
 test "a growing group is due when its line reaches market length" {
   expect outlook_at_40([30, 32, 34]) == :due(day(150).day_number())
@@ -19,7 +19,7 @@ test "no date is given without grounds for one" {
   expect outlook_at_40([30, 29.5]) == :not_growing
   expect outlook_at_40([20, 25, 30, 30, 30, 30]) == :not_growing
   expect outlook_at_40([30, 30.1]) == :too_slow
-  expect outlook(monthly_track([30, 32]), false, 40) == :lost
+  expect outlook(monthly_track([30, 32]), false, 40, :steady) == :lost
 }
 
 test "a date past the end of the calendar isn't given" {
@@ -27,7 +27,7 @@ test "a date past the end of the calendar isn't given" {
   days = time.days_between(day(0), last_day)
   var track = Track.new(sighting(days - 30, 30), 5)
   track.add(sighting(days, 32))
-  expect outlook(track, true, 40) == :too_slow
+  expect outlook(track, true, 40, :steady) == :too_slow
 }
 
 test "a date may be 730 days off, but no more" {
@@ -49,7 +49,7 @@ test "a group whose mean never rose is never promised a date" (
     days += gap
     mean = max(mean - Distance.units(Int(fall) / 2), 0.01)
     track.add(sighting(days, mean, F64(caught)))
-    expect outlook(track, true, start + 0.01)
+    expect outlook(track, true, start + 0.01, :steady)
       == if days < 14 { Outlook.too_early } else { :not_growing }
   }
 }

@@ -2,9 +2,10 @@
 import time
 import ./groups { Group, Survey }
 import ./samples { Length }
+import ./seasons { Season }
 import ./tracks { Percent, Sighting, Track, days_per_month }
 
-// `max_growth` is the most that a group can grow in a month.
+// `max_growth` is the most that a group can grow in 30 days, whatever the season.
 pub data Limits { max_shrink: Percent, max_growth: Length }
 
 // A group can hide behind another, or miss the net, for this many samples in a row.
@@ -26,6 +27,7 @@ const blend_widening = 1.2
 // in order, for the latest such curve. It refers to tracks by their indexes.
 pub type Pond {
   pub readonly limits: Limits,
+  season: Season,
   pub readonly tracks: List<Track> = [],
   pub readonly blends: Map<Size, List<Size>> = Map(),
   days: List<time.DayNumber> = [],
@@ -57,7 +59,7 @@ pub spec fn was_seen_lately(track: Track, surveys: [Survey]) -> Bool {
   }
 }
 
-pub fn link(surveys: [Survey], limits: Limits) -> Pond {
+pub fn link(surveys: [Survey], limits: Limits, season: Season) -> Pond {
   proved require every i in 1..surveys.size { surveys[i - 1].sample.date < surveys[i].sample.date }
   claim result.limits == limits
   claim has_each_group_once(result.tracks, surveys)
@@ -65,7 +67,7 @@ pub fn link(surveys: [Survey], limits: Limits) -> Pond {
     result.is_following(track) == was_seen_lately(track, surveys)
   }
 
-  var pond = Pond { limits }
+  var pond = Pond { limits, season }
   for at, survey in surveys {
     invariant pond.days.size == at and (at > 0 or pond.tracks.is_empty())
     invariant every i, day in pond.days { day == time.epoch_day(surveys[i].sample.date) }
@@ -148,14 +150,19 @@ fn Pond.leads(self, day: time.DayNumber) -> List<Lead> {
   }
 
   // A group that has no rate yet is expected to grow as its neighbors do.
-  max_growth = F64(@limits.max_growth)
-  rates = followed.filter_map(index => @tracks[index].monthly_growth()).map(rate => F64(rate))
-  usual_rate = if rates.is_empty() { max_growth / 3.0 } else { rates.sum() / F64(rates.size) }
+  rates =
+    followed.filter_map(index => @tracks[index].monthly_growth(@season)).map(rate => F64(rate))
+  usual_rate = if rates.is_empty() {
+    F64(@limits.max_growth) / 3.0
+  } else {
+    rates.sum() / F64(rates.size)
+  }
 
   leads = followed.map(index => {
     track = @tracks[index]
-    rate = track.monthly_growth().map(growth => F64(growth)) else usual_rate
-    growth = rate.clamp(0.0, max_growth) * months_since(track.latest(), day)
+    rate = track.monthly_growth(@season).map(growth => F64(growth)) else usual_rate
+    months = F64(@season.growing_days(track.latest().day, day)) / F64(days_per_month)
+    growth = (rate * months).clamp(0.0, @most_growth(track.latest(), day))
     last = track.latest().group
     Lead {
       track: index,
@@ -166,8 +173,9 @@ fn Pond.leads(self, day: time.DayNumber) -> List<Lead> {
   leads.sorted_by(lead => lead.expected.mean)
 }
 
-fn months_since(earlier: Sighting, day: time.DayNumber) -> F64 {
-  F64(day - earlier.day) / F64(days_per_month)
+// This goes by the calendar, so that a mild winter doesn't break a line.
+fn Pond.most_growth(self, earlier: Sighting, day: time.DayNumber) -> F64 {
+  F64(@limits.max_growth) * (F64(day - earlier.day) / F64(days_per_month))
 }
 
 // Returns a row for each sighting, with a column for each lead. When two groups are fitted as one
@@ -208,7 +216,7 @@ fn Pond.link_score(self, lead: Lead, next: Sighting) -> F64? {
   // Chance moves a mean by some part of the group's spread, however little time has passed.
   last = track.latest()
   chance = F64(max(last.group.spread, next.group.spread)) / 2.0
-  most_growth = F64(@limits.max_growth) * months_since(last, next.day)
+  most_growth = @most_growth(last, next.day)
   if F64(next.group.mean - last.group.mean) > most_growth + chance { return none }
 
   surprise = (F64(next.group.mean) - lead.expected.mean) / chance.hypot(most_growth / 4.0)

@@ -1,4 +1,4 @@
-import ./ponds { Stock, day, net_rows, sighting, stock, study_of, survey_of }
+import ./ponds { Stock, catfish_season, day, net_rows, on, sighting, stock, study_of, survey_of }
 import ./report
 import ./samples { Distance }
 
@@ -7,16 +7,33 @@ const usual = Limits { max_shrink: 5, max_growth: 6 }
 // Links samples that are 30 days apart. Each word is a sample, with commas between its means. A
 // group's spread is 2, or 4 if its mean is marked with ~.
 fn linked(months: Str) -> List<Text> {
-  var pond = Pond { limits: usual }
+  var pond = Pond { limits: usual, season: :steady }
   for month, word in months.words().list() {
-    found = word.split(',').map(text => {
-      mean = Distance.read(text.trim_prefix("~")) else panic("that's not a mean")
-      Group { ..sighting(0, mean).group, spread: if text.starts_with("~") { 4 } else { 2 } }
-    })
-
-    pond.add_sample(day(30 * month).day_number(), found)
+    pond.add_sample(day(30 * month).day_number(), groups_in(word))
   }
 
+  means_of(pond)
+}
+
+// Each word is a date, a colon, and a sample as above.
+fn seasonal_pond(visits: Str) -> Pond {
+  var pond = Pond { limits: usual, season: catfish_season }
+  for word in visits.words() {
+    (date, some(means)) = word.cut(':') else panic("a sample has a date")
+    pond.add_sample(on(date), groups_in(means))
+  }
+
+  pond
+}
+
+fn groups_in(word: Str) -> List<Group> {
+  word.split(',').map(text => {
+    mean = Distance.read(text.trim_prefix("~")) else panic("that's not a mean")
+    Group { ..sighting(0, mean).group, spread: if text.starts_with("~") { 4 } else { 2 } }
+  })
+}
+
+fn means_of(pond: Pond) -> List<Text> {
   pond.tracks.map(track => track.sightings.map(seen => "{F64(seen.group.mean)}").join(" "))
 }
 
@@ -59,18 +76,51 @@ test "a group that only widens is still followed" {
 
 test "a group isn't followed across a break of more than a year" {
   (days, count) = each((366, 1), (367, 2))
-  var pond = Pond { limits: usual }
+  var pond = Pond { limits: usual, season: each(Season.steady, catfish_season) }
   pond.add_sample(day(0).day_number(), [sighting(0, 20).group])
   pond.add_sample(day(days).day_number(), [sighting(days, 35).group])
   expect pond.tracks.size == count
   expect pond.is_following(pond.tracks[0]) == (count == 1)
 }
 
+test "a small stocking isn't linked to a large one across the winter" {
+  pond = seasonal_pond("2026-09-15:20,31 2026-10-15:22,33 2027-03-15:23,34")
+  expect means_of(pond) == ["31 33 34", "20 22 23"]
+}
+
+test "a group with no rate yet isn't expected to grow in the winter either" {
+  expect means_of(seasonal_pond("2026-11-30:20,26 2027-02-28:26")) == ["26 26", "20"]
+}
+
+test "a mild winter doesn't break a line" {
+  expect means_of(seasonal_pond("2026-12-01:20 2026-12-31:27")) == ["20 27"]
+  expect means_of(seasonal_pond("2026-12-01:20 2026-12-31:27.01")) == ["20", "27.01"]
+}
+
+test "a blend is looked for where the season puts its parts" {
+  pond = seasonal_pond("2026-09-30:18,24 2026-11-30:20,26 2027-02-28:~23")
+  expect pond.blends.get(2) == [0, 1]
+}
+
+test "a group is expected to grow at its rate, up to the calendar's limit" {
+  // It grew 4 cm in 15 growing days, which is 8 cm a month at full pace.
+  pond = seasonal_pond("2026-10-01:20 2026-10-31:24")
+  expect (pond.leads(on("2026-11-30"))[0].expected.mean - 25.2).abs() < 1e-9
+
+  // In May, that's more than the 6 cm that 30 days allow.
+  in_spring = seasonal_pond("2027-04-05:20 2027-04-30:24")
+  expect in_spring.leads(on("2027-05-30"))[0].expected.mean == 30.0
+}
+
 type Mean = Int where 10 <= it <= 40
 type Gap = Int where 1 <= it <= 200
 
-test "every group is in exactly one track" (months: List<(Gap, List<Mean>)>, limits: Limits) {
-  var pond = Pond { limits }, days = 0, given = List<(Int, Distance)>()
+test "every group is in exactly one track" (
+  months: List<(Gap, List<Mean>)>,
+  limits: Limits,
+  season: Season,
+) {
+  var pond = Pond { limits, season }, days = 0, given = List<(Int, Distance)>()
   for (gap, means) in months {
     days += gap
     found = means.sorted().map(mean => sighting(days, Distance(mean)))
@@ -101,9 +151,10 @@ fn surveys_of(netfuls: Netfuls) -> List<Survey> {
 test "`link` puts every group in exactly one track, within the limits" (
   netfuls: Netfuls,
   limits: Limits,
+  season: Season,
 ) {
   surveys = surveys_of(netfuls)
-  pond = link(surveys, limits)
+  pond = link(surveys, limits, season)
   given = surveys.flat_map(survey => {
     survey.groups.map(group => Sighting { day: survey.sample.date.day_number(), group })
   })
@@ -141,6 +192,7 @@ fn taken_for(earlier: Pond, survey: Survey) -> List<List<Size>> {
 
 test "a group has a warning exactly when one of its curves was taken for a blend" (
   months: CrowdedMonths,
+  season: Season,
 ) {
   // Each curve has its own number of fish, so that it can be found again in the tracks.
   surveys = List.filled_by(months.size, month => {
@@ -151,11 +203,11 @@ test "a group has a warning exactly when one of its curves was taken for a blend
     }))
   })
 
-  findings = study_of(surveys)
+  findings = study_of(surveys, season)
   followed = findings.pond.tracks
   var warnings = List<Text?>.filled(followed.size, none)
   for month, survey in surveys {
-    for row, parts in taken_for(link(surveys[..month], findings.pond.limits), survey) {
+    for row, parts in taken_for(link(surveys[..month], findings.pond.limits, season), survey) {
       if parts.is_empty() { continue }
       seen = Sighting { day: survey.sample.date.day_number(), group: survey.groups[row] }
       blend = followed.find_where(track => track.sightings.has(seen)) else panic("it's in a track")
@@ -176,7 +228,7 @@ test "a group has a warning exactly when one of its curves was taken for a blend
 
   var listed = "\nGroups\n"
   for index, track in followed {
-    listed.add("  {report.group_name(index)}: {report.history(track, :cm)}\n")
+    listed.add("  {report.group_name(index)}: {report.history(track, findings.settings)}\n")
     listed.add("    {report.verdict(findings, track)}\n")
     if warnings[index] is some(warning) { listed.add("    {warning}\n") }
   }
@@ -226,7 +278,8 @@ test "three stockings are followed through a year of real-sized samples" {
       rows.add(net_rows(day(30 * month), stocks, u64(100 * seed + month)))
     }
 
-    pond = link(samples.read(rows).map(sample => groups.survey(sample, :tight, none)), usual)
+    pond =
+      link(samples.read(rows).map(sample => groups.survey(sample, :tight, none)), usual, :steady)
     if pond.tracks.map(track => track.sightings.size) == [9, 12, 6] { right += 1 }
   }
 

@@ -41,6 +41,7 @@ fn Options.settings(self) -> Settings {
     penalty: @penalty,
     limits: Limits { max_shrink: @max_shrink, max_growth: @max_growth else @unit.max_growth },
     market: @market else @unit.market,
+    season: :steady,
   }
 }
 

@@ -120,6 +120,14 @@ pub fn monthly_track(means: [Distance]) -> Track {
   track
 }
 
+// A group that has these means on these dates.
+pub fn dated_track(visits: [(Str, Distance)]) -> Track {
+  seen = visits.map(((date, mean)) => Sighting { ..sighting(0, mean), day: on(date) })
+  var track = Track.new(seen[0], 5)
+  for later in seen[1..] { track.add(later) }
+  track
+}
+
 // `link` only looks at a survey's date and groups, so the rest comes from a sample of one fish.
 pub fn survey_of(days: Int, found: [Group]) -> Survey {
   sample = samples.Sample { date: day(days), tallies: [samples.Tally { length: 20, count: 1 }] }
@@ -127,8 +135,8 @@ pub fn survey_of(days: Int, found: [Group]) -> Survey {
 }
 
 // The findings from these surveys, with the default options.
-pub fn study_of(surveys: [Survey]) -> Study {
+pub fn study_of(surveys: [Survey], season: Season = :steady) -> Study {
   limits = Limits { max_shrink: 5, max_growth: 6 }
-  settings = Settings { unit: :cm, net: :tight, penalty: none, limits, market: 40 }
-  Study { settings, surveys, pond: linking.link(surveys, limits) }
+  settings = Settings { unit: :cm, net: :tight, penalty: none, limits, market: 40, season }
+  Study { settings, surveys, pond: linking.link(surveys, limits, season) }
 }

@@ -18,7 +18,7 @@ pub fn text(findings: Study) -> Text {
 
   lines.push("\nGroups")
   for index, track in findings.pond.tracks {
-    lines.push("  {group_name(index)}: {history(track, unit)}")
+    lines.push("  {group_name(index)}: {history(track, findings.settings)}")
     lines.push("    {verdict(findings, track)}")
     if blend_warning(findings, index) is some(warning) { lines.push("    {warning}") }
   }
@@ -51,12 +51,13 @@ pub fn evidence(choice: Choice) -> Text {
   "penalty {choice.penalty}; {accepted}another would gain {choice.refused_gain()}"
 }
 
-pub fn history(track: Track, unit: Unit) -> Text {
+pub fn history(track: Track, settings: Settings) -> Text {
+  unit = settings.unit
   first = track.sightings[0]
   start = "{tenths(first.group.mean)} {unit.symbol} on {first.date()}"
   if track.sightings.size == 1 { return start }
   end = "{tenths(track.latest().group.mean)} {unit.symbol} on {track.latest().date()}"
-  growth = track.monthly_growth() else return "{start} to {end}"
+  growth = track.monthly_growth(settings.season) else return "{start} to {end}"
   "{start} to {end}, lately {growth} {unit.symbol} a month"
 }
 

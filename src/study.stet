@@ -4,11 +4,19 @@ import ./groups { Penalty, Survey }
 import ./linking { Limits, Pond }
 import ./mesh { Mesh }
 import ./samples { Length, Sample }
+import ./seasons { Season }
 import ./tracks { Track }
 import ./units { Unit }
 
 // Without a `penalty`, each sample gets the default for its number of fish.
-pub data Settings { unit: Unit, net: Mesh, penalty: Penalty?, limits: Limits, market: Length }
+pub data Settings {
+  unit: Unit,
+  net: Mesh,
+  penalty: Penalty?,
+  limits: Limits,
+  market: Length,
+  season: Season,
+}
 
 pub data Study { settings: Settings, surveys: List<Survey>, pond: Pond }
 
@@ -38,12 +46,13 @@ pub fn analyze(netfuls: [Sample], settings: Settings) -> Study {
 
   surveys =
     netfuls.map(sample => groups.survey(sample, settings.net, settings.penalty, settings.unit))
-  Study { settings, surveys, pond: linking.link(surveys, settings.limits) }
+  Study { settings, surveys, pond: linking.link(surveys, settings.limits, settings.season) }
 }
 
 pub fn Study.outlook(self, track: Track) -> Outlook {
   // This carries the claims on `forecast.outlook` over to what the report and the picture ask for.
-  claim result == forecast.outlook(track, @pond.is_following(track), @settings.market)
+  claim result
+    == forecast.outlook(track, @pond.is_following(track), @settings.market, @settings.season)
 
-  forecast.outlook(track, @pond.is_following(track), @settings.market)
+  forecast.outlook(track, @pond.is_following(track), @settings.market, @settings.season)
 }

@@ -2,16 +2,17 @@
 import time
 import ./groups { Group }
 import ./samples { Distance }
+import ./seasons { GrowingDays, Season }
 
 pub type Percent = Int where 0 <= it <= 100
 
-// Growth rates are given for a month of this many days.
+// Growth rates are given for a month of this many growing days.
 pub const days_per_month = 30
 
-// Growth changes with the season, so only this much of the past says how fast a group grows now.
+// Growth changes over time, so only this many growing days say how fast a group grows now.
 const recent_days = 100
 
-// Over fewer days than this, chance moves a mean further than growth does.
+// Over fewer growing days than this, chance moves a mean further than growth does.
 pub const min_growth_days = 14
 
 // A group in the sample of one day.
@@ -58,29 +59,34 @@ pub fn Track.add(edit self, next: Sighting) {
   @sightings.push(next)
 }
 
-// How much the group has lately grown in a month, or none if it's too early to tell. This is the
-// slope of a line through the recent sightings, in which the surer ones count for more.
-pub fn Track.monthly_growth(self) -> Distance? {
-  claim (result is none) == (@latest().day - @sightings[0].day < min_growth_days)
+// How much the group has lately grown in a month at full pace, or none if it's too early to tell.
+// This is the slope of a line through the recent sightings, against growing days, in which the
+// surer ones count for more.
+pub fn Track.monthly_growth(self, season: Season) -> Distance? {
+  claim (result is none) == (@age(@sightings[0], season) < min_growth_days)
 
   // If the recent sightings are all too close together, this goes back to one that isn't.
-  today = @latest().day
-  far_enough = try @sightings.find_last_where(seen => today - seen.day >= min_growth_days)
-  first_recent = @sightings.partition_point(seen => today - seen.day > recent_days)
+  far_enough = try @sightings.find_last_where(seen => @age(seen, season) >= min_growth_days)
+  first_recent = @sightings.partition_point(seen => @age(seen, season) > recent_days)
   recent = @sightings[min(first_recent, far_enough)..]
   total = recent.sum(seen => weight(seen.group))
-  middle_day = recent.sum(seen => weight(seen.group) * F64(seen.day - today)) / total
+  middle_day = recent.sum(seen => weight(seen.group) * F64(-@age(seen, season))) / total
   middle_length = recent.sum(seen => weight(seen.group) * F64(seen.group.mean)) / total
 
   var covariance = 0.0, variance = 0.0
   for seen in recent {
-    days = F64(seen.day - today) - middle_day
+    days = F64(-@age(seen, season)) - middle_day
     covariance += weight(seen.group) * days * (F64(seen.group.mean) - middle_length)
     variance += weight(seen.group) * days * days
   }
 
   Distance.from_float(F64(days_per_month) * covariance / variance, :half_even)
-    else panic("the sightings are on different days")
+    else panic("the sightings are some growing days apart")
+}
+
+// The growing days from a sighting to the latest one.
+fn Track.age(self, seen: Sighting, season: Season) -> GrowingDays {
+  season.growing_days(seen.day, @latest().day)
 }
 
 // A mean is surer the more fish it rests on, and the less of the group got away.
