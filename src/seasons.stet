@@ -17,13 +17,39 @@ pub fn Season.pace_on(self, day: DayNumber) -> Pace {
   }
 }
 
-// Adds up the days after `from`, up to and including `to`.
+// What the farmer said of the month that this day is in.
+pub spec fn Season.stated_pace(self, day: Int) -> Int {
+  if self is :monthly(paces) { paces[time.date_of_epoch_day(day).month - 1] } else { 100 }
+}
+
+// The paces of the days after `from`, up to and including `to`, added up one at a time. That's
+// hundredths of a growing day.
+pub spec fn Season.total_pace(self, from: Int, to: Int) -> Int {
+  if to <= from { 0 } else { @total_pace(from, to - 1) + @stated_pace(to) }
+}
+
 pub fn Season.growing_days(self, from: DayNumber, to: DayNumber) -> GrowingDays {
+  claim if from <= to { result.units == @total_pace(from, to) }
+
   GrowingDays.units(match self {
     :steady => 100 * (to - from)
     :monthly(paces) => total_through(paces, Date.from_day_number(to))
       - total_through(paces, Date.from_day_number(from))
   })
+}
+
+// The first day, up to `last`, by which `needed` growing days have passed since `from`.
+pub fn Season.first_day_with(
+  self,
+  needed: GrowingDays,
+  from: DayNumber,
+  last: DayNumber,
+) -> DayNumber? {
+  for day in from + 1..=last {
+    if @growing_days(from, day) >= needed { return day }
+  }
+
+  none
 }
 
 // The paces of all the days from the start of the year 0 through `date`, added up.

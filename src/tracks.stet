@@ -63,7 +63,8 @@ pub fn Track.add(edit self, next: Sighting) {
 // This is the slope of a line through the recent sightings, against growing days, in which the
 // surer ones count for more.
 pub fn Track.monthly_growth(self, season: Season) -> Distance? {
-  claim (result is none) == (@age(@sightings[0], season) < min_growth_days)
+  claim (result is none)
+    == (season.total_pace(@sightings[0].day, @latest().day) < 100 * min_growth_days)
 
   // If the recent sightings are all too close together, this goes back to one that isn't.
   far_enough = try @sightings.find_last_where(seen => @age(seen, season) >= min_growth_days)
