@@ -12,6 +12,7 @@ import ./linking { Limits }
 import ./mesh
 import ./report
 import ./samples { Columns, Length, Sample }
+import ./seasons { Season }
 import ./study { Settings, Study }
 import ./tracks { Percent }
 import ./units { Unit }
@@ -28,11 +29,14 @@ data Options {
   mesh_range: Length?,  // from a quarter held to three quarters held (default a fifth of --mesh)
   max_shrink: Percent = 5,  // the percentage by which a linked group's mean may fall
   max_growth: Length?,  // the most that a group grows in 30 days (default 6 cm)
+  season: Text?,  // each month's growth as a percentage of full pace (default: steady all year)
   bar_width: Length?,  // the lengths that one bar covers (default: chosen to suit the samples)
   unit: Unit = :cm,  // the unit of every length, in the file and in these options
 } where mesh is not none or mesh_range is none, "--mesh-range needs --mesh"
 
-Options is cli.Cli { file as "FILE", out as "-o --out", unit as "--unit" }
+Options is cli.Cli {
+  file as "FILE", out as "-o --out", season as "--season JAN,...,DEC", unit as "--unit"
+}
 
 fn Options.settings(self) -> Settings {
   Settings {
@@ -41,12 +45,22 @@ fn Options.settings(self) -> Settings {
     penalty: @penalty,
     limits: Limits { max_shrink: @max_shrink, max_growth: @max_growth else @unit.max_growth },
     market: @market else @unit.market,
-    season: :steady,
+    season: read_season(@season),
   }
 }
 
 // The ways that a run can fail. A Text is the message for the user.
-type Failure = bad_data(Text) | read_failed(Text) | write_failed(Text) | out_has_measurements
+type Failure =
+  | bad_season(Text)
+  | bad_data(Text)
+  | read_failed(Text)
+  | write_failed(Text)
+  | out_has_measurements
+
+fn read_season(typed: Text?) -> Season {
+  text = typed else return :steady
+  seasons.read(text) catch mistake { fail Failure.bad_season(mistake.message()) }
+}
 
 fn read_samples(file: cli.File?) -> (List<Sample>, Columns) {
   bytes = io.reader_or_stdin(file?.path()).read_all() catch e { fail Failure.read_failed("{e}") }
@@ -78,6 +92,11 @@ spec fn is_as_asked(findings: Study, options: Options) -> Bool {
     and findings.uses_penalty(options.penalty)
     and findings.settings.penalty == options.penalty
     and findings.settings.market == (options.market else options.unit.market)
+    and if options.season is some(text) {
+      seasons.read(text) returns season and findings.settings.season == season
+    } else {
+      findings.settings.season is :steady
+    }
     and findings.settings.limits.max_shrink == options.max_shrink
     and every track in findings.pond.tracks { track.max_shrink == options.max_shrink }
 }
@@ -90,13 +109,13 @@ fn run(options: Options) {
   claim before chart.draw(findings, _) { is_as_asked(findings, options) }
   claim before report.text(findings) { is_as_asked(findings, options) }
 
+  settings = options.settings()
   if options.out is some(out) {
     is_taken = has_measurements(out.path()) catch e { fail Failure.write_failed("{e}") }
     if is_taken { fail Failure.out_has_measurements }
   }
 
   (netfuls, columns) = read_samples(options.file)
-  settings = options.settings()
   findings = study.analyze(netfuls, settings)
   output = if options.text {
     report.text(findings)
@@ -131,6 +150,7 @@ fn main() -> u8 {
   options = cli.read<Options>("sizegroups") catch e { return cli.report(e) }
   run(options) catch failure {
     return match failure {
+      :bad_season(message) => report_error(2, "--season {message}")
       :bad_data(message) => report_error(1, message)
       :read_failed(message) => report_error(2, message)
       :out_has_measurements => report_error(2, "--out would overwrite the measurements")

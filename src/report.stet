@@ -58,7 +58,8 @@ pub fn history(track: Track, settings: Settings) -> Text {
   if track.sightings.size == 1 { return start }
   end = "{tenths(track.latest().group.mean)} {unit.symbol} on {track.latest().date()}"
   growth = track.monthly_growth(settings.season) else return "{start} to {end}"
-  "{start} to {end}, lately {growth} {unit.symbol} a month"
+  pace = if settings.season is :steady { "" } else { " at full pace" }
+  "{start} to {end}, lately {growth} {unit.symbol} a month{pace}"
 }
 
 // Says when a group reaches market length, or why that can't be said.
@@ -70,7 +71,9 @@ pub fn verdict(findings: Study, track: Track) -> Text {
     :due(day) if findings.pond.samples_missed(track) > 0 =>
       "not in the last sample; due at {market} about {long_date(day)}"
     :due(day) => "should reach {market} about {long_date(day)}"
-    :too_early => "needs sightings {tracks.min_growth_days} days apart for a forecast"
+    :too_early if findings.settings.season is :steady =>
+      "needs sightings {tracks.min_growth_days} days apart for a forecast"
+    :too_early => "needs sightings {tracks.min_growth_days} growing days apart for a forecast"
     :not_growing => "isn't growing, so has no market date"
     :too_slow => "won't reach {market} within two years at this rate"
     :lost => "hasn't been seen since {long_date(track.latest().day)}"
@@ -96,15 +99,23 @@ pub fn assumptions(settings: Settings) -> List<Text> {
     "3 × ln(fish measured, or 20 if fewer)"
   }
 
-  [
+  var sentences: List<Text> = [
     "An extra group has to improve the fit (2 × log likelihood) by more than a penalty of {penalty}.",
     "A linked group never falls more than {settings.limits.max_shrink}% below its longest mean so far, and may grow up to {F64(settings.limits.max_growth)} {unit} a month.",
     "A market date is for the group's mean, and supposes that its recent growth goes on.",
-    match settings.net {
-      :tight => "No allowance is made for fish that slip through the mesh."
-      :leaky(half, range) => "The mesh lets half of the {F64(half)} {unit} fish slip through, with a range of {F64(range)} {unit}."
-    },
   ]
+
+  if settings.season is :monthly(paces) {
+    numbers = paces.map(pace => "{pace}").join(", ")
+    sentences.push("Growth from January to December is taken as {numbers}% of full pace.")
+  }
+
+  sentences.push(match settings.net {
+    :tight => "No allowance is made for fish that slip through the mesh."
+    :leaky(half, range) => "The mesh lets half of the {F64(half)} {unit} fish slip through, with a range of {F64(range)} {unit}."
+  })
+
+  sentences
 }
 
 fn tenths(distance: Distance) -> Text { F64(distance).to_fixed(1) }

@@ -10,6 +10,36 @@ pub type Season = steady | monthly([Pace; 12])
 // A day counts as its month's percentage of a growing day, so two places hold any total exactly.
 pub type GrowingDays = Decimal(2)
 
+// The ways that a season can be mistyped. January is month 0.
+pub type Mistake = not_twelve(Size) | bad_pace(Size) | no_full_pace
+
+pub fn Mistake.message(self) -> Text {
+  match self {
+    :not_twelve(count) =>
+      "needs 12 numbers separated by commas, for January to December, but has {count}"
+    :bad_pace(month) => "needs a whole number from 0 to 100 for {time.month_names[month]}"
+    :no_full_pace =>
+      "needs at least one month at 100, since its numbers are percentages of full pace"
+  }
+}
+
+pub fn read(text: Str) -> Season {
+  numbers = text.split(',').list()
+  if numbers.size != 12 {
+    fail Mistake.not_twelve(if text.is_blank() { 0 } else { numbers.size })
+  }
+
+  var paces: [Pace; 12] = [0; 12]
+  for month, number in numbers {
+    paces[month] = read_pace(number) else fail Mistake.bad_pace(month)
+  }
+
+  if not paces.has(100) { fail Mistake.no_full_pace }
+  :monthly(paces)
+}
+
+fn read_pace(text: Str) -> Pace? { Pace.of(try text.trim_chars(" ").parse_digits(10)) }
+
 pub fn Season.pace_on(self, day: DayNumber) -> Pace {
   match self {
     :steady => 100

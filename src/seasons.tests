@@ -28,3 +28,37 @@ test "growing days are the days' percentages, added up" (
   to = min(from + span, on("9999-12-31"))
   expect season.growing_days(from, to) == growing_days_by_hand(season, from, to)
 }
+
+type Padding = Int where 0 <= it <= 2
+
+test "any twelve percentages with a 100 are read, with or without spaces" (
+  typed: [(Padding, Pace, Padding); 12],
+) {
+  text =
+    typed.map(((before, pace, after)) => "{" ".repeat(before)}{pace}{" ".repeat(after)}").join(",")
+  if typed.any(number => number.1 == 100) {
+    expect read(text) is :monthly(paces)
+      and paces.map(pace => pace) == typed.map(number => number.1)
+  } else {
+    expect read(text) fails :no_full_pace
+  }
+}
+
+test "only plain digits are a percentage" {
+  march = each(
+    "",
+    " ",
+    "x",
+    "+5",
+    "-0",
+    "5.0",
+    "5%",
+    "1 0",
+    "1e1",
+    "1_0",
+    "\t5",
+    "101",
+    "18446744073709551616",
+  )
+  expect read("0,0,{march},60,100,100,100,100,90,50,15,0") fails :bad_pace(2)
+}
