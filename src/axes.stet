@@ -46,6 +46,11 @@ pub fn DateAxis.x(self, day: Int) -> F64 {
   from.x + (to.x - from.x) * F64(day - from.day) / F64(to.day - from.day)
 }
 
+// Whether there's a sample on this day, after which time may run at another rate.
+pub fn DateAxis.has_mark(self, day: DayNumber) -> Bool {
+  @marks.get(@marks.partition_point(mark => mark.day < day))?.day == day
+}
+
 // The first days of the months on the axis, leaving out any that would be too close to label.
 pub fn DateAxis.month_starts(self, spacing: F64) -> List<Date> {
   var starts = List<Date>(), month = Date.from_day_number(@marks[0].day).with_day(1)

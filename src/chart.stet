@@ -12,6 +12,7 @@ import ./svg { label, line }
 import ./units { Unit }
 
 const style: Html = embed "style.html"
+const season_style: Html = embed "season_style.html"
 
 // This fits the longest line of text, apart from a warning that names very many groups.
 const min_width = 940.0
@@ -65,12 +66,13 @@ pub fn draw(findings: Study, bar_width: Length) -> Text {
     y += line_height
   }
 
+  styles = if plan.season is :steady { style } else { Html.join([style, season_style]) }
   width = svg.pixels(right.ceil())
   height = svg.pixels(y + 12.0)
   picture: Html = """
     <svg xmlns="http://www.w3.org/2000/svg" width="{width}" height="{height}" viewBox="0 0 {width} {height}">
     <title>Fish size groups over time</title>
-    {style}<pattern id="hatching" width="3" height="3" patternUnits="userSpaceOnUse" patternTransform="rotate(45)">
+    {styles}<pattern id="hatching" width="3" height="3" patternUnits="userSpaceOnUse" patternTransform="rotate(45)">
     <line class="hatch" y2="3"/></pattern>
     <rect class="paper" width="100%" height="100%"/>
     {parts}</svg>

@@ -2,8 +2,9 @@ import ./bars
 import ./groups { Group }
 import ./linking { Limits }
 import ./mesh { Mesh }
-import ./ponds { day, sighting, study_of, survey_of }
+import ./ponds { catfish_season, day, growing_days_by_hand, on, sighting, study_of, survey_of }
 import ./samples { Distance }
+import ./seasons { Season }
 import ./study { Settings }
 
 fn picture_of(rows: Str, net: Mesh = :tight, bar_width: Length = 1) -> Text {
@@ -321,4 +322,154 @@ test "a group's summary has the report's lines, each in a clear place" (sizes: C
   }
 
   expect below.all(text => attribute(text, "y") + 8.0 < attribute(page, "height"))
+}
+
+// Each visit has a sample's date, and its groups' means.
+fn seasonal_study(visits: [(Str, List<Distance>)], season: Season = catfish_season) -> Study {
+  surveys = visits.map(((date, means)) => {
+    survey_of(on(date) - day(0).day_number(), means.map(mean => sighting(0, mean).group))
+  })
+
+  study_of(surveys, season)
+}
+
+fn pair(text: Str) -> (F64, F64) {
+  [x, y] =
+    text.split(',').filter_map(number => number.to_float()) else panic("{text} isn't a point")
+  (x, y)
+}
+
+// The corners of each line of this class.
+fn polylines(picture: Str, class: Str) -> List<List<(F64, F64)>> {
+  start = "<polyline class='{class}' points='"
+  picture.lines()
+    .filter(row => row.contains(start))
+    .map(row => between(row, start, "'").words().map(word => pair(word)))
+}
+
+fn y_on(corners: [(F64, F64)], x: F64) -> F64 {
+  next = max(corners.find_where(corner => corner.0 >= x) else corners.size - 1, 1)
+  ((from_x, from_y), (to_x, to_y)) = (corners[next - 1], corners[next])
+  if to_x == from_x { to_y } else { from_y + (to_y - from_y) * (x - from_x) / (to_x - from_x) }
+}
+
+test "a forecast is level through the winter, and ends on its diamond" {
+  findings = seasonal_study([("2026-08-30", [30]), ("2026-10-29", [34.25])])
+  picture = draw(findings, 1)
+  dates = Layout.new(findings, 1).dates
+  [forecast] = polylines(picture, "forecast") else panic("there's one group")
+  expect picture.contains(">A: 28 May 2027<") and picture.contains(".forecast \{ fill: none }")
+
+  days = [
+    "2026-10-29", "2026-10-31", "2026-11-30", "2027-02-28", "2027-03-31", "2027-04-30",
+    "2027-05-28",
+  ]
+  expect forecast.map(corner => corner.0) == days.map(date => dates.x(on(date)).round_to(2))
+  expect forecast[2].1 == forecast[3].1
+  expect forecast.last() == pair(between(lines_with(picture, "due")[0], "d='M", " "))
+}
+
+test "a forecast that's cut off in the winter is level at the edge" {
+  picture = draw(seasonal_study([("2026-07-01", [20]), ("2026-07-31", [22])]), 1)
+  [[.., before, end]] = polylines(picture, "forecast") else panic("there's one group")
+  expect end == (attribute(lines_with(picture, "market")[0], "x2"), before.1) and before.0 < end.0
+  expect lines_with(picture, "due").is_empty() and picture.contains(" →<")
+}
+
+test "a diamond in spring sits on a line that waited through the winter" {
+  picture = draw(seasonal_study([("2026-10-31", [39]), ("2027-04-30", [42])]), 1)
+  (x, y) = pair(between(lines_with(picture, "reached")[0], "d='M", " "))
+  expect (y_on(polylines(picture, "growth")[0], x) - y).abs() < 1.0
+}
+
+test "with no growing days between sightings, the line and its shading are straight" {
+  visits: List<(Str, List<Distance>)> = [
+    ("2026-12-01", [20, 30]),
+    ("2026-12-05", [30]),
+    ("2027-02-15", [21, 31]),
+  ]
+  (seasonal, steady) = (draw(seasonal_study(visits), 1), draw(seasonal_study(visits, :steady), 1))
+  class = each("growth", "band")
+  expect polylines(seasonal, class) == polylines(steady, class)
+}
+
+// Reads a drawn line at each day on the axis after `first`, up to `last`.
+fn expect_to_keep_pace(
+  corners: [(F64, F64)],
+  findings: Study,
+  first: (Int, Distance),
+  last: (Int, Distance),
+) {
+  plan = Layout.new(findings, 1)
+  season = findings.settings.season
+  period = growing_days_by_hand(season, first.0, last.0)
+  if period == 0 { return }
+
+  var passed = 0.0
+  for today in first.0 + 1..=last.0 {
+    x = plan.dates.x(today)
+    if x > plan.dates.right { return }
+    passed += F64(growing_days_by_hand(season, today - 1, today))
+    y = plan.lengths.y(F64(first.1) + F64(last.1 - first.1) * passed / F64(period))
+
+    // Corners are rounded to hundredths of a pixel, across as well as up.
+    around = [x - 0.006, x, x + 0.006].map(near => y_on(corners, near))
+    expect around.any(drawn => drawn < y + 0.006) and around.any(drawn => drawn > y - 0.006)
+  }
+}
+
+type DaysApart = Int where 1 <= it <= 150
+type DayOfYear = Int where 0 <= it <= 364
+type DailyHundredths = Int where 0 <= it <= 15
+
+// The smaller group misses some samples, and the uneven gaps stretch the date axis.
+data Visit { gap: DaysApart, growth: DailyHundredths, has_smaller: Bool }
+type Visits = List<Visit> where 1 <= it.size <= 5
+
+fn study_of_visits(start: DayOfYear, visits: Visits, season: Season) -> Study {
+  var days = Int(start), grown: Distance = 0
+  var surveys: List<groups.Survey> = [
+    survey_of(days, [sighting(0, 10).group, sighting(0, 30).group]),
+  ]
+  for visit in visits {
+    days += visit.gap
+    grown += Distance.units(visit.gap * visit.growth)
+    found = [sighting(0, 10 + grown).group, sighting(0, 30 + grown).group]
+    surveys.push(survey_of(days, found[if visit.has_smaller { 0 } else { 1 }..]))
+  }
+
+  study_of(surveys, season)
+}
+
+test "lines, their shading and forecasts keep to the season's pace on every day" (
+  start: DayOfYear,
+  visits: Visits,
+  paces: [seasons.Pace; 12],
+) {
+  findings = study_of_visits(start, visits, :monthly(paces))
+  picture = draw(findings, 1)
+  (growth, bands) = (polylines(picture, "growth"), polylines(picture, "band"))
+  var forecasts = polylines(picture, "forecast").reversed()
+  for index, track in findings.pond.tracks {
+    half = bands[index].size / 2
+    (upper, lower) = (bands[index][..half], bands[index][half..].reversed())
+    for i in 1..track.sightings.size {
+      (a, b) = (track.sightings[i - 1], track.sightings[i])
+      expect_to_keep_pace(growth[index], findings, (a.day, a.group.mean), (b.day, b.group.mean))
+      expect_to_keep_pace(upper, findings, (a.day, a.group.mean + 2), (b.day, b.group.mean + 2))
+      expect_to_keep_pace(lower, findings, (a.day, a.group.mean - 2), (b.day, b.group.mean - 2))
+    }
+
+    if findings.outlook(track) is :due(due) {
+      forecast = forecasts.pop() else panic("each forecast is drawn")
+      expect_to_keep_pace(
+        forecast,
+        findings,
+        (track.latest().day, track.latest().group.mean),
+        (due, 40),
+      )
+    }
+  }
+
+  expect forecasts.is_empty()
 }

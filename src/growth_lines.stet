@@ -15,15 +15,15 @@ pub fn color(index: Size) -> Text { "color{index % color_count}" }
 
 // The shading one standard deviation each side of the mean, which goes behind the bars.
 pub fn band(plan: Layout, track: Track) -> Html {
-  upper = track.sightings.map(seen => plan.point(seen.day, seen.group.mean + seen.group.spread))
-  lower = track.sightings.map(seen => plan.point(seen.day, seen.group.mean - seen.group.spread))
+  upper = plan.path(track.sightings.map(seen => (seen.day, seen.group.mean + seen.group.spread)))
+  lower = plan.path(track.sightings.map(seen => (seen.day, seen.group.mean - seen.group.spread)))
   svg.polyline("band", upper + lower.reversed())
 }
 
 pub fn draw(plan: Layout, findings: Study, track: Track, name: Str) -> Html {
   var parts = track.sightings.map(seen => bell_curve(plan, seen))
   parts.push(
-    svg.polyline("growth", track.sightings.map(seen => plan.point(seen.day, seen.group.mean)))
+    svg.polyline("growth", plan.path(track.sightings.map(seen => (seen.day, seen.group.mean))))
   )
   for seen in track.sightings {
     (x, y) = plan.point(seen.day, seen.group.mean)

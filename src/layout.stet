@@ -1,9 +1,11 @@
 // Decides where everything goes in the picture.
+import time { DayNumber }
 import ./axes { DateAxis, LengthAxis }
 import ./bars
 import ./estimates
 import ./groups { Survey }
 import ./samples { Distance, Length }
+import ./seasons { Season }
 import ./study { Study }
 
 pub const plot_left = 56.0
@@ -25,6 +27,7 @@ pub fn Histogram.measured_in(self, bar: Int) -> F64 { F64(@measured.get(bar) els
 pub data Layout {
   dates: DateAxis,
   lengths: LengthAxis,
+  season: Season,
   bar_width: Length,
   pixels_per_fish: F64,
   histograms: List<Histogram>,
@@ -51,6 +54,7 @@ pub fn Layout.new(findings: Study, bar_width: Length) -> Layout {
   Layout {
     dates,
     lengths: length_axis(histograms, F64(bar_width), F64(findings.settings.market)),
+    season: findings.settings.season,
     bar_width,
     pixels_per_fish: pixels_per_fish(histograms),
     histograms,
@@ -92,6 +96,40 @@ fn pixels_per_fish(histograms: [Histogram]) -> F64 {
 
 pub fn Layout.point(self, day: Int, length: Distance) -> (F64, F64) {
   (@dates.x(day), @lengths.y(F64(length)))
+}
+
+// The corners of a line that goes through these lengths, and keeps to the season's pace between
+// them.
+pub fn Layout.path(self, stops: [(DayNumber, Distance)]) -> List<(F64, F64)> {
+  var corners = List<(F64, F64)>()
+  for i, stop in stops {
+    if i > 0 { corners.append(@bends(stops[i - 1], stop)) }
+    corners.push(@point(stop.0, stop.1))
+  }
+
+  corners
+}
+
+// A line bends where the pace changes, and at a sample that it passes, where the axis's scale may.
+// With no season, or no growing days, it's straight.
+fn Layout.bends(
+  self,
+  start: (DayNumber, Distance),
+  end: (DayNumber, Distance),
+) -> List<(F64, F64)> {
+  ((first_day, first_length), (last_day, last_length)) = (start, end)
+  period = @season.growing_days(first_day, last_day)
+  if @season is :steady or period == 0 { return [] }
+
+  var bends = List<(F64, F64)>()
+  for day in first_day + 1..last_day {
+    if @season.pace_on(day) == @season.pace_on(day + 1) and not @dates.has_mark(day) { continue }
+    part = F64(@season.growing_days(first_day, day)) / F64(period)
+    length = F64(first_length) + part * F64(last_length - first_length)
+    bends.push((@dates.x(day), @lengths.y(length)))
+  }
+
+  bends
 }
 
 // The y of a bar's middle.

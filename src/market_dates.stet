@@ -4,6 +4,7 @@ import time { DayNumber }
 import ./growth_lines { color }
 import ./layout { Layout, plot_left }
 import ./report
+import ./samples { Length }
 import ./study { Study }
 import ./svg { label, line }
 import ./tracks { Sighting }
@@ -26,7 +27,14 @@ pub fn draw(plan: Layout, findings: Study) -> Html {
     mark: Html = match findings.outlook(track) {
       // A label here would hide bars, so this date is only given below the plot.
       :reached(day) => svg.diamond("reached", plan.dates.x(day), y)
-      :due(day) => forecast(plan, track.latest(), day, y, report.group_name(index), edit taken)
+      :due(day) => forecast(
+        plan,
+        track.latest(),
+        day,
+        findings.settings.market,
+        report.group_name(index),
+        edit taken,
+      )
       :already_there | :too_early | :not_growing | :too_slow | :lost => continue
     }
 
@@ -41,19 +49,22 @@ fn forecast(
   plan: Layout,
   latest: Sighting,
   day: DayNumber,
-  market_y: F64,
+  market: Length,
   name: Str,
   edit taken: List<(F64, F64)>,
 ) -> Html {
-  (start_x, start_y) = plan.point(latest.day, latest.group.mean)
-  due_x = plan.dates.x(day)
+  is_cut = plan.dates.x(day) > plan.dates.right
+  corners = cut_off(plan.path([(latest.day, latest.group.mean), (day, market)]), plan.dates.right)
+  (start_x, start_y) = corners[0]
+  (end_x, end_y) = corners[corners.size - 1]
 
-  // A forecast that ends beyond the date axis is cut off at the edge.
-  is_cut = due_x > plan.dates.right
-  end_x = min(due_x, plan.dates.right)
-  end_y = start_y + (market_y - start_y) * (end_x - start_x) / (due_x - start_x)
-
-  var parts: List<Html> = [line("forecast", start_x, start_y, end_x, end_y)]
+  var parts: List<Html> = [
+    if plan.season is :steady {
+      line("forecast", start_x, start_y, end_x, end_y)
+    } else {
+      svg.polyline("forecast", corners)
+    },
+  ]
   if not is_cut { parts.push(svg.diamond("due", end_x, end_y)) }
 
   text = "{name}: {report.long_date(day)}{if is_cut { " →" } else { "" }}"
@@ -62,6 +73,13 @@ fn forecast(
     label("strong middle halo", label_x, free_spot(edit taken, label_x, end_y - label_height), text)
   )
   Html.join(parts)
+}
+
+// A forecast that ends beyond the date axis is cut off at the edge. It always starts before that.
+fn cut_off(corners: [(F64, F64)], edge: F64) -> List<(F64, F64)> {
+  beyond = corners.find_where(((x, _)) => x > edge) else return corners
+  ((from_x, from_y), (to_x, to_y)) = (corners[beyond - 1], corners[beyond])
+  corners[..beyond] + [(edge, from_y + (to_y - from_y) * (edge - from_x) / (to_x - from_x))]
 }
 
 // Moves a label up until it's clear of those that were placed before it, and returns its y.

@@ -1,0 +1,3 @@
+<style>
+.forecast { fill: none }
+</style>
