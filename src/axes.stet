@@ -68,6 +68,24 @@ pub fn DateAxis.month_starts(self, spacing: F64) -> List<Date> {
   starts
 }
 
+// Where each run of chosen months starts and ends on the axis, from its first date to its last.
+pub fn DateAxis.spans(self, is_chosen: fn(DayNumber) -> Bool) -> List<(F64, F64)> {
+  var spans = List<(F64, F64)>(), first = Date.from_day_number(@marks[0].day), is_in_run = false
+  while @x(first.day_number()) < @right {
+    last = first.year_month().last_day()
+    is_wanted = is_chosen(first.day_number())
+    if is_wanted {
+      if not is_in_run { spans.push((@x(first.day_number()), 0.0)) }
+      spans[spans.size - 1].1 = min(@x(last.day_number()), @right)
+    }
+
+    is_in_run = is_wanted
+    first = last.plus_days(1) else break
+  }
+
+  spans
+}
+
 // Lengths run upward, between two round numbers.
 pub type LengthAxis {
   pub readonly low: F64,

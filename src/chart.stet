@@ -14,10 +14,12 @@ import ./units { Unit }
 const style: Html = embed "style.html"
 const season_style: Html = embed "season_style.html"
 
-// This fits the longest line of text, apart from a warning that names very many groups.
+// This fits the longest line of text, apart from a warning that names very many groups, and the
+// longer wording that comes with a season.
 const min_width = 940.0
 const char_width = 7.0
 const summary_left = plot_left + 26.0
+const history_left = plot_left + 400.0
 const row_height = 23.0
 const line_height = 18.0
 
@@ -28,7 +30,8 @@ pub fn draw(findings: Study, bar_width: Length) -> Text {
   plan = Layout.new(findings, bar_width)
   unit = findings.settings.unit
   followed = findings.pond.tracks
-  var parts: List<Html> = [heading(findings), legend(plan, findings), grid(plan, unit)]
+  (key, key_right) = legend(plan, findings)
+  var parts: List<Html> = [no_growth_shading(plan), heading(findings), key, grid(plan, unit)]
   for index, track in followed {
     parts.push(svg.group(color(index), growth_lines.band(plan, track)))
   }
@@ -49,8 +52,14 @@ pub fn draw(findings: Study, bar_width: Length) -> Text {
   for histogram in plan.histograms { parts.push(bar_numbers(plan, histogram)) }
 
   var y = plan.lengths.bottom + 64.0, right = max(plan.dates.right + 70.0, min_width)
-  for index in 0..followed.size {
+  if plan.season is not :steady { right = max(right, key_right) }
+  for index, track in followed {
     parts.push(summary_row(findings, index, y))
+    if plan.season is not :steady {
+      right =
+        max(right, history_left + char_width * F64(report.history(track, findings.settings).size))
+    }
+
     if report.blend_warning(findings, index) is some(warning) {
       y += line_height
       parts.push(label("strong", summary_left, y, warning))
@@ -90,6 +99,13 @@ fn heading(findings: Study) -> Html {
   ])
 }
 
+fn no_growth_shading(plan: Layout) -> Html {
+  (top, bottom) = (plan.lengths.top, plan.lengths.bottom)
+  Html.join(plan.dates.spans(day => plan.season.pace_on(day) == 0).map(((left, right)) => {
+    svg.bar("no-growth", left, (top + bottom) / 2.0, right - left, bottom - top)
+  }))
+}
+
 fn grid(plan: Layout, unit: Unit) -> Html {
   var parts: List<Html> = [
     label("strong end", plot_left - 8.0, plan.lengths.top - 18.0, unit.symbol),
@@ -121,7 +137,7 @@ fn summary_row(findings: Study, index: Size, y: F64) -> Html {
   Html.join([
     svg.group(color(index), growth_lines.badge(plot_left + 9.0, y, report.group_name(index))),
     label("strong", summary_left, y, report.verdict(findings, track)),
-    label("", plot_left + 400.0, y, report.history(track, findings.settings)),
+    label("", history_left, y, report.history(track, findings.settings)),
   ])
 }
 
@@ -165,7 +181,8 @@ fn escaped_bars(plan: Layout, histogram: Histogram, unit: Unit) -> Html {
   }))
 }
 
-fn legend(plan: Layout, findings: Study) -> Html {
+// Also returns the x at which the legend ends.
+fn legend(plan: Layout, findings: Study) -> (Html, F64) {
   y = 80.0
 
   // The sample bar is also the scale.
@@ -186,14 +203,22 @@ fn legend(plan: Layout, findings: Study) -> Html {
   parts.push(line("growth", x, y, x + 22.0, y))
   parts.push(svg.dot("mean", x + 11.0, y, 3.5))
   parts.push(label("quiet", x + 28.0, y, "group's mean, shaded ± 1 SD"))
+  var end = x + 192.0
   if findings.settings.net is not :tight {
     parts.push(svg.bar("escaped", x + 192.0, y, 22.0, 8.0))
     parts.push(label("quiet", x + 220.0, y, "slipped through the mesh (estimate)"))
     parts.push(svg.dot("mean unsure", x + 420.0, y, 3.5))
     parts.push(label("quiet", x + 430.0, y, "most of the group slipped through"))
+    end = x + 630.0
   }
 
-  Html.join(parts)
+  if plan.season.has_standstill() {
+    parts.push(svg.bar("no-growth", end, y, 22.0, 12.0))
+    parts.push(label("quiet", end + 28.0, y, "months with no growth"))
+    end += 170.0
+  }
+
+  (Html.join(parts), end)
 }
 
 fn bar_range(bar: Int, width: Length, unit: Unit) -> Text {

@@ -6,6 +6,7 @@ import ./ponds { catfish_season, day, growing_days_by_hand, on, sighting, study_
 import ./samples { Distance }
 import ./seasons { Season }
 import ./study { Settings }
+import ./units { Unit }
 
 fn picture_of(rows: Str, net: Mesh = :tight, bar_width: Length = 1) -> Text {
   limits = Limits { max_shrink: 5, max_growth: 6 }
@@ -472,4 +473,98 @@ test "lines, their shading and forecasts keep to the season's pace on every day"
   }
 
   expect forecasts.is_empty()
+}
+
+// The rectangles of this class, from the back of the picture to the front.
+fn rectangles(picture: Str, class: Str) -> List<Text> {
+  picture.split('<').filter(tag => tag.starts_with("rect class='{class}'")).map(tag => "{tag}")
+}
+
+type Stills = [Bool; 12]
+
+test "a date is shaded exactly when its month is at 0, and the legend says why" (
+  start: DayOfYear,
+  visits: Visits,
+  is_still: Stills,
+) {
+  var paces: [seasons.Pace; 12] = [1; 12]
+  for month in 0..12 {
+    if is_still[month] { paces[month] = 0 }
+  }
+
+  findings = study_of_visits(start, visits, :monthly(paces))
+  picture = draw(findings, 1)
+  plan = Layout.new(findings, 1)
+  expect picture.count(">months with no growth<") == Int(is_still.has(true))
+
+  // Only the paper is behind the shading.
+  shaded = rectangles(between(picture, "class=\"paper\"", "<text"), "no-growth")
+  expect rectangles(picture, "no-growth").size == shaded.size + Int(is_still.has(true))
+  expect shaded.all(
+    shade => attribute(shade, "y") == plan.lengths.top
+      and attribute(shade, "height") == plan.lengths.bottom - plan.lengths.top
+  )
+
+  spans =
+    shaded.map(shade => (attribute(shade, "x"), attribute(shade, "x") + attribute(shade, "width")))
+  expect spans.all(((_, right)) => right < plan.dates.right + 0.01)
+  var today = Int(start)
+  while plan.dates.x(day(today).day_number()) < plan.dates.right {
+    x = plan.dates.x(day(today).day_number())
+    expect spans.count(((left, right)) => left - 0.01 < x < right + 0.01)
+      == Int(is_still[day(today).month - 1])
+    today += 1
+  }
+}
+
+test "shading stops where the calendar does" {
+  picture = draw(seasonal_study([("9999-11-01", [20]), ("9999-12-20", [21])]), 1)
+  expect rectangles(picture, "no-growth").size == 2
+}
+
+test "without a season, the picture has nothing of one" {
+  picture = picture_of("2026-11-01,34,50\n2027-01-01,37,50\n")
+  expect picture.count("<style>") == 1 and not picture.contains("no-growth")
+  expect not picture.contains("full pace") and polylines(picture, "forecast").is_empty()
+}
+
+// Helvetica's letters and digits average less than this part of their size, even in bold.
+fn right_end(text: Str) -> F64 {
+  size = if text.contains("class='quiet'") { 11.0 } else { 12.0 }
+  attribute(text, "x") + 0.52 * size * F64(words(text).char_count())
+}
+
+test "a season's longer wording stays clear of its neighbors and of the edge" {
+  (unit, scale) = each((Unit.cm, 1), (Unit.mm, 10), (Unit.mm, 1000))
+  rows = "2026-09-01,{20 * scale}\n2026-11-30,{24 * scale}\n2027-01-15,{24 * scale}\n2027-01-15,{8 * scale}\n"
+  settings = Settings {
+    unit,
+    net: each(Mesh.tight, mesh.leaky(Distance(5 * scale), none)),
+    penalty: 0,
+    limits: Limits { max_shrink: 5, max_growth: Distance(6 * scale) },
+    market: Distance(40 * scale),
+    season: catfish_season,
+  }
+
+  picture = draw(study.analyze(samples.read("date,length\n{rows}"), settings), Distance(scale))
+  expect picture.contains("a month at full pace<") and picture.contains("14 growing days apart")
+
+  width = attribute(picture.lines()[0].replace("\"", "'"), "width")
+  texts = picture.split_text("<text").list()[1..].map(rest => "<text{rest.cut('<').0}<")
+  longer = texts.filter(
+    text => text.contains("pace") or text.contains("growing") or text.contains("no growth")
+  )
+  for text in longer {
+    expect right_end(text) < width
+    for other in texts.filter(
+      other => other != text and attribute(other, "y") == attribute(text, "y")
+    ) {
+      expect right_end(other) < attribute(text, "x") or right_end(text) < attribute(other, "x")
+    }
+  }
+
+  swatch = rectangles(picture, "no-growth").last() else panic("the legend has one")
+  expect texts.count(
+    text => attribute(text, "y") == middle_y(swatch) and right_end(text) > attribute(swatch, "x")
+  ) == 1
 }

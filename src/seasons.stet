@@ -47,6 +47,8 @@ pub fn Season.pace_on(self, day: DayNumber) -> Pace {
   }
 }
 
+pub fn Season.has_standstill(self) -> Bool { self is :monthly(paces) and paces.has(0) }
+
 // What the farmer said of the month that this day is in.
 pub spec fn Season.stated_pace(self, day: Int) -> Int {
   if self is :monthly(paces) { paces[time.date_of_epoch_day(day).month - 1] } else { 100 }
