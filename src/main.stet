@@ -29,13 +29,14 @@ data Options {
   mesh_range: Length?,  // from a quarter held to three quarters held (default a fifth of --mesh)
   max_shrink: Percent = 5,  // the percentage by which a linked group's mean may fall
   max_growth: Length?,  // the most that a group grows in 30 days (default 6 cm)
-  season: Text?,  // each month's growth as a percentage of full pace (default: steady all year)
+  // growth in each month from January, as 12 percentages of full pace with commas between
+  season: Text?,
   bar_width: Length?,  // the lengths that one bar covers (default: chosen to suit the samples)
-  unit: Unit = :cm,  // the unit of every length, in the file and in these options
+  unit: Unit = :cm,    // the unit of every length, in the file and in these options
 } where mesh is not none or mesh_range is none, "--mesh-range needs --mesh"
 
 Options is cli.Cli {
-  file as "FILE", out as "-o --out", season as "--season JAN,...,DEC", unit as "--unit"
+  file as "FILE", out as "-o --out", season as "--season LIST", unit as "--unit"
 }
 
 fn Options.settings(self) -> Settings {
