@@ -93,13 +93,14 @@ spec fn is_as_asked(findings: Study, options: Options) -> Bool {
     and findings.uses_penalty(options.penalty)
     and findings.settings.penalty == options.penalty
     and findings.settings.market == (options.market else options.unit.market)
-    and if options.season is some(text) {
-      seasons.read(text) returns season and findings.settings.season == season
-    } else {
-      findings.settings.season is :steady
-    }
+    and is_season_typed(findings.settings.season, options.season)
     and findings.settings.limits.max_shrink == options.max_shrink
     and every track in findings.pond.tracks { track.max_shrink == options.max_shrink }
+}
+
+spec fn is_season_typed(season: Season, typed: Text?) -> Bool {
+  text = typed else return season is :steady
+  seasons.read(text) returns stated and stated == season
 }
 
 fn run(options: Options) {

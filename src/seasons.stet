@@ -1,4 +1,6 @@
 // How fast the fish grow in each month, and the growing days that this puts between two dates.
+part season_proofs
+
 import time { Date, DayNumber }
 
 // A month's growth, as a percentage of full pace.
@@ -57,11 +59,17 @@ pub spec fn Season.stated_pace(self, day: Int) -> Int {
 // The paces of the days after `from`, up to and including `to`, added up one at a time. That's
 // hundredths of a growing day.
 pub spec fn Season.total_pace(self, from: Int, to: Int) -> Int {
+  decreases max(to - from, 0)
+  claim result >= 0
+  claim if self is :steady { result == 100 * max(to - from, 0) }
+
   if to <= from { 0 } else { @total_pace(from, to - 1) + @stated_pace(to) }
 }
 
 pub fn Season.growing_days(self, from: DayNumber, to: DayNumber) -> GrowingDays {
   claim if from <= to { result.units == @total_pace(from, to) }
+
+  proof totals_differ_by_paces(self, from, to)
 
   GrowingDays.units(match self {
     :steady => 100 * (to - from)
@@ -77,7 +85,17 @@ pub fn Season.first_day_with(
   from: DayNumber,
   last: DayNumber,
 ) -> DayNumber? {
-  for day in from + 1..=last {
+  proved require needed > 0
+  claim (result is none) == (@total_pace(from, last) < needed.units)
+  claim if result is some(first) {
+    from < first <= last
+      and @stated_pace(first) > 0
+      and every day: DayNumber { (@total_pace(from, day) >= needed.units) == (day >= first) }
+  }
+
+  for day in from + 1..last + 1 {
+    invariant @total_pace(from, day - 1) < needed.units
+
     if @growing_days(from, day) >= needed { return day }
   }
 
@@ -86,6 +104,8 @@ pub fn Season.first_day_with(
 
 // The paces of all the days from the start of the year 0 through `date`, added up.
 fn total_through(paces: [Pace; 12], date: Date) -> Int {
+  claim result == running_total(paces, date)
+
   leap_days = (date.year + 3) / 4 - (date.year + 99) / 100 + (date.year + 399) / 400
   date.year * total_before(paces, common_year, 13)
     + leap_days * paces[1]
@@ -98,8 +118,13 @@ const common_year = 1
 
 // The paces of a year's days before the start of `month`, added up.
 fn total_before(paces: [Pace; 12], year: Int, month: Int) -> Int {
+  proved require 1 <= month <= 13
+  claim result == months_total(paces, year, month)
+
   var total = 0
   for earlier in 1..month {
+    invariant total == months_total(paces, year, earlier)
+
     total += time.days_in_month(year, earlier) * paces[earlier - 1]
   }
 

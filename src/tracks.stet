@@ -68,6 +68,7 @@ pub fn Track.monthly_growth(self, season: Season) -> Distance? {
 
   // If the recent sightings are all too close together, this goes back to one that isn't.
   far_enough = try @sightings.find_last_where(seen => @age(seen, season) >= min_growth_days)
+  proof seasons.totals_add_up(season, @sightings[0].day, @sightings[far_enough].day, @latest().day)
   first_recent = @sightings.partition_point(seen => @age(seen, season) > recent_days)
   recent = @sightings[min(first_recent, far_enough)..]
   total = recent.sum(seen => weight(seen.group))
