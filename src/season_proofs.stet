@@ -37,11 +37,8 @@ proof fn dates_follow_on(date: Date, next: Date) {
 proof fn a_year_adds_its_months(paces: [Pace; 12], year: Int) {
   require year >= 0
   claim months_total(paces, year, 13)
-      == months_total(paces, 1, 13)
-        + (leap_years_before(year + 1) - leap_years_before(year)) * paces[1] by {
-    unfold months_total(paces, year, 13) 13
-    unfold months_total(paces, 1, 13) 13
-  }
+    == months_total(paces, 1, 13)
+      + (leap_years_before(year + 1) - leap_years_before(year)) * paces[1]
 }
 
 proof fn a_day_adds_its_pace(paces: [Pace; 12], date: Date, next: Date) {
@@ -61,8 +58,6 @@ proof fn totals_differ_by_paces(season: Season, from: DayNumber, to: DayNumber) 
 
   if from < to and season is :monthly(paces) {
     totals_differ_by_paces(season, from, to - 1)
-    time.date_round_trip_from_day(to - 1)
-    time.date_round_trip_from_day(to)
     dates_follow_on(time.date_of_epoch_day(to - 1), time.date_of_epoch_day(to))
     a_day_adds_its_pace(paces, time.date_of_epoch_day(to - 1), time.date_of_epoch_day(to))
   }

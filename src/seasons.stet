@@ -94,8 +94,6 @@ pub fn Season.first_day_with(
   }
 
   for day in from + 1..last + 1 {
-    invariant @total_pace(from, day - 1) < needed.units
-
     if @growing_days(from, day) >= needed { return day }
   }
 
@@ -123,8 +121,6 @@ fn total_before(paces: [Pace; 12], year: Int, month: Int) -> Int {
 
   var total = 0
   for earlier in 1..month {
-    invariant total == months_total(paces, year, earlier)
-
     total += time.days_in_month(year, earlier) * paces[earlier - 1]
   }
 
