@@ -17,7 +17,23 @@ awk 'BEGIN {
 grep -q '1,000,000 fish measured in 24 samples' million.svg
 test "$(grep -c "class='growth' points" million.svg)" = 3
 
-# The same fish with a pond and a note of two lines each, and then with a ditto mark near the end.
+# The same fish with a season, and then the whole calendar's winters.
+season=0,0,20,60,100,100,100,100,90,50,15,0
+"$PROGRAM" million.csv --season $season > seasonal.svg
+test "$(grep -c "class='growth' points" seasonal.svg)" = 3
+awk 'BEGIN {
+  print "date,length"
+  for (year = 0; year <= 9999; year++) printf "%04d-06-01,%.2f\n", year, 20 + year / 1000
+}' > years.csv
+"$PROGRAM" years.csv --season $season > years.svg
+test "$(grep -c "class='growth' points" years.svg)" = 1
+python3 - <<'END'
+import xml.etree.ElementTree as xml
+shaded = xml.parse("years.svg").findall(".//{*}rect[@class='no-growth']")
+assert len(shaded) == 10_000 + 1, len(shaded)  # One is the legend's.
+END
+
+# The million fish with a pond and a note of two lines each, and then with a ditto mark near the end.
 awk 'NR == 1 { print $0 ",pond,notes"; next } { print $0 ",north,\"thin,\npale\"" }' million.csv > noted.csv
 "$PROGRAM" noted.csv > noted.svg 2> err
 cmp million.svg noted.svg
