@@ -64,5 +64,8 @@ None.
   followed, or that's more than 730 calendar days from market length.
 - With a season, the picture's lines follow the growing days, apart from one between two sightings with
   none between them, which is straight. Months at 0 are shaded from their first date to their last.
+- A diamond is drawn at its date, which is a whole day, so a "reached" one can be up to a day past its
+  line's crossing. It can be further from a straight line that skips a sample on a stretched axis.
+- The legend explains the shading whenever the season has a month at 0, even if none is in the picture.
 - The date axis is stretched between close samples and squeezed between distant ones, and then says so.
 - `--out` won't replace a file whose first line names the columns date and length.
