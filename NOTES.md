@@ -1,7 +1,9 @@
 # Notes
 
 ## Open questions
-None.
+- With `--pond`, whose is a row with a blank pond cell? The ticket doesn't say. If the sheet names just
+  one pond, the row is that pond's, as it is without `--pond`. If it names several, the row is skipped,
+  and standard error says so. Should it be refused instead, or go with the name above it?
 
 ## Rules that must always hold
 1. Each bar shows exactly the fish that I measured at that length. None is lost or counted twice.
@@ -20,6 +22,7 @@ None.
 10. Fish that my file puts in different ponds are never pooled.
 11. I'm never given a forecast date in a month in which I said that the fish don't grow.
 12. A season of twelve 100s gives the same groups, links, warnings, rates and dates as no season.
+13. Apart from its name, a pond's report and picture are those that I'd get from a file of its own.
 
 ## Other rules
 - Lengths are rounded to hundredths, and run from 0.01 to 100,000. A sample has at most a billion fish.
@@ -29,7 +32,15 @@ None.
 - Ditto marks in several columns can join two rows with neither date inside the cell that joins them.
   That's refused too, when two lines of one row each have a piece for every column, and a valid date
   in the same place. A quoted note may count as one piece there.
+- With `--pond`, the whole sheet still has to be valid CSV with no ditto marks, since a broken row in
+  another pond may hold the chosen pond's fish. So `12"` or `20,5` there is refused.
+- With `--pond`, a bad date can't excuse two joined rows. A row is refused, before any bad date, length
+  or count, if two of its lines each have a piece for every column, and either ditto marks join them,
+  or the row would be skipped though one of those lines has the chosen name under `pond`.
 - A pond's name counts even in a row whose count is 0. The line given for it is the row's first.
+- An empty input names no ponds. A name that isn't found is given back as it was typed, but trimmed.
+- A pond's name is in the picture's title as well as its heading. A long one widens the picture, and
+  moves nothing in it.
 - Ignored columns are listed as they're spelled, but trimmed and with control characters escaped. One
   with a blank name isn't listed.
 - A bar is centered on a multiple of its width, and includes its lower edge. One that's too thin for
