@@ -1,5 +1,5 @@
 // The farmer's measurements, and how they're read from CSV.
-part sample_counts
+part pond_names, sample_counts
 
 import csv
 import time
@@ -36,8 +36,9 @@ pub data NoFish {}
 pub data TwoPonds { line: Int, first: Text, second: Text }
 
 // Reads CSV that has the columns date, length and optionally count and pond. The rows that share a
-// date are one sample, wherever they are in the file. Returns the samples, earliest first.
-pub fn read(text: Str) -> List<Sample> {
+// date are one sample, wherever they are in the file. Returns the samples, earliest first. With
+// `only`, it skips the rows that don't name that pond.
+pub fn read(text: Str, only: Str? = none) -> List<Sample> {
   // The samples have every fish in the file, at its date and length, and no others.
   claim if succeeds {
     every fish: Fish { count_in_samples(result, fish) == count_in_file(text, fish) }
@@ -58,13 +59,8 @@ pub fn read(text: Str) -> List<Sample> {
   }
 
   if text.is_blank() { fail NoFish {} }
-  if dittos.find(text) is some(line) { fail BadLine { line, mistake: :ditto_mark } }
-  var reader = csv.named_reader(text, ',')
+  var reader = open_sheet(text)
   spec rows = csv.table_of(csv.without_bom(text, true), ',')
-  proof csv.table_splits_at_first_record(reader.names, csv.without_bom(text, true), ',')
-  reader.rename_columns(name => column_name(name))
-  if not has_needed_columns(reader.names) { fail BadLine { line: 1, mistake: :no_columns } }
-
   var nets = Map<time.Date, Net>(), pond: Text? = none
   spec names = bytes_of(reader.names)
   prove rows.size > 0 and rows[1..] == csv.table_of(reader.remaining(), ',')
@@ -83,10 +79,13 @@ pub fn read(text: Str) -> List<Sample> {
           == rows_in_pond(names, rows[1..], name)
     }
 
-    check_pond(edit pond, reader)
+    if only is some(wanted) {
+      if not is_same_pond(pond_of(reader) else continue, wanted) { continue }
+    } else {
+      check_pond(edit pond, reader)
+    }
 
-    // A spreadsheet writes an empty row as a line of commas.
-    if reader.row.all(cell => cell.is_blank()) {
+    if is_empty_row(reader) {
       proof blank_row_has_no_fish(names, reader.row)
       continue
     }
@@ -97,6 +96,19 @@ pub fn read(text: Str) -> List<Sample> {
   if nets.is_empty() { fail NoFish {} }
   samples_of(nets)
 }
+
+// Returns a reader that's about to read the first row after the header.
+fn open_sheet(text: Str) -> csv.Reader {
+  if dittos.find(text) is some(line) { fail BadLine { line, mistake: :ditto_mark } }
+  var reader = csv.named_reader(text, ',')
+  proof csv.table_splits_at_first_record(reader.names, csv.without_bom(text, true), ',')
+  reader.rename_columns(name => column_name(name))
+  if not has_needed_columns(reader.names) { fail BadLine { line: 1, mistake: :no_columns } }
+  reader
+}
+
+// A spreadsheet writes an empty row as a line of commas.
+fn is_empty_row(reader: csv.Reader) -> Bool { reader.row.all(cell => cell.is_blank()) }
 
 // Whether this begins as a file of measurements does, whatever its other rows hold.
 pub fn has_header(text: Str) -> Bool {
@@ -170,16 +182,13 @@ fn check_pond(edit pond: Text?, reader: csv.Reader) {
   }
 
   proof cell_is_found(reader, "pond")
-  name = (reader.get("pond") else return).trim()
-  if name.is_blank() { return }
+  name = pond_of(reader) else return
   first = pond else {
     pond = name
     return
   }
 
-  if not name.equals_no_case_ascii(first) {
-    fail TwoPonds { line: reader.line, first, second: name }
-  }
+  if not is_same_pond(name, first) { fail TwoPonds { line: reader.line, first, second: name } }
 }
 
 fn add_row(edit nets: Map<time.Date, Net>, reader: csv.Reader) {

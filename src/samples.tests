@@ -164,3 +164,30 @@ test "no pattern of ditto marks in three rows loses one of them" {
     expect fish_read(typed_file(rows, before, "\n")) is none | some(3)
   }
 }
+
+const farm = """
+  pond,date,length,count
+  10,2026-06-31,20,1
+   North ,2026-06-01,21,0
+  1,2026-06-01,22,2
+  NORTH,2026-06-01,23,3
+  01,2026-06-01,abc,1
+  ,2026-06-01,24,4
+  10,2026-07-01,25,-4
+  """
+
+test "one pond's rows are read, whatever mistakes the others have" {
+  expect read(farm, "1") == read("date,length,count\n2026-06-01,22,2")
+  expect read(farm, each("north", " nORTH ")) == read("date,length,count\n2026-06-01,23,3")
+  expect read(farm, "01") fails BadLine { line: 6, mistake: :bad_length }
+}
+
+test "a pond is found by its whole name, and given as first spelled" {
+  expect find_pond(farm, " north") == ChosenPond { name: "North", has_others: true }
+  expect find_pond("pond,date,length\n,,\nA,,\na,,", "a")
+    == ChosenPond { name: "A", has_others: false }
+
+  expect find_pond(farm, "0 ") fails NoPond { wanted: "0", named: ["10", "North", "1", "01"] }
+  nameless = each("", "date,length\n2026-06-01,20", "pond,date,length\n ,2026-06-01,20")
+  expect find_pond(nameless, "1") fails NoPond { wanted: "1", named: [] }
+}
