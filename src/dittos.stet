@@ -43,11 +43,27 @@ fn cut_cell(text: Str) -> (Str, Str) {
 }
 
 fn has_swallowed_row(cells: [Str]) -> Bool {
-  long_cells = cells.filter(cell => cell.bytes.find_in(line_ends) is not none)
+  long_cells = cells.filter(cell => is_long(cell))
   if long_cells.is_empty() { return false }
   long_cells.any(cell => cell.split_in(piece_ends).any(piece => is_date(piece)))
     or has_two_whole_rows(cells)
-    or has_two_whole_rows(cells.map(cell => if is_quoted_note(cell) { "" } else { cell }))
+    or has_two_whole_rows(without_notes(cells))
+}
+
+// `find` knows a swallowed row by its date, which isn't enough where other ponds' dates may be bad.
+// This goes by a row's shape: whether ditto marks join two whole rows in it, or it isn't wanted and
+// yet holds a whole row that is.
+pub fn hides_row(cells: [Str], is_wanted: fn([Text]) -> Bool) -> Bool {
+  if not cells.any(cell => is_long(cell)) { return false }
+  if whole_rows(without_notes(cells)).size >= 2 { return true }
+  rows = whole_rows(cells)
+  rows.size >= 2 and rows.any(row => is_wanted(row)) and not is_wanted(cells.map(cell => "{cell}"))
+}
+
+fn is_long(cell: Str) -> Bool { cell.bytes.find_in(line_ends) is not none }
+
+fn without_notes(cells: [Str]) -> List<Str> {
+  cells.map(cell => if is_quoted_note(cell) { "" } else { cell })
 }
 
 // A real note is one cell of its row, however many pieces it has. The text between two ditto marks
@@ -60,15 +76,20 @@ fn is_quoted_note(cell: Str) -> Bool {
 // Marks in several columns can join two rows and leave both dates outside the cell that joins them.
 // Each of those lines still has a piece for every cell, with its date in the same place.
 fn has_two_whole_rows(cells: [Str]) -> Bool {
-  typed = cells.join(",")
-  rows = typed.split_in(line_ends)
-    .map(line => line.split(',').list())
-    .filter(pieces => pieces.size == cells.size)
+  rows = whole_rows(cells)
   for column in 0..cells.size {
     if rows.count(pieces => is_date(pieces[column])) >= 2 { return true }
   }
 
   false
+}
+
+// The lines of a row that have a piece for every cell, as they'd be read if it had no quotes.
+fn whole_rows(cells: [Str]) -> List<List<Text>> {
+  typed = cells.join(",")
+  typed.split_in(line_ends)
+    .filter(line => line.count(",") + 1 == cells.size)
+    .map(line => line.split(',').map(piece => "{piece}"))
 }
 
 fn is_date(piece: Str) -> Bool { time.Date.parse(piece.trim()) is not none }

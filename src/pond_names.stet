@@ -2,6 +2,7 @@
 part of samples
 
 import csv
+import ./dittos
 
 // `name` is as the sheet first spells it. A sheet with no other ponds is that pond's own file, so
 // all of it is to be read, even the rows that name no pond.
@@ -14,6 +15,7 @@ pub fn find_pond(text: Str, wanted: Str) -> ChosenPond {
   if text.is_blank() { fail NoPond { wanted: wanted.trim(), named: [] } }
   var reader = open_sheet(text), spellings = Map<List<u8>, Text>()
   while reader.next() {
+    if hides_row(reader, wanted) { fail BadLine { line: reader.line, mistake: :ditto_mark } }
     name = pond_of(reader) else continue
     _ = spellings.get_or_insert(pond_key(name), name)
   }
@@ -21,6 +23,11 @@ pub fn find_pond(text: Str, wanted: Str) -> ChosenPond {
   name = spellings.get(pond_key(wanted))
     else fail NoPond { wanted: wanted.trim(), named: spellings.values() }
   ChosenPond { name, has_others: spellings.size > 1 }
+}
+
+fn hides_row(reader: csv.Reader, wanted: Str) -> Bool {
+  column = reader.names.find("pond") else return false
+  dittos.hides_row(reader.row.map(cell => cell[..]), row => is_same_pond(row[column], wanted))
 }
 
 // The name in the current row, trimmed, unless it's blank or there's no such column.

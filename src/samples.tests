@@ -191,3 +191,50 @@ test "a pond is found by its whole name, and given as first spelled" {
   nameless = each("", "date,length\n2026-06-01,20", "pond,date,length\n ,2026-06-01,20")
   expect find_pond(nameless, "1") fails NoPond { wanted: "1", named: [] }
 }
+
+// Without the check in `find_pond`, each of these passes for one row, and North loses its fish.
+test "another pond's bad date can't hide a row that a stray quote swallowed" {
+  text = each(
+    "pond,date,length\nSouth,\",30\nNorth,\",20",
+    "date,pond,length\n\",North,20\n\",South,30",
+    "pond,date,length\n\",2026-06-31,20\n\",2026-06-01,21",
+    "pond,note,date,length\nSouth,\",2026-06-31,30\nNorth,\",2026-06-01,20",
+    "pond,note,date,length\nSouth,\"thin,2026-06-31,30\nNorth,5\",2026-06-01,20",
+    "pond,date,note,length\nNorth,2026-06-01,\",20\nSouth,2026-06-31,\",30",
+    "pond,date,length,note\nSouth,\",30,\nNorth,\",20,\"thin, pale\"",
+    "pond,a,b,date,length,c,d\nSouth,,,2026-06-31,30,\",\n\",\",North,2026-06-01,20,,\"",
+  )
+  expect find_pond(text, "North") fails BadLine { line: 2, mistake: :ditto_mark }
+}
+
+test "a real note of several lines is accepted in any pond, even beside a bad date" {
+  note = each("moved from\nNorth", "thin\npale, slow, 20, sore", "\n", "\nNorth\n")
+  text = "pond,date,length,note\nSouth,June,30,\"{note}\"\nNorth,2026-06-01,20,\"{note}\""
+  expect find_pond(text, "North").name == "North"
+  expect read(text, "North") == read("date,length\n2026-06-01,20")
+}
+
+// The first row is plainly North's. Each later one is North's, or South's with a bad date.
+test "no pattern of ditto marks in any columns loses a row of the chosen pond" {
+  order = each([0, 1, 2, 3], [3, 2, 1, 0], [0, 3, 1, 2], [1, 0, 3, 2], [1, 2, 3, 0])
+  is_north = [each(true, false), each(true, false), each(true, false)]
+  header = order.map(i => ["pond", "date", "length", "note"][i]).join(",")
+  first = order.map(i => ["North", "2026-06-01", "20", ""][i]).join(",")
+  for pattern in 0..1 << 12 {
+    var text = "{header}\n{first}"
+    for row in 0..3 {
+      cells = if is_north[row] {
+        ["North", "2026-06-01", "20", ""]
+      } else {
+        ["South", "June", "", ""]
+      }
+
+      typed = order.map(i => if ((pattern >> (4 * row + i)) & 1) == 1 { "\"" } else { cells[i] })
+      text.add("\n{typed.join(",")}")
+    }
+
+    _ = find_pond(text, "North") catch _ { continue }
+    netfuls = read(text, "North") catch _ { continue }
+    expect netfuls.sum(sample => sample.fish_count()) == 1 + is_north.count(is_so => is_so)
+  }
+}
