@@ -11,7 +11,7 @@ import ./groups
 import ./linking { Limits }
 import ./mesh
 import ./report
-import ./samples { Columns, Length, Sample }
+import ./samples { ChosenPond, Columns, Length, Sample }
 import ./seasons { Season }
 import ./study { Settings, Study }
 import ./tracks { Percent }
@@ -23,6 +23,7 @@ data Options {
   file: cli.File?,
   out: cli.File?,  // save to this file instead of printing
   text: Bool,  // write a report in words instead of the SVG
+  pond: PondName?,  // use only the rows that have this name in the pond column
   market: Length?,  // the length at which fish are sold (default 40 cm)
   penalty: groups.Penalty?,  // the gain in fit that an extra group must beat (default 3 ln fish)
   mesh: Length?,  // the length at which half of the fish slip through the net
@@ -35,8 +36,14 @@ data Options {
   unit: Unit = :cm,    // the unit of every length, in the file and in these options
 } where mesh is not none or mesh_range is none, "--mesh-range needs --mesh"
 
+type PondName = Text where not it.is_blank(), "needs a pond's name"
+
 Options is cli.Cli {
-  file as "FILE", out as "-o --out", season as "--season LIST", unit as "--unit"
+  file as "FILE",
+  out as "-o --out",
+  pond as "--pond NAME",
+  season as "--season LIST",
+  unit as "--unit"
 }
 
 fn Options.settings(self) -> Settings {
@@ -63,18 +70,35 @@ fn read_season(typed: Text?) -> Season {
   seasons.read(text) catch mistake { fail Failure.bad_season(mistake.message()) }
 }
 
-fn read_samples(file: cli.File?) -> (List<Sample>, Columns) {
+fn read_samples(file: cli.File?, pond: PondName?) -> (List<Sample>, Columns, ChosenPond?) {
   bytes = io.reader_or_stdin(file?.path()).read_all() catch e { fail Failure.read_failed("{e}") }
   text = bytes.utf8() else fail Failure.bad_data("the input isn't UTF-8 text")
-  (samples.read(text), samples.columns(text)) catch e {
+  read_sheet(text, pond) catch e {
     fail Failure.bad_data(match e {
       samples.BadLine(bad) => "line {bad.line}: {bad.mistake.message}"
-      samples.TwoPonds(two) => "line {two.line}: pond \"{two.second}\" follows pond \"{two.first}\". Give each pond a file of its own"
+      samples.TwoPonds(two) => "line {two.line}: pond \"{two.second}\" follows pond \"{two.first}\". Choose one with --pond"
+      samples.NoPond(missing) if missing.named.is_empty() =>
+        "no pond \"{missing.wanted}\". The input names no ponds"
+      samples.NoPond(missing) =>
+        "no pond \"{missing.wanted}\". The input has {quoted_list(missing.named)}"
       samples.NoFish(_) => "the input has no fish"
       csv.ParseError(reason) => "{reason}"
     })
   }
 }
+
+fn read_sheet(text: Str, pond: PondName?) -> (List<Sample>, Columns, ChosenPond?) {
+  wanted = pond else return (samples.read(text), samples.columns(text), none)
+  chosen = samples.find_pond(text, wanted)
+  netfuls = if chosen.has_others { samples.read(text, wanted) } else { samples.read(text) }
+  (netfuls, samples.columns(text), chosen)
+}
+
+fn quoted_list(names: [Text]) -> Text { names.map(name => "\"{name}\"").join(", ") }
+
+// Escapes control characters as the messages do. The space is there because `unquoted_line` would
+// also escape a brace that begins its text.
+fn printable(name: Str) -> Text { system.unquoted_line(" {name}").unquoted()[1..] }
 
 // This goes by what the file holds, since a pipe doesn't say which file its input came from.
 fn has_measurements(path: Path) -> Bool {
@@ -104,12 +128,12 @@ spec fn is_season_typed(season: Season, typed: Text?) -> Bool {
 }
 
 fn run(options: Options) {
-  claim before samples.read(text) {
+  claim before samples.read(text, _) {
     last io.Reader.read_all returned input and text.bytes == input
   }
 
   claim before chart.draw(findings, _) { is_as_asked(findings, options) }
-  claim before report.text(findings) { is_as_asked(findings, options) }
+  claim before report.text(findings, _) { is_as_asked(findings, options) }
 
   settings = options.settings()
   if options.out is some(out) {
@@ -117,10 +141,11 @@ fn run(options: Options) {
     if is_taken { fail Failure.out_has_measurements }
   }
 
-  (netfuls, columns) = read_samples(options.file)
+  (netfuls, columns, chosen) = read_samples(options.file, options.pond)
+  pond_name = chosen.map(pond => printable(pond.name))
   findings = study.analyze(netfuls, settings)
   output = if options.text {
-    report.text(findings)
+    report.text(findings, pond_name)
   } else {
     width = options.bar_width else bars.automatic_width(netfuls, settings.unit, settings.market)
     chart.draw(findings, width)
@@ -134,7 +159,7 @@ fn run(options: Options) {
 }
 
 fn warn_of_unused(columns: Columns) {
-  names = columns.unused.map(name => "\"{name}\"").join(", ")
+  names = quoted_list(columns.unused)
   ending = if columns.has_count {
     ""
   } else {

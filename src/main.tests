@@ -431,7 +431,7 @@ test "a swallowed row is found wherever its quote opens" with scenarios {
 
 test "fish from two ponds aren't pooled" with scenarios {
   input = "Pond,date,length\nnorth,2026-03-01,20\n,2026-03-01,21\nsouth,2026-04-01,25\n"
-  message = "line 4: pond \"south\" follows pond \"north\". Give each pond a file of its own"
+  message = "line 4: pond \"south\" follows pond \"north\". Choose one with --pond"
   with_tool(() => {
     expect run_command("--text", input: input) == refusal(1, message)
   })
@@ -469,7 +469,7 @@ test "a pond column refuses the file at its second name, and otherwise changes n
     outcome = run_command("--text", input: input)
     if second is some(at) {
       names = "pond \"{cells[at].shown}\" follows pond \"{first.shown}\""
-      expect outcome == refusal(1, "line {at + 3}: {names}. Give each pond a file of its own")
+      expect outcome == refusal(1, "line {at + 3}: {names}. Choose one with --pond")
     } else {
       expect outcome == run_command("--text", input: without_ponds)
     }
@@ -811,5 +811,146 @@ test "twelve 100s change nothing in the report but its wording" (visits: Visits)
       .replace(" at full pace", "")
       .replace("growing days", "days")
     expect run_command("--text", input: input) == CommandResult { stdout: reworded }
+  })
+}
+
+fn in_pond(name: Str, rows: Str) -> Text { rows.lines().map(row => "{name},{row}\n").join("") }
+
+test "one pond is picked from the farm's sheet" with scenarios {
+  sheet = "pond,date,length,count\n"
+    + in_pond("North", groups_on("2026-06-01", fifty, [17, 29]))
+    + in_pond("South", groups_on("2026-06-01", fifty, [23]))
+    + in_pond("North", groups_on("2026-07-01", fifty, [20, 32]))
+    + in_pond("South", groups_on("2026-07-01", fifty, [25]))
+  findings = """
+    Pond: North
+
+    Samples
+      2026-06-01: 100 fish in 2 groups
+        17.0 ± 1.3 cm, about 50 fish
+        29.0 ± 1.3 cm, about 50 fish
+        penalty 13.82; extra groups gained 177.83; another would gain 0.19
+      2026-07-01: 100 fish in 2 groups
+        20.0 ± 1.3 cm, about 50 fish
+        32.0 ± 1.3 cm, about 50 fish
+        penalty 13.82; extra groups gained 177.07; another would gain 0.16
+
+    Groups
+      A: 29.0 cm on 2026-06-01 to 32.0 cm on 2026-07-01, lately 3.00 cm a month
+        should reach 40 cm about 19 Sep 2026
+      B: 17.0 cm on 2026-06-01 to 20.0 cm on 2026-07-01, lately 3.00 cm a month
+        should reach 40 cm about 17 Jan 2027
+    """
+  with_tool(() => {
+    write_file("farm.csv", sheet)
+    expect run_command("farm.csv --text --pond north")
+      == CommandResult { stdout: report_of(findings) }
+  })
+}
+
+test "a pond's name may have any case and spaces around it, and goes with a season" with scenarios {
+  input = """
+    date,length,Pond,crew
+    2026-08-01,20,North,a
+    2026-08-02,30, South Levee ,a
+    2026-08-31,23,North,b
+    2026-07-03,28,south levee,b
+    """
+  findings = """
+    Pond: South Levee
+
+    Samples
+      2026-07-03: 1 fish in 1 group
+        28.0 ± 0.8 cm, about 1 fish
+        penalty 8.99; another would gain 0.00
+      2026-08-02: 1 fish in 1 group
+        30.0 ± 0.9 cm, about 1 fish
+        penalty 8.99; another would gain 0.00
+
+    Groups
+      A: 28.0 cm on 2026-07-03 to 30.0 cm on 2026-08-02, lately 2.00 cm a month at full pace
+        should reach 40 cm about 19 Jun 2027
+    """
+  sentence =
+    "Growth from January to December is taken as {catfish.replace(",", ", ")}% of full pace.\n"
+  with_tool(() => {
+    expect run_command("--text --pond ' SOUTH LEVEE ' --season {catfish}", input: input)
+      == CommandResult {
+        stdout: report_of(findings, sentence),
+        stderr: "sizegroups: ignored columns: \"crew\"{one_fish_a_row}\n",
+      }
+  })
+}
+
+test "names match whole, and other ponds' mistakes don't stop the run" with scenarios {
+  input = """
+    pond,date,length,count
+    10,2026-06-31,20,1
+    1,2026-06-01,20,1
+    01,2026-06-01,abc,1
+    10,2026-07-01,25,-4
+    1,2026-07-01,24,1
+    """
+  findings = """
+    Pond: 1
+
+    Samples
+      2026-06-01: 1 fish in 1 group
+        20.0 ± 0.6 cm, about 1 fish
+        penalty 8.99; another would gain 0.00
+      2026-07-01: 1 fish in 1 group
+        24.0 ± 0.7 cm, about 1 fish
+        penalty 8.99; another would gain 0.00
+
+    Groups
+      A: 20.0 cm on 2026-06-01 to 24.0 cm on 2026-07-01, lately 4.00 cm a month
+        should reach 40 cm about 29 Oct 2026
+    """
+  with_tool(() => {
+    expect run_command("--text --pond 1", input: input)
+      == CommandResult { stdout: report_of(findings) }
+  })
+}
+
+test "a pond that can't be used is refused, and nothing is printed or saved" with scenarios {
+  two = "pond,date,length\nNorth,2026-06-01,20\n South ,2026-06-01,30\nnorth,2026-07-01,23\nSOUTH,2026-07-01,32\n"
+  mistyped = "pond,date,length\nSouth,2026-06-31,30\nNorth,2026-06-01,20\nSouth,2026-07-01,32\nNorth,2026-07-01,2x\n"
+  nameless = "date,length\n2026-06-01,20\n2026-07-01,23\n"
+  fishless = "pond,date,length,count\nNorth,2026-06-01,20,0\nSouth,2026-06-01,30,5\n"
+  (options, input, expected) = each(
+    ("--pond North", mistyped, refusal(1, "line 5: expected a length from 0.01 to 100000")),
+    ("--pond West", two, refusal(1, "no pond \"West\". The input has \"North\", \"South\"")),
+    ("--pond West", nameless, refusal(1, "no pond \"West\". The input names no ponds")),
+    ("--pond North", fishless, refusal(1, "the input has no fish")),
+    ("--pond North", "{two}South,\",30\nNorth,\",20\n", ditto_refusal(6)),
+    ("--pond North", "{two}South,2026-08-01,30,\"\nNorth,2026-08-01,20,\"\n", ditto_refusal(6)),
+    ("--pond ' '", two, refusal(2, "--pond: needs a pond's name (see --help)")),
+    ("--pond=", two, refusal(2, "--pond: needs a pond's name (see --help)")),
+    ("", two, refusal(1, "line 3: pond \"South\" follows pond \"North\". Choose one with --pond")),
+  )
+  with_tool(() => {
+    expect run_command("{options} {each("", "--text", "-o result")}", input: input) == expected
+    expect read_file("result") is none
+  })
+}
+
+test "the list of ponds is whole, however long it is" with scenarios {
+  names = List.filled_by(500, i => "\"cage {i}\"")
+  input = "pond,date,length\n{names.map(name => "{name},,\n").join("")}"
+  with_tool(() => {
+    expect run_command("--pond cage", input: input)
+      == refusal(1, "no pond \"cage\". The input has {names.join(", ")}")
+  })
+}
+
+test "a pond's name is escaped as an ignored column's is" with scenarios {
+  (name, shown) =
+    each(("fin\nrot", "fin\\x0arot"), ("\u{1b}[2Jétang", "\\x1b[2Jétang"), ("\{\"a\\b", "\{\"a\\b"))
+  cell = "\"{name.replace("\"", "\"\"")}\""
+  input = "pond,date,length,count,{cell}\nSouth,,,,\n{cell},2026-06-01,20,1,\n"
+  with_tool(() => {
+    outcome = run_command("--text --pond '{name}'", input: input)
+    expect outcome.stdout.starts_with("Pond: {shown}\n\nSamples\n")
+    expect outcome.stderr == "sizegroups: ignored columns: \"{shown}\"\n"
   })
 }

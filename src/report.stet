@@ -7,9 +7,11 @@ import ./study { Settings, Study }
 import ./tracks { Track }
 import ./units { Unit }
 
-pub fn text(findings: Study) -> Text {
+pub fn text(findings: Study, pond_name: Text? = none) -> Text {
   unit = findings.settings.unit
-  var lines: List<Text> = ["Samples"]
+  var lines = List<Text>()
+  if pond_name is some(name) { lines.push("Pond: {name}\n") }
+  lines.push("Samples")
   for survey in findings.surveys {
     lines.push("  {survey.sample.date}: {census(survey)}")
     for group in survey.groups { lines.push("    {describe(group, unit)}") }
