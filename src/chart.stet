@@ -18,6 +18,7 @@ const season_style: Html = embed "season_style.html"
 // longer wording that comes with a season.
 const min_width = 940.0
 const char_width = 7.0
+const heading_size = 22.0  // as in style.html
 const summary_left = plot_left + 26.0
 const history_left = plot_left + 400.0
 const row_height = 23.0
@@ -26,12 +27,13 @@ const line_height = 18.0
 // A bar that's thinner than this has no room for its number, which is then only in its tip.
 const number_height = 7.5
 
-pub fn draw(findings: Study, bar_width: Length) -> Text {
+pub fn draw(findings: Study, bar_width: Length, pond_name: Text? = none) -> Text {
   plan = Layout.new(findings, bar_width)
   unit = findings.settings.unit
   followed = findings.pond.tracks
   (key, key_right) = legend(plan, findings)
-  var parts: List<Html> = [no_growth_shading(plan), heading(findings), key, grid(plan, unit)]
+  title = "Fish size groups over time" + if pond_name is some(name) { ": {name}" } else { "" }
+  var parts: List<Html> = [no_growth_shading(plan), heading(findings, title), key, grid(plan, unit)]
   for index, track in followed {
     parts.push(svg.group(color(index), growth_lines.band(plan, track)))
   }
@@ -52,6 +54,7 @@ pub fn draw(findings: Study, bar_width: Length) -> Text {
   for histogram in plan.histograms { parts.push(bar_numbers(plan, histogram)) }
 
   var y = plan.lengths.bottom + 64.0, right = max(plan.dates.right + 70.0, min_width)
+  right = max(right, plot_left + heading_width(title))
   if plan.season is not :steady { right = max(right, key_right) }
   for index, track in followed {
     parts.push(summary_row(findings, index, y))
@@ -80,7 +83,7 @@ pub fn draw(findings: Study, bar_width: Length) -> Text {
   height = svg.pixels(y + 12.0)
   picture: Html = """
     <svg xmlns="http://www.w3.org/2000/svg" width="{width}" height="{height}" viewBox="0 0 {width} {height}">
-    <title>Fish size groups over time</title>
+    <title>{title}</title>
     {styles}<pattern id="hatching" width="3" height="3" patternUnits="userSpaceOnUse" patternTransform="rotate(45)">
     <line class="hatch" y2="3"/></pattern>
     <rect class="paper" width="100%" height="100%"/>
@@ -89,14 +92,21 @@ pub fn draw(findings: Study, bar_width: Length) -> Text {
   picture.xml() + "\n"
 }
 
-fn heading(findings: Study) -> Html {
+fn heading(findings: Study, title: Str) -> Html {
   fish = findings.surveys.sum(survey => survey.sample.fish_count()).with_commas()
   first = report.long_date(findings.surveys[0].sample.date.day_number())
   summary = "{fish} fish measured in {findings.surveys.size.with_noun("sample", "samples")}, starting on {first}"
-  Html.join([
-    label("heading", plot_left, 34.0, "Fish size groups over time"),
-    label("", plot_left, 58.0, summary),
-  ])
+  Html.join([label("heading", plot_left, 34.0, title), label("", plot_left, 58.0, summary)])
+}
+
+// This errs on the wide side, since the viewer chooses the font.
+fn heading_width(title: Str) -> F64 { heading_size * title.char_list().sum(char => ems(char)) }
+
+table ems(char: Char) -> F64 {
+  'm' or 'w' or 'M' or 'W' or '@' or '%' => 1.0
+  'A'..='Z' or '&'                       => 0.8
+  ' '..='~'                              => 0.65
+  else                                   => 1.5
 }
 
 fn no_growth_shading(plan: Layout) -> Html {

@@ -568,3 +568,24 @@ test "a season's longer wording stays clear of its neighbors and of the edge" {
     text => attribute(text, "y") == middle_y(swatch) and right_end(text) > attribute(swatch, "x")
   ) == 1
 }
+
+fn picture_width(picture: Str) -> F64 { attribute(picture.lines()[0].replace("\"", "'"), "width") }
+
+test "a pond's name is in the heading and the title, and changes nothing else" {
+  findings = seasonal_study([("2026-07-01", [20]), ("2026-07-31", [22])])
+  heading = ">Fish size groups over time"
+  expect draw(findings, 1, "North <levee> & the old barn")
+    == draw(findings, 1).replace("{heading}<", "{heading}: North &lt;levee&gt; &amp; the old barn<")
+}
+
+// The widths were measured in Chromium, with a font that has the same widths as Helvetica.
+test "a long name widens the picture to fit, and moves nothing" {
+  (letter, pixels) =
+    each(("n", 13.5), ("m", 19.6), ("O", 17.2), ("W", 20.8), ("@", 21.5), ("Щ", 22.5), ("🐟", 27.5))
+  count = each(1, 25, 30, 45, 1000)
+  findings = seasonal_study([("2026-07-01", [20])])
+  picture = draw(findings, 1, letter.repeat(count))
+  expect picture_width(picture) > plot_left + 300.0 + pixels * F64(count)
+  expect picture.replace(": {letter.repeat(count)}<", "<").lines()[1..]
+    == draw(findings, 1).lines()[1..]
+}

@@ -132,7 +132,7 @@ fn run(options: Options) {
     last io.Reader.read_all returned input and text.bytes == input
   }
 
-  claim before chart.draw(findings, _) { is_as_asked(findings, options) }
+  claim before chart.draw(findings, _, _) { is_as_asked(findings, options) }
   claim before report.text(findings, _) { is_as_asked(findings, options) }
 
   settings = options.settings()
@@ -148,7 +148,7 @@ fn run(options: Options) {
     report.text(findings, pond_name)
   } else {
     width = options.bar_width else bars.automatic_width(netfuls, settings.unit, settings.market)
-    chart.draw(findings, width)
+    chart.draw(findings, width, pond_name)
   }
 
   io.save_or_print(options.out?.path(), add => add(output)) catch e {

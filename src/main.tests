@@ -954,3 +954,45 @@ test "a pond's name is escaped as an ignored column's is" with scenarios {
     expect outcome.stderr == "sizegroups: ignored columns: \"{shown}\"\n"
   })
 }
+
+// A row of the farm's sheet. Only other ponds' rows are mistyped.
+type Visit = Int where 0 <= it <= 3
+type Fish = Int where 0 <= it <= 40
+data SheetRow { cell: PondCell, visit: Visit, length: Mean, count: Fish, is_mistyped: Bool }
+type Sheet = List<SheetRow> where it.size <= 12
+
+const other_options: List<Text> = [
+  "",
+  "--season {catfish} --market 35",
+  "--mesh 20 --mesh-range 3 --penalty 2 --bar-width 2",
+  "--unit inch --max-shrink 1 --max-growth 9",
+]
+
+test "apart from its name, a pond's report and picture are those from a file of its own" (
+  sheet: Sheet,
+  options_number: FewRows,
+) with scenarios {
+  rows = sheet.filter(row => row.cell.pond is not none)
+  chosen = (rows.last() else return).cell
+  var input = "date,length,count,Pond\n", own = "date,length,count\n"
+  for row in rows {
+    cells = "{ponds.day(30 * row.visit)},{row.length},{row.count}"
+    if row.cell.pond == chosen.pond { own.add("{cells}\n") }
+    is_bad = row.is_mistyped and row.cell.pond != chosen.pond
+    input.add("{if is_bad { "June,2x,-1" } else { cells }},{row.cell.typed}\n")
+  }
+
+  name = rows.filter(row => row.cell.pond == chosen.pond)[0].cell.shown
+  options = other_options[options_number]
+  with_tool(() => {
+    words = run_command("--text {options}", input: own)
+    first_lines = if words.exit_code == 0 { "Pond: {name}\n\n" } else { "" }
+    expect run_command("--text {options} --pond '{chosen.shown}'", input: input)
+      == CommandResult { ..words, stdout: first_lines + words.stdout }
+
+    picture = run_command(options, input: own)
+    named = picture.stdout.replace("groups over time<", "groups over time: {name}<")
+    expect run_command("{options} --pond '{chosen.shown}'", input: input)
+      == CommandResult { ..picture, stdout: named }
+  })
+}
