@@ -996,3 +996,28 @@ test "apart from its name, a pond's report and picture are those from a file of 
       == CommandResult { ..picture, stdout: named }
   })
 }
+
+const north_in_part = "pond,date,length\nNorth,2026-06-01,20\n,,\n,2026-06-01,21\n ,2026-06-01,22\n"
+
+test "a sheet of one pond is that pond's own file, even where the name is left out" with scenarios {
+  with_tool(() => {
+    own = run_command("--text", input: north_in_part).stdout
+    expect own.contains("3 fish in 1 group")
+    expect run_command("--text --pond north", input: north_in_part)
+      == CommandResult { stdout: "Pond: North\n\n{own}" }
+  })
+}
+
+test "among several ponds, rows that name none are skipped, with a warning" with scenarios {
+  with_tool(() => {
+    own = run_command("--text", input: "date,length\n2026-06-01,20\n").stdout
+    expect run_command(
+      "--text --pond north",
+      input: "{north_in_part}South,2026-06-01,30\n,total,4\n",
+    )
+      == CommandResult {
+        stdout: "Pond: North\n\n{own}",
+        stderr: "sizegroups: skipped 3 rows with no pond name, starting at line 4\n",
+      }
+  })
+}

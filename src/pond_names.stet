@@ -5,24 +5,27 @@ import csv
 import ./dittos
 
 // `name` is as the sheet first spells it. A sheet with no other ponds is that pond's own file, so
-// all of it is to be read, even the rows that name no pond.
-pub data ChosenPond { name: Text, has_others: Bool }
+// all of it is to be read, even the rows that name no pond. `unnamed_lines` is where they begin.
+pub data ChosenPond { name: Text, has_others: Bool, unnamed_lines: List<Int> = [] }
 
 // `named` has each of the sheet's ponds once, in order and as first spelled.
 pub data NoPond { wanted: Text, named: List<Text> }
 
 pub fn find_pond(text: Str, wanted: Str) -> ChosenPond {
   if text.is_blank() { fail NoPond { wanted: wanted.trim(), named: [] } }
-  var reader = open_sheet(text), spellings = Map<List<u8>, Text>()
+  var reader = open_sheet(text), spellings = Map<List<u8>, Text>(), unnamed_lines = List<Int>()
   while reader.next() {
     if hides_row(reader, wanted) { fail BadLine { line: reader.line, mistake: :ditto_mark } }
-    name = pond_of(reader) else continue
-    _ = spellings.get_or_insert(pond_key(name), name)
+    if pond_of(reader) is some(name) {
+      _ = spellings.get_or_insert(pond_key(name), name)
+    } else if not is_empty_row(reader) {
+      unnamed_lines.push(reader.line)
+    }
   }
 
   name = spellings.get(pond_key(wanted))
     else fail NoPond { wanted: wanted.trim(), named: spellings.values() }
-  ChosenPond { name, has_others: spellings.size > 1 }
+  ChosenPond { name, has_others: spellings.size > 1, unnamed_lines }
 }
 
 fn hides_row(reader: csv.Reader, wanted: Str) -> Bool {

@@ -183,7 +183,8 @@ test "one pond's rows are read, whatever mistakes the others have" {
 }
 
 test "a pond is found by its whole name, and given as first spelled" {
-  expect find_pond(farm, " north") == ChosenPond { name: "North", has_others: true }
+  expect find_pond(farm, " north")
+    == ChosenPond { name: "North", has_others: true, unnamed_lines: [7] }
   expect find_pond("pond,date,length\n,,\nA,,\na,,", "a")
     == ChosenPond { name: "A", has_others: false }
 
