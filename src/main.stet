@@ -132,6 +132,20 @@ fn run(options: Options) {
     last io.Reader.read_all returned input and text.bytes == input
   }
 
+  // Rows are skipped exactly when --pond names one of the sheet's ponds, and there are others.
+  claim before samples.read(text, only) {
+    if options.pond is some(wanted) {
+      samples.names_pond(text, samples.plain_name(wanted))
+        and if samples.names_other_pond(text, samples.plain_name(wanted)) {
+          only is some(name) and name == wanted
+        } else {
+          only is none
+        }
+    } else {
+      only is none
+    }
+  }
+
   claim before chart.draw(findings, _, _) { is_as_asked(findings, options) }
   claim before report.text(findings, _) { is_as_asked(findings, options) }
 

@@ -8,19 +8,27 @@ import time
 // All that's known of one fish. The claims count how many there are like it.
 pub data Fish { date: time.Date, length: Length }
 
-// `csv.table_of` is the CSV library's own definition of a text's rows and cells.
-pub spec fn count_in_file(text: [u8], fish: Fish) -> Int {
+// `csv.table_of` is the CSV library's own definition of a text's rows and cells. With `only`, this
+// counts just the rows that name that pond.
+pub spec fn count_in_file(text: [u8], only: Str?, fish: Fish) -> Int {
   rows = csv.table_of(csv.without_bom(text, true), ',')
-  if rows.size == 0 { 0 } else { count_in_rows(column_names(rows[0]), rows[1..], fish) }
+  if rows.size == 0 { 0 } else { count_in_rows(column_names(rows[0]), rows[1..], only, fish) }
 }
 
 spec fn column_names(header: [List<u8>]) -> List<List<u8>> {
   header.map(name => name.trim().lower_ascii())
 }
 
-spec fn count_in_rows(names: [List<u8>], rows: [List<List<u8>>], fish: Fish) -> Int {
-  rows.sum(row => count_in_row(names, row, fish))
+spec fn count_in_rows(names: [List<u8>], rows: [List<List<u8>>], only: Str?, fish: Fish) -> Int {
+  rows.sum(row => if is_kept(names, row, only) { count_in_row(names, row, fish) } else { 0 })
 }
+
+spec fn is_kept(names: [List<u8>], row: [List<u8>], only: Str?) -> Bool {
+  wanted = only else return true
+  is_in_pond(names, row, plain_name(wanted))
+}
+
+pub spec fn plain_name(name: [u8]) -> [u8] { name.trim().lower_ascii() }
 
 spec fn count_in_row(names: [List<u8>], row: [List<u8>], fish: Fish) -> Int {
   date_cell = cell_under(names, row, "date") else return 0
@@ -43,6 +51,10 @@ spec fn cell_under(names: [List<u8>], row: [List<u8>], column: [u8]) -> [u8]? {
 pub spec fn names_pond(text: [u8], pond: [u8]) -> Bool {
   rows = csv.table_of(csv.without_bom(text, true), ',')
   rows.size > 0 and rows_in_pond(column_names(rows[0]), rows[1..], pond) > 0
+}
+
+pub spec fn names_other_pond(text: [u8], pond: [u8]) -> Bool {
+  any other: List<u8> { other != pond and names_pond(text, other) }
 }
 
 spec fn rows_in_pond(names: [List<u8>], rows: [List<List<u8>>], pond: [u8]) -> Int {

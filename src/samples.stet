@@ -39,13 +39,17 @@ pub data TwoPonds { line: Int, first: Text, second: Text }
 // date are one sample, wherever they are in the file. Returns the samples, earliest first. With
 // `only`, it skips the rows that don't name that pond.
 pub fn read(text: Str, only: Str? = none) -> List<Sample> {
-  // The samples have every fish in the file, at its date and length, and no others.
+  // The samples have every fish in the file, or in that pond, at its date and length, and no
+  // others.
   claim if succeeds {
-    every fish: Fish { count_in_samples(result, fish) == count_in_file(text, fish) }
+    every fish: Fish {
+      count_in_samples(result, fish) == count_in_file(text, only, fish)
+    }
   }
 
-  // Fish that the file puts in different ponds are never pooled.
-  claim if succeeds {
+  // Fish that the file puts in different ponds are never pooled. With `only`, the claim above
+  // says so.
+  claim if succeeds and only is none {
     every one: List<u8> {
       every other: List<u8> {
         if names_pond(text, one) and names_pond(text, other) { one == other }
@@ -69,22 +73,20 @@ pub fn read(text: Str, only: Str? = none) -> List<Sample> {
     invariant reader.separator_byte() == ',' and not reader.is_exact()
     invariant bytes_of(reader.names) == names
     invariant every fish: Fish {
-      count_in_nets(nets, fish) + count_in_rows(names, csv.table_of(reader.remaining(), ','), fish)
-        == count_in_file(text, fish)
+      count_in_nets(nets, fish)
+          + count_in_rows(names, csv.table_of(reader.remaining(), ','), only, fish)
+        == count_in_file(text, only, fish)
     }
 
     invariant every name: List<u8> {
-      (pond is some(first) and first.bytes.lower_ascii() == name)
+      only is not none
+        or (pond is some(first) and first.bytes.lower_ascii() == name)
         or rows_in_pond(names, csv.table_of(reader.remaining(), ','), name)
           == rows_in_pond(names, rows[1..], name)
     }
 
-    if only is some(wanted) {
-      if not is_same_pond(pond_of(reader) else continue, wanted) { continue }
-    } else {
-      check_pond(edit pond, reader)
-    }
-
+    if only is none { check_pond(edit pond, reader) }
+    if is_skipped(reader, only) { continue }
     if is_empty_row(reader) {
       proof blank_row_has_no_fish(names, reader.row)
       continue
@@ -99,6 +101,15 @@ pub fn read(text: Str, only: Str? = none) -> List<Sample> {
 
 // Returns a reader that's about to read the first row after the header.
 fn open_sheet(text: Str) -> csv.Reader {
+  spec rows = csv.table_of(csv.without_bom(text, true), ',')
+  claim if succeeds {
+    result.separator_byte() == ','
+      and not result.is_exact()
+      and rows.size > 0
+      and rows[1..] == csv.table_of(result.remaining(), ',')
+      and bytes_of(result.names) == column_names(rows[0])
+  }
+
   if dittos.find(text) is some(line) { fail BadLine { line, mistake: :ditto_mark } }
   var reader = csv.named_reader(text, ',')
   proof csv.table_splits_at_first_record(reader.names, csv.without_bom(text, true), ',')
@@ -181,14 +192,15 @@ fn check_pond(edit pond: Text?, reader: csv.Reader) {
     }
   }
 
-  proof cell_is_found(reader, "pond")
   name = pond_of(reader) else return
   first = pond else {
     pond = name
     return
   }
 
-  if not is_same_pond(name, first) { fail TwoPonds { line: reader.line, first, second: name } }
+  if not name.equals_no_case_ascii(first) {
+    fail TwoPonds { line: reader.line, first, second: name }
+  }
 }
 
 fn add_row(edit nets: Map<time.Date, Net>, reader: csv.Reader) {
