@@ -37,6 +37,8 @@
 - With `--pond`, a bad date can't excuse two joined rows. A row is refused, before any bad date, length
   or count, if two of its lines each have a piece for every column, and either ditto marks join them,
   or the row would be skipped though one of those lines has the chosen name under `pond`.
+- A pond cell that holds just a `"`, properly quoted, counts as a name. `--pond` warns of skipping it,
+  as it does of a blank one.
 - A pond's name counts even in a row whose count is 0. The line given for it is the row's first.
 - An empty input names no ponds. A name that isn't found is given back as it was typed, but trimmed.
 - A pond's name is in the picture's title as well as its heading. A long one widens the picture, and

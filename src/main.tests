@@ -1021,3 +1021,11 @@ test "among several ponds, rows that name none are skipped, with a warning" with
       }
   })
 }
+
+test "a ditto mark that a spreadsheet saved as a pond isn't skipped in silence" with scenarios {
+  input = "pond,date,length,count\nNorth,2026-06-01,20,1\n\"\"\"\",2026-06-01,21,1\n"
+  with_tool(() => {
+    expect run_command("--pond North", input: input).stderr
+      == "sizegroups: skipped 1 row with no pond name, starting at line 3\n"
+  })
+}

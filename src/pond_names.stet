@@ -38,6 +38,9 @@ pub fn find_pond(text: Str, wanted: Str) -> ChosenPond {
     if hides_row(reader, wanted) { fail BadLine { line: reader.line, mistake: :ditto_mark } }
     if pond_of(reader) is some(name) {
       _ = spellings.get_or_insert(name.bytes.lower_ascii(), name)
+
+      // A spreadsheet saves a ditto mark as valid CSV, where it would pass for another pond.
+      if name == "\"" and name != wanted.trim() { unnamed_lines.push(reader.line) }
     } else if not is_empty_row(reader) {
       unnamed_lines.push(reader.line)
     }
