@@ -45,6 +45,17 @@ test "$code" = 1
 test ! -s noted.svg
 grep -q 'line 2000002: .* ditto mark' err
 
+# The million fish in a sheet that has a million other ponds as well, each with a bad date.
+awk 'NR == 1 { print "pond," $0; next } { print "North," $0; print "cage " NR ",June,20" }' million.csv > farm.csv
+"$PROGRAM" farm.csv --pond north > north.svg
+grep -q 'over time: North</text>' north.svg
+sed 's/over time: North/over time/' north.svg | cmp - million.svg
+code=0
+"$PROGRAM" farm.csv --pond West > west.svg 2> err || code=$?
+test "$code" = 1
+test ! -s west.svg
+grep -q 'no pond "West". The input has "North", "cage 2", .*, "cage 1000001"$' err
+
 # The most fish that a sample can have, spread evenly up to the greatest length.
 awk 'BEGIN {
   print "date,length,count"
