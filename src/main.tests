@@ -157,6 +157,19 @@ test "the picture can be saved, but not over the measurements" with scenarios {
   })
 }
 
+const overwrite_message = "--out would overwrite a file that may hold measurements"
+
+test "a sheet with two columns of one name isn't overwritten" with scenarios {
+  sheet = "pond,date,length,notes,notes\nNorth,2026-06-01,20,,\n"
+  with_tool(() => {
+    write_file("pond.csv", "date,length\n2026-06-01,20\n2026-07-01,23\n")
+    write_file("farm.csv", sheet)
+    outcome = run_command("pond.csv -o farm.csv")
+    expect read_file("farm.csv") == sheet
+    expect outcome == refusal(2, overwrite_message)
+  })
+}
+
 type Source = same_file | other_file | piped_whole | piped_in_part
 type Header = plain | reordered | exported
 
