@@ -39,6 +39,26 @@ expect_exit 2 "$PROGRAM" -o pond.csv < pond.csv
 expect_text err 'would overwrite the measurements'
 cmp "$example" pond.csv
 
+# Pipes and devices can be written to, and a log that a stream leads to is added to.
+"$PROGRAM" pond.csv --text > report
+expect_exit 0 "$PROGRAM" pond.csv -o /dev/null
+"$PROGRAM" pond.csv --text -o /dev/stdout | cmp - report
+mkfifo pipe
+timeout 60 cat pipe > piped &
+expect_exit 0 "$PROGRAM" pond.csv --text -o pipe
+wait
+cmp piped report
+echo June > log
+"$PROGRAM" pond.csv --text -o /dev/stdout >> log
+"$PROGRAM" pond.csv --text -o /dev/stderr 2>> log
+echo June | cat - report report | cmp - log
+
+# But a sheet isn't, and a link doesn't get around the check.
+expect_exit 2 sh -c '"$0" pond.csv -o /dev/stdout >> pond.csv' "$PROGRAM"
+ln -s pond.csv link
+expect_exit 2 "$PROGRAM" pond.csv -o link
+cmp "$example" pond.csv
+
 expect_exit 2 "$PROGRAM" missing
 expect_text err 'no such file or folder'
 
