@@ -4,6 +4,8 @@
 - With `--pond`, whose is a row with a blank pond cell? The ticket doesn't say. If the sheet names just
   one pond, the row is that pond's, as it is without `--pond`. If it names several, the row is skipped,
   and standard error says so. Should it be refused instead, or go with the name above it?
+- Should `-o` spare a report that has had measurements typed in below it? Only a file's beginning is
+  looked at, as the ticket says, so it's replaced.
 
 ## Rules that must always hold
 1. Each bar shows exactly the fish that I measured at that length. None is lost or counted twice.
@@ -15,7 +17,7 @@
    group was last measured. A growing group that's been watched for 14 growing days and is still
    followed gets the first day on which its growth, at my season's pace, takes it to market length,
    unless that's more than 730 days off.
-7. Saving a result never overwrites my measurements.
+7. Saving a result never overwrites my measurements, however they're laid out.
 8. A group is marked as a possible blend exactly when the program took one of its curves for known
    groups fitted as one.
 9. A stray quote never costs me a row of fish without my being told.
@@ -81,4 +83,8 @@
   line's crossing. It can be further from a straight line that skips a sample on a stretched axis.
 - The legend explains the shading whenever the season has a month at 0, even if none is in the picture.
 - The date axis is stretched between close samples and squeezed between distant ones, and then says so.
-- `--out` won't replace a file whose first line names the columns date and length.
+- A file begins as a report does if it has `Samples` and then a sample's own line, after any `Pond:`
+  heading. It begins as a picture does if it has the picture's `<svg>` line and then its title.
+- `--out` looks at the file before the input is read, and again just before it saves.
+- `-o /dev/stdout` and `/dev/stderr` add to any file that the shell sent them to, unless it can't be
+  read, or its first line names the columns date and length.

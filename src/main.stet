@@ -11,6 +11,7 @@ import ./groups
 import ./linking { Limits }
 import ./mesh
 import ./report
+import ./results
 import ./samples { ChosenPond, Columns, Length, Sample }
 import ./seasons { Season }
 import ./study { Settings, Study }
@@ -63,7 +64,7 @@ type Failure =
   | bad_data(Text)
   | read_failed(Text)
   | write_failed(Text)
-  | out_has_measurements
+  | out_may_hold_measurements
 
 fn read_season(typed: Text?) -> Season {
   text = typed else return :steady
@@ -100,13 +101,21 @@ fn quoted_list(names: [Text]) -> Text { names.map(name => "\"{name}\"").join(", 
 // also escape a brace that begins its text.
 fn printable(name: Str) -> Text { system.unquoted_line(" {name}").unquoted()[1..] }
 
-// This goes by what the file holds, since a pipe doesn't say which file its input came from.
-fn has_measurements(path: Path) -> Bool {
-  if io.stat(path)?.kind != :file { return false }  // Reading a pipe or a terminal would wait.
+// The shell may have sent one of these to a file, which is then added to and not replaced.
+const streams: List<Text> = ["/dev/stdout", "/dev/stderr", "/dev/fd/1", "/dev/fd/2"]
 
-  // A file that can't be read can't be the input, and may still be a place to write.
-  contents = io.read(path) catch io.Error { reason: :denied, .. } { return false }
-  samples.has_header(contents.utf8_lossy())
+// This goes by what the file holds, since a pipe doesn't say which file its input came from.
+fn may_save_to(path: Path) -> Bool {
+  if io.stat(path)?.kind != :file { return true }  // Reading a pipe or a terminal would wait.
+  contents = io.read(path) catch _ { return false }
+  if streams.has(path.display()) { return not samples.has_header(contents.utf8_lossy()) }
+  contents.is_empty() or results.is_result(contents)
+}
+
+fn check_out(out: Path?) {
+  path = out else return
+  is_free = may_save_to(path) catch e { fail Failure.write_failed("{e}") }
+  if not is_free { fail Failure.out_may_hold_measurements }
 }
 
 // The findings have all the samples that were read and all their groups, and follow the user's
@@ -150,10 +159,8 @@ fn run(options: Options) {
   claim before report.text(findings, _) { is_as_asked(findings, options) }
 
   settings = options.settings()
-  if options.out is some(out) {
-    is_taken = has_measurements(out.path()) catch e { fail Failure.write_failed("{e}") }
-    if is_taken { fail Failure.out_has_measurements }
-  }
+  out = options.out?.path()
+  check_out(out)
 
   (netfuls, columns, chosen) = read_samples(options.file, options.pond)
   pond_name = chosen.map(pond => printable(pond.name))
@@ -165,9 +172,8 @@ fn run(options: Options) {
     chart.draw(findings, width, pond_name)
   }
 
-  io.save_or_print(options.out?.path(), add => add(output)) catch e {
-    fail Failure.write_failed("{e}")
-  }
+  check_out(out)  // Whatever sent the input may have saved it there since.
+  io.save_or_print(out, add => add(output)) catch e { fail Failure.write_failed("{e}") }
 
   if not columns.unused.is_empty() { warn_of_unused(columns) }
   if chosen is some(pond) and pond.has_others { warn_of_unnamed(pond.unnamed_lines) }
@@ -203,7 +209,8 @@ fn main() -> u8 {
       :bad_season(message) => report_error(2, "--season {message}")
       :bad_data(message) => report_error(1, message)
       :read_failed(message) => report_error(2, message)
-      :out_has_measurements => report_error(2, "--out would overwrite the measurements")
+      :out_may_hold_measurements =>
+        report_error(2, "--out would overwrite a file that may hold measurements")
       :write_failed(message) => report_error(3, message)
     }
   }

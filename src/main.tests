@@ -147,18 +147,17 @@ test "the market date follows the market length and the unit" with scenarios {
   })
 }
 
+const overwrite_message = "--out would overwrite a file that may hold measurements"
+
 test "the picture can be saved, but not over the measurements" with scenarios {
   with_tool(() => {
     expect run_command("one.csv -o one.svg") == CommandResult {}
     expect read_file("one.svg") == run_command("one.csv").stdout
-    expect run_command("one.csv -o ./one.csv")
-      == refusal(2, "--out would overwrite the measurements")
+    expect run_command("one.csv -o ./one.csv") == refusal(2, overwrite_message)
     expect read_file("one.csv") == one_fish
     expect run_command("one.csv -o missing/one.svg").exit_code == 3
   })
 }
-
-const overwrite_message = "--out would overwrite a file that may hold measurements"
 
 test "a sheet with two columns of one name isn't overwritten" with scenarios {
   sheet = "pond,date,length,notes,notes\nNorth,2026-06-01,20,,\n"
@@ -200,7 +199,7 @@ test "--out replaces an earlier result but never measurements, wherever the inpu
     }
 
     expect scenarios.read_file_bytes("pond.csv") == whole
-    expect outcome == refusal(2, "--out would overwrite the measurements")
+    expect outcome == refusal(2, overwrite_message)
 
     write_file("result", run_command("one.csv {if as_text { "" } else { "--text" }}").stdout)
     warning = "sizegroups: ignored columns: \"Note\"{one_fish_a_row}\n"

@@ -36,7 +36,7 @@ END
 # The measurements aren't overwritten when they come from standard input.
 cp "$example" pond.csv
 expect_exit 2 "$PROGRAM" -o pond.csv < pond.csv
-expect_text err 'would overwrite the measurements'
+expect_text err 'would overwrite a file that may hold measurements'
 cmp "$example" pond.csv
 
 # Pipes and devices can be written to, and a log that a stream leads to is added to.
