@@ -1159,3 +1159,27 @@ test "a ditto mark that a spreadsheet saved as a pond isn't skipped in silence" 
       == "sizegroups: skipped 1 row with no pond name, starting at line 3\n"
   })
 }
+
+fn no_name_refusal(line: Int) -> CommandResult {
+  refusal(1, "line {line}: no pond name. Name the pond in every row")
+}
+
+test "a pond that's named only on each netful's first row is refused" with scenarios {
+  sheet = """
+    pond,date,length,count
+    North,2026-06-01,18,1
+    ,2026-06-01,20,50
+    South,2026-06-01,28,1
+    ,2026-06-01,30,50
+    """
+  with_tool(() => {
+    expect run_command("--text --pond North", input: sheet) == no_name_refusal(3)
+  })
+}
+
+test "a curly ditto mark isn't another pond" with scenarios {
+  sheet = "pond,date,length,count\nNorth,2026-06-01,18,1\n,,,\n”,2026-06-01,20,50\n"
+  with_tool(() => {
+    expect run_command("--text --pond North", input: sheet) == no_name_refusal(4)
+  })
+}
