@@ -155,6 +155,11 @@ fn run(options: Options) {
     }
   }
 
+  // A row that's skipped is empty or names another pond, and a ditto mark isn't a pond.
+  claim before samples.read(text, only) {
+    only is none or not (samples.has_unnamed_row(text) or samples.names_ditto_mark(text))
+  }
+
   claim before chart.draw(findings, _, _) { is_as_asked(findings, options) }
   claim before report.text(findings, _) { is_as_asked(findings, options) }
 

@@ -1183,3 +1183,44 @@ test "a curly ditto mark isn't another pond" with scenarios {
     expect run_command("--text --pond North", input: sheet) == no_name_refusal(4)
   })
 }
+
+type Naming = north | south | blank | ditto | no_row
+
+// Ways to type a row of one fish, or an empty one.
+table NamedRow | typed: Str               | naming: Naming {
+  north        | "north,2026-06-01,20"    | :north
+  south        | "South,2026-06-01,30"    | :south
+  quoted_south | "“South”,2026-06-01,30"  | :south
+  blank        | ",2026-06-01,20"         | :blank
+  spaces       | " \u{a0},2026-06-01,20"  | :blank
+  straight     | "\"\"\"\",2026-06-01,20" | :ditto
+  opening      | "“,2026-06-01,20"        | :ditto
+  closing      | " ” ,2026-06-01,20"      | :ditto
+  only_a_mark  | "”,,"                    | :ditto
+  commas       | " ,,\u{a0}"              | :no_row
+  empty_line   | ""                       | :no_row
+}
+
+type NamedRows = List<NamedRow> where it.size <= 6
+
+// The claims on `run` would also hold if every such sheet were refused.
+test "--pond skips only empty rows and other ponds', or refuses the first that names none" (
+  others: NamedRows,
+  before: FewRows,
+) with scenarios {
+  var rows = copy others[..]
+  rows.insert(min(before, rows.size), :north)
+  input = "pond,date,length\n{rows.map(row => "{row.typed}\n").join("")}"
+  namings = rows.map(row => row.naming)
+  refused =
+    namings.find_where(naming => naming is :ditto or naming is :blank and namings.has(:south))
+  own = "date,length,count\n2026-06-01,20,{namings.count(naming => naming is :north | :blank)}\n"
+  with_tool(() => {
+    expect run_command("--text --pond north", input: input)
+      == if refused is some(at) {
+        no_name_refusal(at + 2)
+      } else {
+        CommandResult { stdout: "Pond: north\n\n{run_command("--text", input: own).stdout}" }
+      }
+  })
+}
