@@ -1,9 +1,6 @@
 # Notes
 
 ## Open questions
-- With `--pond`, whose is a row with a blank pond cell? The ticket doesn't say. If the sheet names just
-  one pond, the row is that pond's, as it is without `--pond`. If it names several, the row is skipped,
-  and standard error says so. Should it be refused instead, or go with the name above it?
 - Should `-o` spare a report that has had measurements typed in below it? Only a file's beginning is
   looked at, as the ticket says, so it's replaced.
 
@@ -25,6 +22,7 @@
 11. I'm never given a forecast date in a month in which I said that the fish don't grow.
 12. A season of twelve 100s gives the same groups, links, warnings, rates and dates as no season.
 13. Apart from its name, a pond's report and picture are those that I'd get from a file of its own.
+14. `--pond` skips a row only if it's empty or names another pond.
 
 ## Other rules
 - Lengths are rounded to hundredths, and run from 0.01 to 100,000. A sample has at most a billion fish.
@@ -39,8 +37,9 @@
 - With `--pond`, a bad date can't excuse two joined rows. A row is refused, before any bad date, length
   or count, if two of its lines each have a piece for every column, and either ditto marks join them,
   or the row would be skipped though one of those lines has the chosen name under `pond`.
-- A pond cell that holds just a `"`, properly quoted, counts as a name. `--pond` warns of skipping it,
-  as it does of a blank one.
+- `--pond` reports the first row that has no pond name, before a name that isn't found, or any bad date,
+  length or count. A ditto mark isn't one of the sheet's ponds there, but without `--pond` it's a name.
+  A bare `"` opens a quoted cell, so it gets the message about swallowed rows or broken CSV instead.
 - A pond's name counts even in a row whose count is 0. The line given for it is the row's first.
 - An empty input names no ponds. A name that isn't found is given back as it was typed, but trimmed.
 - A pond's name is in the picture's title as well as its heading. A long one widens the picture, and

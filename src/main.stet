@@ -181,15 +181,6 @@ fn run(options: Options) {
   io.save_or_print(out, add => add(output)) catch e { fail Failure.write_failed("{e}") }
 
   if not columns.unused.is_empty() { warn_of_unused(columns) }
-  if chosen is some(pond) and pond.has_others { warn_of_unnamed(pond.unnamed_lines) }
-}
-
-// These rows may be the chosen pond's, as when its name is typed only once for each netful.
-fn warn_of_unnamed(lines: [Int]) {
-  first = lines.first() else return
-  message =
-    "skipped {lines.size.with_noun("row", "rows")} with no pond name, starting at line {first}"
-  Log.line("sizegroups: {system.unquoted_line(message)}")
 }
 
 fn warn_of_unused(columns: Columns) {

@@ -1138,25 +1138,19 @@ test "a sheet of one pond is that pond's own file, even where the name is left o
   })
 }
 
-test "among several ponds, rows that name none are skipped, with a warning" with scenarios {
+test "among several ponds, a row that names none is refused" with scenarios {
+  input = "{north_in_part}South,2026-06-01,30\n,total,4\n"
   with_tool(() => {
-    own = run_command("--text", input: "date,length\n2026-06-01,20\n").stdout
-    expect run_command(
-      "--text --pond north",
-      input: "{north_in_part}South,2026-06-01,30\n,total,4\n",
-    )
-      == CommandResult {
-        stdout: "Pond: North\n\n{own}",
-        stderr: "sizegroups: skipped 3 rows with no pond name, starting at line 4\n",
-      }
+    expect run_command("--text --pond north", input: input) == no_name_refusal(4)
   })
 }
 
-test "a ditto mark that a spreadsheet saved as a pond isn't skipped in silence" with scenarios {
+test "a ditto mark that a spreadsheet saved as a pond is refused" with scenarios {
   input = "pond,date,length,count\nNorth,2026-06-01,20,1\n\"\"\"\",2026-06-01,21,1\n"
   with_tool(() => {
-    expect run_command("--pond North", input: input).stderr
-      == "sizegroups: skipped 1 row with no pond name, starting at line 3\n"
+    pond = each("North", "West", "'\"'")
+    expect run_command("--pond {pond} -o result", input: input) == no_name_refusal(3)
+    expect read_file("result") is none
   })
 }
 

@@ -5,12 +5,13 @@ import csv
 import ./dittos
 
 // `name` is as the sheet first spells it. A sheet with no other ponds is that pond's own file, so
-// all of it is to be read, even the rows that name no pond. `unnamed_lines` is where they begin.
-pub data ChosenPond { name: Text, has_others: Bool, unnamed_lines: List<Int> = [] }
+// all of it is to be read, even the rows that name no pond.
+pub data ChosenPond { name: Text, has_others: Bool }
 
 // `named` has each of the sheet's ponds once, in order and as first spelled.
 pub data NoPond { wanted: Text, named: List<Text> }
 
+// Refuses a row that may be the pond's and would be skipped, since it has no name of its own.
 pub fn find_pond(text: Str, wanted: Str) -> ChosenPond {
   claim if succeeds {
     names_pond(text, plain_name(wanted))
@@ -18,8 +19,13 @@ pub fn find_pond(text: Str, wanted: Str) -> ChosenPond {
       and result.has_others == names_other_pond(text, plain_name(wanted))
   }
 
+  claim if succeeds {
+    not names_ditto_mark(text) and not (result.has_others and has_unnamed_row(text))
+  }
+
   if text.is_blank() { fail NoPond { wanted: wanted.trim(), named: [] } }
-  var reader = open_sheet(text), spellings = Map<List<u8>, Text>(), unnamed_lines = List<Int>()
+  var reader = open_sheet(text), spellings = Map<List<u8>, Text>()
+  var first_ditto: Int? = none, first_blank: Int? = none
   spec rows = csv.table_of(csv.without_bom(text, true), ',')
   spec names = bytes_of(reader.names)
   while reader.next() {
@@ -28,23 +34,28 @@ pub fn find_pond(text: Str, wanted: Str) -> ChosenPond {
     invariant every key, name in spellings { name.bytes.lower_ascii() == key }
     invariant every key: List<u8> {
       left = rows_in_pond(names, csv.table_of(reader.remaining(), ','), key)
-      if spellings.has(key) {
-        left < rows_in_pond(names, rows[1..], key)
-      } else {
-        left == rows_in_pond(names, rows[1..], key)
-      }
+      total = rows_in_pond(names, rows[1..], key)
+      first_ditto is not none or if spellings.has(key) { left < total } else { left == total }
     }
+
+    invariant not (spellings.has("\"") or spellings.has("“") or spellings.has("”"))
+    invariant first_blank is not none
+      or unnamed_rows(names, csv.table_of(reader.remaining(), ','))
+        == unnamed_rows(names, rows[1..])
 
     if hides_row(reader, wanted) { fail BadLine { line: reader.line, mistake: :ditto_mark } }
-    if pond_of(reader) is some(name) {
+    if is_unnamed_row(reader) { first_blank = first_blank else reader.line }
+    name = pond_of(reader) else continue
+    if is_ditto_mark(name) {
+      first_ditto = first_ditto else reader.line
+    } else {
       _ = spellings.get_or_insert(name.bytes.lower_ascii(), name)
-
-      // A spreadsheet saves a ditto mark as valid CSV, where it would pass for another pond.
-      if name == "\"" and name != wanted.trim() { unnamed_lines.push(reader.line) }
-    } else if not is_empty_row(reader) {
-      unnamed_lines.push(reader.line)
     }
   }
+
+  has_others = spellings.size > 1
+  unnamed = [first_ditto, if has_others { first_blank } else { none }].filter_map(line => line)
+  if unnamed.min() is some(line) { fail BadLine { line, mistake: :no_pond_name } }
 
   name = spellings.get(wanted.trim().bytes.lower_ascii())
     else fail NoPond { wanted: wanted.trim(), named: spellings.values() }
@@ -53,7 +64,17 @@ pub fn find_pond(text: Str, wanted: Str) -> ChosenPond {
     keys[0] != keys[1] and names_pond(text, keys[0]) and names_pond(text, keys[1])
   }
 
-  ChosenPond { name, has_others: spellings.size > 1, unnamed_lines }
+  ChosenPond { name, has_others }
+}
+
+// A spreadsheet saves one as valid CSV, and may curl it.
+fn is_ditto_mark(name: Str) -> Bool { name == "\"" or name == "“" or name == "”" }
+
+fn is_unnamed_row(reader: csv.Reader) -> Bool {
+  claim result == is_unnamed(bytes_of(reader.names), bytes_of(reader.row))
+
+  proof cell_is_found(reader, "pond")
+  pond_of(reader) is none and not is_empty_row(reader)
 }
 
 fn hides_row(reader: csv.Reader, wanted: Str) -> Bool {

@@ -27,6 +27,7 @@ pub table Mistake | message: Str {
   bad_count       | "expected a count from 0 to 1000000000"
   too_many_fish   | "one sample has more than a billion fish"
   ditto_mark      | "a quote here swallows the rows below. Was a \" meant as a ditto mark?"
+  no_pond_name    | "no pond name. Name the pond in every row"
 }
 
 pub data BadLine { line: Int, mistake: Mistake }

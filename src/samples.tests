@@ -183,12 +183,13 @@ test "one pond's rows are read, whatever mistakes the others have" {
 }
 
 test "a pond is found by its whole name, and given as first spelled" {
-  expect find_pond(farm, " north")
-    == ChosenPond { name: "North", has_others: true, unnamed_lines: [7] }
+  expect find_pond(farm, " north") fails BadLine { line: 7, mistake: :no_pond_name }
+  named = farm.replace("\n,", "\n1,")
+  expect find_pond(named, " north") == ChosenPond { name: "North", has_others: true }
   expect find_pond("pond,date,length\n,,\nA,,\na,,", "a")
     == ChosenPond { name: "A", has_others: false }
 
-  expect find_pond(farm, "0 ") fails NoPond { wanted: "0", named: ["10", "North", "1", "01"] }
+  expect find_pond(named, "0 ") fails NoPond { wanted: "0", named: ["10", "North", "1", "01"] }
   nameless = each("", "date,length\n2026-06-01,20", "pond,date,length\n ,2026-06-01,20")
   expect find_pond(nameless, "1") fails NoPond { wanted: "1", named: [] }
 }
