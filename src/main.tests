@@ -1218,3 +1218,36 @@ test "--pond skips only empty rows and other ponds', or refuses the first that n
       }
   })
 }
+
+test "a no-break space after a pond's name doesn't lose its sample" with scenarios {
+  sheet = """
+    pond,date,length,count
+    North,2026-06-01,20,50
+    North,2026-07-01,23,50
+    North\u{a0},2026-08-01,24,50
+    ,,,
+    South,2026-06-01,30,50
+    """
+  findings = """
+    Pond: North
+
+    Samples
+      2026-06-01: 50 fish in 1 group
+        20.0 ± 0.6 cm, about 50 fish
+        penalty 11.74; another would gain 0.00
+      2026-07-01: 50 fish in 1 group
+        23.0 ± 0.7 cm, about 50 fish
+        penalty 11.74; another would gain 0.00
+      2026-08-01: 50 fish in 1 group
+        24.0 ± 0.7 cm, about 50 fish
+        penalty 11.74; another would gain 0.00
+
+    Groups
+      A: 20.0 cm on 2026-06-01 to 24.0 cm on 2026-08-01, lately 1.96 cm a month
+        should reach 40 cm about 3 Apr 2027
+    """
+  with_tool(() => {
+    expect run_command("--text --pond North", input: sheet)
+      == CommandResult { stdout: report_of(findings) }
+  })
+}
