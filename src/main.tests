@@ -1251,3 +1251,38 @@ test "a no-break space after a pond's name doesn't lose its sample" with scenari
       == CommandResult { stdout: report_of(findings) }
   })
 }
+
+// Every character that would make a cell blank, apart from those that would end its row.
+fn blanks() -> List<Text> {
+  List
+    .filled_by(0x10000, code => Char.of(u32(code)) else 'x')
+    .map(char => "{char}")
+    .filter(text => text.is_blank() and text != "\n" and text != "\r")
+}
+
+// `#` marks where the blanks go. The sheets have several ponds, one, a ditto mark and a hidden row.
+const padded_sheets: List<Text> = [
+  "pond,date,length\n#Étang 1#,2026-06-01,20\n#🐟#,2026-06-01,30\nÉTANG 1,2026-07-01,23\n",
+  "pond,date,length\nÉtang 1,2026-06-01,20\n#,2026-06-01,21\n#Étang 1#,2026-07-01,23\n",
+  "pond,date,length\nÉtang 1,2026-06-01,20\n#”#,2026-06-01,21\n",
+  "pond,note,date,length\nÉtang 1,,2026-06-01,20\nSouth,\"thin,June,30\n#Étang 1#,5\",2026-06-01,21",
+]
+
+fn run_padded(options: Str, sheet: Str, padding: Str) -> CommandResult {
+  run_command("--text {options.replace("#", padding)}", input: sheet.replace("#", padding))
+}
+
+fn expect_blanks_to_change_nothing(padding: Str) {
+  with_tool(() => {
+    for sheet in padded_sheets {
+      for options in ["", "--pond 'Étang 1'", "--pond '#Étang 1#'", "--pond '#West#'"] {
+        expect run_padded(options, sheet, padding) == run_padded(options, sheet, "")
+      }
+    }
+  })
+}
+
+test "any blank around a name changes nothing, in the sheet or in --pond" with scenarios {
+  blank = each(blanks())
+  expect_blanks_to_change_nothing(each(blank, " {blank}\u{a0}\t{blank}"))
+}

@@ -28,23 +28,34 @@ spec fn is_kept(names: [List<u8>], row: [List<u8>], only: Str?) -> Bool {
   is_in_pond(names, row, plain_name(wanted))
 }
 
-pub spec fn plain_name(name: [u8]) -> [u8] { name.trim().lower_ascii() }
+pub spec fn plain_name(name: [u8]) -> [u8] { without_blanks(name).lower_ascii() }
+
+// Takes characters off either end for as long as they'd be a blank cell by themselves.
+spec fn without_blanks(name: [u8]) -> [u8] {
+  decreases name.size
+
+  if name.size == 0 { return name }
+  second = min(utf8_width(name[0]), name.size)
+  if not has_text(name[..second]) { return without_blanks(name[second..]) }
+  last = name.find_last_where(byte => not (128 <= byte < 192)) else 0
+  if has_text(name[last..]) { name } else { without_blanks(name[..last]) }
+}
 
 spec fn count_in_row(names: [List<u8>], row: [List<u8>], fish: Fish) -> Int {
-  date_cell = cell_under(names, row, "date") else return 0
-  length_cell = cell_under(names, row, "length") else return 0
+  date_cell = cell_under(names, row, "date")?.trim() else return 0
+  length_cell = cell_under(names, row, "length")?.trim() else return 0
   if length_cell.size > 1 << 48 { return 0 }  // A proof's text can be longer than any real one.
   if time.parsed_date(date_cell) != fish.date or parse_length(length_cell) != fish.length {
     return 0
   }
 
-  count_cell = cell_under(names, row, "count") else return 1
+  count_cell = cell_under(names, row, "count")?.trim() else return 1
   parsed_int(count_cell) else 0
 }
 
 spec fn cell_under(names: [List<u8>], row: [List<u8>], column: [u8]) -> [u8]? {
   at = names.find_where(name => name == column) else return none
-  if at < row.size { row[at].trim() } else { none }
+  if at < row.size { row[at] } else { none }
 }
 
 // Whether a row of the file has this pond, whose name is given trimmed and in lower case.
@@ -86,7 +97,7 @@ spec fn rows_in_pond(names: [List<u8>], rows: [List<List<u8>>], pond: [u8]) -> I
 
 spec fn is_in_pond(names: [List<u8>], row: [List<u8>], pond: [u8]) -> Bool {
   cell = cell_under(names, row, "pond") else return false
-  cell.lower_ascii() == pond and has_text(cell)
+  plain_name(cell) == pond and has_text(cell)
 }
 
 pub spec fn count_in_samples(netfuls: [Sample], fish: Fish) -> Int {
@@ -111,7 +122,7 @@ spec fn bytes_of(cells: [Text]) -> List<List<u8>> { cells.map(cell => cell.bytes
 proof fn cell_is_found(reader: csv.Reader, column: Str) {
   spec cell = cell_under(bytes_of(reader.names), bytes_of(reader.row), column)
   claim if reader.get(column) is some(text) {
-    cell is some(found) and found == text.trim()
+    cell is some(found) and found == text
   } else {
     cell is none
   }
