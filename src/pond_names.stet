@@ -23,7 +23,8 @@ pub fn find_pond(text: Str, wanted: Str) -> ChosenPond {
     not names_ditto_mark(text) and not (result.has_others and has_unnamed_row(text))
   }
 
-  if text.is_blank() { fail NoPond { wanted: wanted.trim(), named: [] } }
+  typed = trim_blanks(wanted)
+  if text.is_blank() { fail NoPond { wanted: typed, named: [] } }
   var reader = open_sheet(text), spellings = Map<List<u8>, Text>()
   var first_ditto: Int? = none, first_blank: Int? = none
   spec rows = csv.table_of(csv.without_bom(text, true), ',')
@@ -57,8 +58,8 @@ pub fn find_pond(text: Str, wanted: Str) -> ChosenPond {
   unnamed = [first_ditto, if has_others { first_blank } else { none }].filter_map(line => line)
   if unnamed.min() is some(line) { fail BadLine { line, mistake: :no_pond_name } }
 
-  name = spellings.get(wanted.trim().bytes.lower_ascii())
-    else fail NoPond { wanted: wanted.trim(), named: spellings.values() }
+  name = spellings.get(typed.bytes.lower_ascii())
+    else fail NoPond { wanted: typed, named: spellings.values() }
   spec keys = spellings.keys()
   prove if keys.size > 1 {
     keys[0] != keys[1] and names_pond(text, keys[0]) and names_pond(text, keys[1])
@@ -81,7 +82,7 @@ fn hides_row(reader: csv.Reader, wanted: Str) -> Bool {
   column = reader.names.find("pond") else return false
   dittos.hides_row(
     reader.row.map(cell => cell[..]),
-    row => row[column].trim().equals_no_case_ascii(wanted.trim()),
+    row => trim_blanks(row[column]).equals_no_case_ascii(trim_blanks(wanted)),
   )
 }
 
@@ -90,7 +91,7 @@ fn is_skipped(reader: csv.Reader, only: Str?) -> Bool {
 
   wanted = only else return false
   name = pond_of(reader) else return true
-  not name.equals_no_case_ascii(wanted.trim())
+  not name.equals_no_case_ascii(trim_blanks(wanted))
 }
 
 // The name in the current row, trimmed, unless it's blank or there's no such column.
@@ -101,6 +102,28 @@ fn pond_of(reader: csv.Reader) -> Str? {
   }
 
   proof cell_is_found(reader, "pond")
-  name = (try reader.get("pond")).trim()
-  if name.is_blank() { none } else { name }
+  cell = try reader.get("pond")
+  if cell.is_blank() { none } else { trim_blanks(cell) }
+}
+
+// `trim` only knows ASCII, and `unicode.trim` leaves the zero-width spaces that `is_blank` counts.
+fn trim_blanks(name: Str) -> Str {
+  claim result == without_blanks(name)
+
+  var rest = name
+  while rest.bytes.decode_char(0) is some((_, second)) {
+    invariant without_blanks(rest) == without_blanks(name)
+
+    // In UTF-8, the bytes from 128 to 191 continue a character.
+    last = rest.bytes.find_last_where(byte => not (128 <= byte < 192)) else 0
+    if rest[..second].is_blank() {
+      rest = rest[second..]
+    } else if rest[last..].is_blank() {
+      rest = rest[..last]
+    } else {
+      break
+    }
+  }
+
+  rest
 }
