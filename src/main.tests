@@ -495,6 +495,43 @@ test "an older group that a blend continues gets the warning, and its halves don
   })
 }
 
+// Rows for these numbers of fish, at each centimeter from the shortest.
+fn counts_on(date: Str, shortest: Int, counts: [Int]) -> Text {
+  groups_on(date, counts, [shortest + counts.size / 2])
+}
+
+test "one stocking that's fitted as two for a month gets a warning" with scenarios {
+  input = "date,length,count\n"
+    + counts_on("2026-05-01", 15, [4, 5, 18, 32, 29, 34, 31, 24, 19, 4])
+    + counts_on("2026-06-01", 16, [1, 3, 6, 22, 23, 32, 29, 26, 15, 14, 11, 3, 5, 4, 3, 1, 0, 2])
+    + counts_on("2026-07-01", 19, [2, 5, 11, 15, 27, 22, 39, 25, 20, 7, 14, 7, 3, 1, 2])
+  findings = """
+    Samples
+      2026-05-01: 200 fish in 1 group
+        19.8 ± 2.1 cm, about 200 fish
+        penalty 15.89; another would gain 8.65
+      2026-06-01: 200 fish in 2 groups
+        21.3 ± 2.0 cm, about 145 fish
+        25.4 ± 3.3 cm, about 55 fish
+        penalty 15.89; extra groups gained 23.80; another would gain 2.06
+      2026-07-01: 200 fish in 1 group
+        25.1 ± 2.7 cm, about 200 fish
+        penalty 15.89; another would gain 5.59
+
+    Groups
+      A: 19.8 cm on 2026-05-01 to 21.3 cm on 2026-06-01, lately 1.38 cm a month
+        not in the last sample; due at 40 cm about 14 Jul 2027
+        may be the same stocking as B, so don't rely on its growth or date
+      B: 25.4 cm on 2026-06-01 to 25.1 cm on 2026-07-01, lately -0.33 cm a month
+        isn't growing, so has no market date
+        may be the same stocking as A, so don't rely on its growth or date
+    """
+  with_tool(() => {
+    expect run_command("--text", input: input) == CommandResult { stdout: report_of(findings) }
+    expect run_command("", input: input).stdout.count("may be the same stocking as") == 2
+  })
+}
+
 fn ditto_refusal(line: Int) -> CommandResult {
   refusal(1, "line {line}: a quote here swallows the rows below. Was a \" meant as a ditto mark?")
 }
