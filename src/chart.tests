@@ -302,7 +302,7 @@ test "a group's summary has the report's lines, each in a clear place" (sizes: C
   for row in between(report.text(findings), "\nGroups\n", "\n\n").lines() {
     match row.cut_text(": ") {
       (name, some(history)) => expected.append([name.trim(), history])
-      (_, none) => if row.contains("seen as one") {
+      (_, none) => if row.contains("don't rely") {
         expected.push(row.trim())
       } else {
         expected.insert(expected.size - 1, row.trim())
@@ -311,11 +311,13 @@ test "a group's summary has the report's lines, each in a clear place" (sizes: C
   }
 
   expect expected.count(text => text.contains("seen as one")) == sizes.count(size => size >= 2)
+  expect expected.count(text => text.contains("same stocking"))
+    == sizes.filter(size => size >= 2).sum()
   expect below.map(text => words(text)) == expected + report.assumptions(findings.settings)
 
   // A warning has a line to itself, and there's room on it for capitals of 9 pixels.
   for i, text in below {
-    if not text.contains("seen as one") { continue }
+    if not words(text).contains("don't rely") { continue }
     y = attribute(text, "y")
     expect attribute(below[i - 1], "y") <= y - 16.0 and y + 18.0 <= attribute(below[i + 1], "y")
     length = words(text).bytes.sum(byte => if byte is 'A'..='Z' { 9.0 } else { 5.5 })

@@ -190,7 +190,25 @@ fn taken_for(earlier: Pond, survey: Survey) -> List<List<Size>> {
   })
 }
 
-test "a group has a warning exactly when one of its curves was taken for a blend" (
+fn names_in_words(indexes: [Size]) -> Text {
+  var names = ""
+  for i, index in indexes.sorted() {
+    if i > 0 {
+      names.add(if i == indexes.size - 1 { " and " } else { ", " })
+    }
+
+    names.add(report.group_name(index))
+  }
+
+  names
+}
+
+fn track_with(pond: Pond, survey: Survey, group: Group) -> Size {
+  seen = Sighting { day: survey.sample.date.day_number(), group }
+  pond.tracks.find_where(track => track.sightings.has(seen)) else panic("it's in a track")
+}
+
+test "a group has a warning exactly when a curve of its was taken for a blend, or overlaps" (
   months: CrowdedMonths,
   season: Season,
 ) {
@@ -206,23 +224,30 @@ test "a group has a warning exactly when one of its curves was taken for a blend
   findings = study_of(surveys, season)
   followed = findings.pond.tracks
   var warnings = List<Text?>.filled(followed.size, none)
+  for survey in surveys {
+    for group in survey.groups {
+      // Whole centimeters often touch without overlapping.
+      others = survey.groups.filter(other => {
+        other != group
+          and group.mean - group.spread < other.mean + other.spread
+          and other.mean - other.spread < group.mean + group.spread
+      })
+
+      if others.is_empty() { continue }
+      names = names_in_words(others.map(other => track_with(findings.pond, survey, other)))
+      warnings[track_with(findings.pond, survey, group)] =
+        "may be the same stocking as {names}, so don't rely on its growth or date"
+    }
+  }
+
+  // A blend's warning takes the place of any other.
   for month, survey in surveys {
     for row, parts in taken_for(link(surveys[..month], findings.pond.limits, season), survey) {
       if parts.is_empty() { continue }
-      seen = Sighting { day: survey.sample.date.day_number(), group: survey.groups[row] }
-      blend = followed.find_where(track => track.sightings.has(seen)) else panic("it's in a track")
+      blend = track_with(findings.pond, survey, survey.groups[row])
       expect not parts.has(blend)
-
-      var names = ""
-      for i, part in parts.sorted() {
-        if i > 0 {
-          names.add(if i == parts.size - 1 { " and " } else { ", " })
-        }
-
-        names.add(report.group_name(part))
-      }
-
-      warnings[blend] = "may be {names} seen as one, so don't rely on its growth or date"
+      warnings[blend] =
+        "may be {names_in_words(parts)} seen as one, so don't rely on its growth or date"
     }
   }
 
