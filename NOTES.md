@@ -23,6 +23,7 @@
 12. A season of twelve 100s gives the same groups, links, warnings, rates and dates as no season.
 13. Apart from its name, a pond's report and picture are those that I'd get from a file of its own.
 14. `--pond` skips a row only if it's empty or names another pond.
+15. A group that overlaps another always has a warning.
 
 ## Other rules
 - Lengths are rounded to hundredths, and run from 0.01 to 100,000. A sample has at most a billion fish.
@@ -64,8 +65,11 @@
 - Each sample is fitted by itself, so a group that can't be told from its neighbor for three samples
   loses its line.
 - Links into one sample keep the groups' expected order. A wide curve that looks like known groups
-  fitted as one is linked to none of them, though it may continue another line. The halves of a split
-  aren't linked to the curve that split, and a split alone puts a warning on no group.
+  fitted as one is linked to none of them, though it may continue another line. Nor are the halves of a
+  split linked to the curve that split, if it's clearly wider than both. If it isn't, one may be.
+  A split puts a warning on its halves only if they overlap.
+- Overlap goes by the means and standard deviations in hundredths, though the report shows tenths.
+  Curves whose means are exactly that far apart don't overlap.
 - A season's numbers are plain digits, with no sign or decimal point, and only spaces may surround them.
 - Without a season, every day is a whole growing day. A season is never guessed from the samples.
 - A month of growth is 30 growing days. Growth is the slope over the last 100 of them, going further

@@ -56,6 +56,7 @@ pub fn draw(findings: Study, bar_width: Length, pond_name: Text? = none) -> Text
   var y = plan.lengths.bottom + 64.0, right = max(plan.dates.right + 70.0, min_width)
   right = max(right, plot_left + heading_width(title))
   if plan.season is not :steady { right = max(right, key_right) }
+  warnings = report.warnings(findings)
   for index, track in followed {
     parts.push(summary_row(findings, index, y))
     if plan.season is not :steady {
@@ -63,7 +64,7 @@ pub fn draw(findings: Study, bar_width: Length, pond_name: Text? = none) -> Text
         max(right, history_left + char_width * F64(report.history(track, findings.settings).size))
     }
 
-    if report.blend_warning(findings, index) is some(warning) {
+    if warnings[index] is some(warning) {
       y += line_height
       parts.push(label("strong", summary_left, y, warning))
       right = max(right, summary_left + char_width * F64(warning.size))

@@ -2,6 +2,7 @@
 import time
 import zone
 import ./groups { Choice, Group, Survey }
+import ./overlaps
 import ./samples { Distance }
 import ./study { Settings, Study }
 import ./tracks { Track }
@@ -19,10 +20,11 @@ pub fn text(findings: Study, pond_name: Text? = none) -> Text {
   }
 
   lines.push("\nGroups")
+  cautions = warnings(findings)
   for index, track in findings.pond.tracks {
     lines.push("  {group_name(index)}: {history(track, findings.settings)}")
     lines.push("    {verdict(findings, track)}")
-    if blend_warning(findings, index) is some(warning) { lines.push("    {warning}") }
+    if cautions[index] is some(warning) { lines.push("    {warning}") }
   }
 
   lines.push("")
@@ -82,10 +84,32 @@ pub fn verdict(findings: Study, track: Track) -> Text {
   }
 }
 
-pub fn blend_warning(findings: Study, index: Size) -> Text? {
-  names = (try findings.pond.blends.get(index)).map(part => group_name(part))
+// Returns the warning that goes under each group's verdict, if it has one.
+pub fn warnings(findings: Study) -> List<Text?> {
+  claim result.size == findings.pond.tracks.size
+  claim every index, warning in result {
+    (warning is not none)
+      == (findings.pond.blends.has(index) or overlaps.overlaps_another(findings.pond.tracks, index))
+  }
+
+  overlapping = overlaps.find(findings.pond.tracks)
+  advice = "so don't rely on its growth or date"
+  List.filled_by(overlapping.size, index => {
+    if findings.pond.blends.get(index) is some(parts) {
+      "may be {name_list(parts)} seen as one, {advice}"
+    } else if overlapping[index].is_empty() {
+      none
+    } else {
+      "may be the same stocking as {name_list(overlapping[index])}, {advice}"
+    }
+  })
+}
+
+// "A", "A and B", "A, B and C" and so on.
+fn name_list(indexes: [Size]) -> Text {
+  names = indexes.map(index => group_name(index))
   last = names.size - 1
-  "may be {names[..last].join(", ")} and {names[last]} seen as one, so don't rely on its growth or date"
+  if last == 0 { names[0] } else { "{names[..last].join(", ")} and {names[last]}" }
 }
 
 pub fn long_date(day: time.DayNumber) -> Text {
