@@ -61,6 +61,27 @@ test "one stocking that's measured in whole inches is one group" with scenarios 
   })
 }
 
+test "inches that are written to the millimeter aren't groups" with scenarios {
+  input = "date,length,count\n"
+    + counts_on("2026-06-01", 12, [4, 11, 21, 26, 22, 12, 4])
+    + "2026-06-01,12.7,22\n2026-06-01,15.2,60\n2026-06-01,17.8,18\n"
+  findings = """
+    Samples
+      2026-06-01: 200 fish in 1 group
+        15.1 ± 1.5 cm, about 200 fish
+        penalty 15.89; another would gain 0.00
+
+    Groups
+      A: 15.1 cm on 2026-06-01
+        needs sightings 14 days apart for a forecast
+    """
+  with_tool(() => {
+    expect run_command("--text", input: input) == CommandResult { stdout: report_of(findings) }
+    expect run_command("--bar-width 0.02", input: input).stdout
+      .contains("15.19 to under 15.21 cm: 60 measured")
+  })
+}
+
 table Ruler         | unit: Str | step: F64 {
   inches            | "inch"    | 1.0
   half_inches       | "inch"    | 0.5
