@@ -1,3 +1,4 @@
+import ./groups
 import ./ponds { Stock, rounded_rows, stock }
 
 fn step_in_inches(stocks: [Stock], spacing: F64) -> F64 {
@@ -15,4 +16,74 @@ test "narrow groups that sit on whole inches aren't taken for rounding" {
 
 test "whole inches are recognized in the smallest fingerlings" {
   expect step_in_inches([stock(each(8, 300), each(1.5, 2.0, 3.5), 0.4)], 1.0) == 1.0
+}
+
+table Metric | unit: Unit | millimeter: F64 {
+  cm         | Unit.cm    | 0.1
+  mm         | Unit.mm    | 1.0
+}
+
+table OtherRuler  | millimeters: F64 {
+  finest          | 1.0
+  half_centimeter | 5.0
+  centimeter      | 10.0
+}
+
+type HalfInches = Int where 1 <= it <= 2
+type MeanInSteps = Int where 3 <= it <= 25
+type SpreadPercent = Int where 8 <= it <= 20
+type FishCount = Int where 50 <= it <= 500
+type OtherPercent = Int where 0 <= it <= 100
+
+// Some lengths, such as 7.5 inches, end in half a millimeter, and may be written either way.
+fn to_the_millimeter(rows: Str, metric: Metric, ties_go_up: Bool) -> Text {
+  rows.lines()
+    .map(row => {
+      [date, length, count] = row.split(',').list() else panic("a row has three cells")
+      exact = (length.to_float() else panic("it's a length")) / metric.millimeter
+      written = (exact + if ties_go_up { 0.01 } else { -0.01 }).round() * metric.millimeter
+      "{date},{written.to_fixed(1)},{count}\n"
+    })
+    .join("")
+}
+
+fn group_count(rows: Str, unit: Unit) -> Int {
+  groups.survey(samples.read("date,length,count\n{rows}")[0], :tight, none, unit).groups.size
+}
+
+// Up to half of the fish are measured with a metric ruler.
+test "a stocking is one group, whether its inches are written exactly or to the millimeter" (
+  metric: Metric,
+  half_inches: HalfInches,
+  steps: MeanInSteps,
+  offset: OtherPercent,
+  spread_percent: SpreadPercent,
+  count: FishCount,
+  other: OtherRuler,
+  other_percent: OtherPercent,
+  ties_go_up: Bool,
+) {
+  spacing = 12.7 * F64(half_inches) * metric.millimeter
+  mean = (F64(steps) + F64(offset) / 100.0) * spacing
+
+  // Two rulers can leave a narrower stocking with counts that no one bell curve fits.
+  spread = max(mean * F64(spread_percent) / 100.0, spacing / 3.0)
+  exact = rounded_rows(stock(count, mean, spread), spacing)
+  others = rounded_rows(
+    stock(count * other_percent / 100, mean, spread),
+    other.millimeters * metric.millimeter,
+  )
+  expect group_count(exact + others, metric.unit) == 1
+  expect group_count(to_the_millimeter(exact, metric, ties_go_up) + others, metric.unit) == 1
+}
+
+// Some inch marks are written as metric ones are, such as 2.5 cm for 1 in and 33 cm for 13 in.
+test "a metric ruler isn't taken for one in inches" {
+  metric = each(Metric.all)
+  (mean, spread, spacing) =
+    each((25.0, 3.0, 5.0), (330.0, 6.0, 10.0), (152.0, 5.0, 1.0), (190.5, 6.0, 1.0))
+  fish = stock(300, mean * metric.millimeter, spread * metric.millimeter)
+  rows = rounded_rows(fish, spacing * metric.millimeter)
+  found = step(samples.read("date,length,count\n{rows}")[0].tallies, metric.unit)
+  expect found == spacing * metric.millimeter
 }
