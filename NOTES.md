@@ -3,6 +3,8 @@
 ## Open questions
 - Should `-o` spare a report that has had measurements typed in below it? Only a file's beginning is
   looked at, as the ticket says, so it's replaced.
+- Should narrow stockings that are measured in inches and in whole or half centimeters be allowed for?
+  They can be split even when the inches are exact (README.md's Limits), and the ticket leaves that be.
 
 ## Rules that must always hold
 1. Each bar shows exactly the fish that I measured at that length. None is lost or counted twice.
@@ -55,6 +57,9 @@
   seem to have been measured in. If they heap on whole or half centimeters, or on whole, half or
   quarter inches, that's the step, even where some were measured more finely. If most fish are on such
   marks with no dip between them, it's at least half of that. One step serves the whole sample.
+- A length in whole millimeters is on an inch or half-inch mark if it's within half a millimeter of it,
+  so 7.5 in may be 19.0 or 19.1 cm. If fish heap on those marks, and no length is written more finely,
+  the fit takes 15.2 as 15.24. One heap isn't taken for inches if every length is a multiple of 5 mm.
 - Up to 2% of a sample can be strays that belong to no group. They're still in the bars.
 - The farmer states the mesh, since one netful can't tell "few small fish" from "small fish slipped
   through". Without that, nothing is corrected.

@@ -1,5 +1,5 @@
 // Estimates how finely a sample's fish were measured.
-import ./samples { Length, Tally }
+import ./samples { Distance, Length, Tally }
 import ./units { Unit }
 
 // The steps that people round to, including inches that were converted afterward.
@@ -11,20 +11,62 @@ fn common_steps(unit: Unit) -> List<Length> {
   }
 }
 
+// Converted inches may be written to the nearest millimeter. Those that weren't converted are
+// exact.
+table grain(unit: Unit) -> Length {
+  :cm   => 0.1
+  :mm   => 1
+  :inch => 0.01
+}
+
+// If the fish heap on inches that were written to the millimeter, gives those their exact lengths.
+// The tallies have to be shortest first, and stay so.
+pub fn as_measured(written: [Tally], unit: Unit) -> List<Tally> {
+  var tallies = copy written
+  if not are_multiples(written, grain(unit)) { return tallies }
+  for spacing in common_steps(unit) {
+    moved = moved_to_marks(tallies, spacing, unit)
+    if has_heaps(moved, spacing) { tallies = moved }
+  }
+
+  tallies
+}
+
 // The tallies have to be shortest first. If the fish weren't all measured alike, this is the
 // coarsest step that shows in their counts.
 pub fn step(tallies: [Tally], unit: Unit) -> F64 {
   var coarsest = usual_gap(tallies)
+
+  // One heap is no sign of inches if a metric ruler explains every length, as with fry of 2.5 cm.
+  is_metric = are_multiples(tallies, grain(unit) * 5)
   for spacing in common_steps(unit) {
-    if has_heaps(tallies, spacing) {
+    moved = moved_to_marks(tallies, spacing, unit)
+    if has_heaps(moved, spacing) {
       coarsest = max(coarsest, F64(spacing))
-    } else if is_mostly_on_marks(tallies, spacing) {
+    } else if is_mostly_on_marks(if is_metric { tallies } else { moved }, spacing) {
       // One heap may be rounding or a very narrow group, and half of the step suits both.
       coarsest = max(coarsest, F64(spacing) / 2.0)
     }
   }
 
   coarsest
+}
+
+fn are_multiples(tallies: [Tally], spacing: Length) -> Bool {
+  tallies.all(tally => tally.length.units % spacing.units == 0)
+}
+
+// Moves each length that's how a mark is written onto that mark. A tie may be written either way.
+fn moved_to_marks(tallies: [Tally], spacing: Length, unit: Unit) -> List<Tally> {
+  var counts = Map<Int, Int>()
+  for tally in tallies {
+    written = tally.length.units
+    mark = (written + spacing.units / 2) / spacing.units * spacing.units
+    is_mark = written % grain(unit).units == 0 and 2 * (written - mark).abs() <= grain(unit).units
+    counts.get_or_insert(if is_mark { mark } else { written }, 0) += tally.count
+  }
+
+  counts.map((units, count) => Tally { length: Distance.units(units), count })
 }
 
 fn is_mostly_on_marks(tallies: [Tally], spacing: Length) -> Bool {

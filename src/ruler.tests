@@ -47,8 +47,8 @@ fn to_the_millimeter(rows: Str, metric: Metric, ties_go_up: Bool) -> Text {
     .join("")
 }
 
-fn group_count(rows: Str, unit: Unit) -> Int {
-  groups.survey(samples.read("date,length,count\n{rows}")[0], :tight, none, unit).groups.size
+fn groups_in(rows: Str, unit: Unit) -> List<groups.Group> {
+  groups.survey(samples.read("date,length,count\n{rows}")[0], :tight, none, unit).groups
 }
 
 // Up to half of the fish are measured with a metric ruler.
@@ -73,8 +73,25 @@ test "a stocking is one group, whether its inches are written exactly or to the 
     stock(count * other_percent / 100, mean, spread),
     other.millimeters * metric.millimeter,
   )
-  expect group_count(exact + others, metric.unit) == 1
-  expect group_count(to_the_millimeter(exact, metric, ties_go_up) + others, metric.unit) == 1
+  written = to_the_millimeter(exact, metric, ties_go_up)
+  expect groups_in(written, metric.unit) == groups_in(exact, metric.unit)
+
+  // So can a metric ruler whose own marks stand out, however the inches are written.
+  if others != "" and spread < 1.5 * other.millimeters * metric.millimeter { return }
+  expect groups_in(exact + others, metric.unit).size == 1
+  expect groups_in(written + others, metric.unit).size == 1
+}
+
+test "fry that two coarse rulers split are split alike, however the inches are written" {
+  exact = rounded_rows(stock(53, 3.81, 1.27 / 3.0), 1.27)
+  others = rounded_rows(stock(28, 3.81, 1.27 / 3.0), 1.0)
+  expect groups_in(to_the_millimeter(exact, Metric.cm, false) + others, :cm).size
+    == groups_in(exact + others, :cm).size
+}
+
+test "fish on one mark count together, whichever way it's written" {
+  rows = "12.7,22 15.2,30 15.24,30 17.78,9 17.8,9 12,4 13,11 14,21 15,26 16,22 17,12 18,4"
+  expect groups_in(rows.words().map(row => "2026-06-01,{row}\n").join(""), :cm).size == 1
 }
 
 // Some inch marks are written as metric ones are, such as 2.5 cm for 1 in and 33 cm for 13 in.
