@@ -687,6 +687,26 @@ test "counts under another name are ignored, with a warning" with scenarios {
   })
 }
 
+test "counts under no heading are ignored, with a warning" with scenarios {
+  input = "date,length,,\n2026-06-01,20,30,\n2026-06-01,21,40,\n"
+  findings = """
+    Samples
+      2026-06-01: 2 fish in 1 group
+        20.5 ± 0.6 cm, about 2 fish
+        penalty 8.99; another would gain 0.00
+
+    Groups
+      A: 20.5 cm on 2026-06-01
+        needs sightings 14 days apart for a forecast
+    """
+  with_tool(() => {
+    expect run_command("--text", input: input) == CommandResult {
+      stdout: report_of(findings),
+      stderr: "sizegroups: ignored columns: column 3 (no heading){one_fish_a_row}\n",
+    }
+  })
+}
+
 test "a long note that mentions a date is accepted, and its column is listed" with scenarios {
   input = """
     date,length,count,remarks
