@@ -733,34 +733,47 @@ test "a long note that mentions a date is accepted, and its column is listed" wi
   })
 }
 
-// `listed` is how the warning gives a column's name, if it does.
-table Column | typed: Str      | cell: Str | listed: Str? {
-  count      | " Count"        | "7"       | none
-  pond       | "POND "         | "north"   | none
-  unnamed    | ""              | "5"       | none
-  blank      | " \u{a0}"       | "5"       | none
-  qty        | " Qty "         | "40"      | "\"Qty\""
-  counts     | "counts"        | "40"      | "\"counts\""
-  with_comma | "\"weight, g\"" | "90"      | "\"weight, g\""
-  two_lines  | "\"fin\nrot\""  | ""        | "\"fin\\x0arot\""
+// The cells are those of two rows. `listed` is how the warning gives a column, if it does, with #
+// for its number.
+table Column   | typed: Str      | first: Str | second: Str | listed: Str? {
+  count        | " Count"        | "7"        | "7"         | none
+  pond         | "POND "         | "north"    | ""          | none
+  empty        | ""              | ""         | ""          | none
+  only_blanks  | "\"\""          | " "        | "\u{a0}"    | none
+  unnamed      | ""              | "5"        | ""          | "column # (no heading)"
+  filled_later | ""              | ""         | "south"     | "column # (no heading)"
+  blank        | " \u{a0}"       | "5"        | "5"         | "column # (no heading)"
+  qty          | " Qty "         | "40"       | "40"        | "\"Qty\""
+  counts       | "counts"        | "40"       | "40"        | "\"counts\""
+  with_comma   | "\"weight, g\"" | "90"       | ""          | "\"weight, g\""
+  two_lines    | "\"fin\nrot\""  | ""         | ""          | "\"fin\\x0arot\""
 }
 
-type Extras = List<Column> where it.size <= 8
+type Extras = List<Column> where it.size <= 11
 
-test "a run that succeeds lists each named column that it didn't use" (
+test "a run that succeeds lists each column that it didn't use, unless it's wholly blank" (
   extras: Extras,
   before: FewRows,
   options_number: FewRows,
 ) with scenarios {
   columns = Set.of(extras).keys()
+  at = min(before, columns.size)
   var names = columns.map(column => "{column.typed}")
-  var cells = columns.map(column => "{column.cell}")
-  names.insert(min(before, columns.size), "Length,date")
-  cells.insert(min(before, columns.size), "20,2026-04-01")
-  input = "{names.join(",")}\n{cells.join(",")}\n"
-  plain = "date,length,count\n2026-04-01,20,{if columns.has(:count) { 7 } else { 1 }}\n"
+  var first = columns.map(column => "{column.first}")
+  var second = columns.map(column => "{column.second}")
+  names.insert(at, "Length,date")
+  first.insert(at, "20,2026-04-01")
+  second.insert(at, "20,2026-04-01")
+  input = "{names.join(",")}\n{first.join(",")}\n{second.join(",")}\n"
+  plain = "date,length,count\n2026-04-01,20,{if columns.has(:count) { 14 } else { 2 }}\n"
 
-  listed = columns.filter_map(column => column.listed).join(", ")
+  var entries = List<Text>()
+  for i, column in columns {
+    number = if i < at { i + 1 } else { i + 3 }
+    if column.listed is some(entry) { entries.push(entry.replace("#", "{number}")) }
+  }
+
+  listed = entries.join(", ")
   ending = if columns.has(:count) { "" } else { one_fish_a_row }
   warning = if listed == "" { "" } else { "sizegroups: ignored columns: {listed}{ending}\n" }
   options = ["", "--text", "-o result", "--text -o result"][options_number]
@@ -772,6 +785,14 @@ test "a run that succeeds lists each named column that it didn't use" (
     expect run_command("-o missing/result", input: input)
       == run_command("-o missing/result", input: plain)
     expect run_command(options, input: "{names.join(",")}\n") == refusal(1, "the input has no fish")
+  })
+}
+
+test "a column with no heading is listed even if only another pond's rows fill it" with scenarios {
+  input = "pond,,date,length,count\nNorth,,2026-06-01,20,1\nSouth,5,June,,\n"
+  with_tool(() => {
+    expect run_command("--pond North", input: input).stderr
+      == "sizegroups: ignored columns: column 2 (no heading)\n"
   })
 }
 
