@@ -48,7 +48,7 @@
 - A pond's name is in the picture's title as well as its heading. A long one widens the picture, and
   moves nothing in it.
 - Ignored columns are listed as they're spelled, but trimmed and with control characters escaped. One
-  with a blank name isn't listed.
+  with a blank heading is listed if any of its cells isn't blank, even in a row that `--pond` skips.
 - A bar is centered on a multiple of its width, and includes its lower edge. One that's too thin for
   its number has the number only in its tip.
 - Groups are added one at a time, and the first that doesn't beat the penalty ends the search. Its

@@ -184,7 +184,13 @@ fn run(options: Options) {
 }
 
 fn warn_of_unused(columns: Columns) {
-  names = quoted_list(columns.unused)
+  names = columns.unused
+    .map(column => match column {
+      :named(name) => "\"{name}\""
+      :unheaded(number) => "column {number} (no heading)"
+    })
+    .join(", ")
+
   ending = if columns.has_count {
     ""
   } else {

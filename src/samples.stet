@@ -128,19 +128,29 @@ pub fn has_header(text: Str) -> Bool {
   has_needed_columns(reader.names.map(name => column_name(name)))
 }
 
-// `unused` has the names of the columns that `read` ignores, in order and as they're spelled.
-pub data Columns { unused: List<Text>, has_count: Bool }
+// A column that `read` ignores, by its name as it's spelled, or else by its number from 1.
+pub type Unused = named(Text) | unheaded(Int)
+
+// `unused` is in order, and leaves out a column that has no heading and holds nothing.
+pub data Columns { unused: List<Unused>, has_count: Bool }
 
 const used_columns: List<Text> = ["date", "length", "count", "pond"]
 
 pub fn columns(text: Str) -> Columns {
-  names = csv.named_reader(text, ',').names.filter(name => not name.is_blank())
-  Columns {
-    unused: names
-      .filter(name => not used_columns.has(column_name(name)))
-      .map(name => "{name.trim()}"),
-    has_count: names.any(name => column_name(name) == "count"),
+  var reader = csv.named_reader(text, ','), empty = Set<Size>()
+  for at, name in reader.names {
+    if name.is_blank() { empty.add(at) }
   }
+
+  while not empty.is_empty() and reader.next() { empty.retain(at => reader.row[at].is_blank()) }
+
+  var unused = List<Unused>()
+  for at, name in reader.names {
+    if empty.has(at) or used_columns.has(column_name(name)) { continue }
+    unused.push(if name.is_blank() { :unheaded(at + 1) } else { :named(name.trim()) })
+  }
+
+  Columns { unused, has_count: reader.names.any(name => column_name(name) == "count") }
 }
 
 fn column_name(cell: Str) -> Text { cell.trim().lower_ascii() }
