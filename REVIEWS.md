@@ -1,4 +1,6 @@
 # Reviews
+These describe the program as it was. Bugs 1, 2 and 4 have since been fixed, and 3 gets a warning. The
+two other mixes of rulers under 4, and what the owner chose to keep, are in README.md's Limits.
 
 ## 9 January 2027, of fde411c (after `--pond`)
 Two bugs. The commands below use the built program, as `sizegroups`.
