@@ -56,6 +56,21 @@ test "$code" = 1
 test ! -s west.svg
 grep -q 'no pond "West". The input has "North", "cage 2", .*, "cage 1000001"$' err
 
+# That sheet with a column that only its last row fills, and then with a row that names no pond. The
+# picture replaces the last one, but not the sheet.
+{ sed 's/$/,/' farm.csv; echo 'South,June,20,5'; } > wide.csv
+"$PROGRAM" wide.csv --pond north -o million.svg 2> err
+cmp north.svg million.svg
+grep -q 'ignored columns: column 4 (no heading)' err
+echo ',2026-01-15,20,' >> wide.csv
+code=0
+"$PROGRAM" wide.csv --pond north 2> err || code=$?
+test "$code" = 1
+grep -q 'line 2000003: no pond name' err
+code=0
+"$PROGRAM" million.csv -o wide.csv 2> err || code=$?
+test "$code" = 2
+
 # The most fish that a sample can have, spread evenly up to the greatest length.
 awk 'BEGIN {
   print "date,length,count"
