@@ -78,7 +78,6 @@ proof fn curves_overlap_as_tracks_do(lines: [Track], curves: [Curve], index: Int
     one.track == index and any other in curves { one.overlaps(other) }
   }
 
-  prove every curve in curves { has_curve(lines, curve) }
   prove every other, track in lines {
     every seen in track.sightings { curves.has(Curve.new(other, seen)) }
   }
@@ -90,8 +89,6 @@ fn curves_of(lines: [Track]) -> List<Curve> {
 
   var curves = List<Curve>()
   for index, track in lines {
-    invariant every curve: Curve { curves.has(curve) == has_curve(lines[..index], curve) }
-
     curves.append(track.sightings.map(seen => Curve.new(index, seen)))
   }
 

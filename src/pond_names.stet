@@ -74,7 +74,6 @@ fn is_ditto_mark(name: Str) -> Bool { name == "\"" or name == "“" or name == "
 fn is_unnamed_row(reader: csv.Reader) -> Bool {
   claim result == is_unnamed(bytes_of(reader.names), bytes_of(reader.row))
 
-  proof cell_is_found(reader, "pond")
   pond_of(reader) is none and not is_empty_row(reader)
 }
 
@@ -101,7 +100,6 @@ fn pond_of(reader: csv.Reader) -> Str? {
       == (result is some(name) and name.bytes.lower_ascii() == key)
   }
 
-  proof cell_is_found(reader, "pond")
   cell = try reader.get("pond")
   if cell.is_blank() { none } else { trim_blanks(cell) }
 }

@@ -68,11 +68,8 @@ pub fn read(text: Str, only: Str? = none) -> List<Sample> {
   spec rows = csv.table_of(csv.without_bom(text, true), ',')
   var nets = Map<time.Date, Net>(), pond: Text? = none
   spec names = bytes_of(reader.names)
-  prove rows.size > 0 and rows[1..] == csv.table_of(reader.remaining(), ',')
-  prove names == column_names(rows[0])
   while reader.next() {
     invariant reader.separator_byte() == ',' and not reader.is_exact()
-    invariant bytes_of(reader.names) == names
     invariant every fish: Fish {
       count_in_nets(nets, fish)
           + count_in_rows(names, csv.table_of(reader.remaining(), ','), only, fish)
