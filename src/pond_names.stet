@@ -11,7 +11,7 @@ pub data ChosenPond { name: Text, has_others: Bool }
 // `named` has each of the sheet's ponds once, in order and as first spelled.
 pub data NoPond { wanted: Text, named: List<Text> }
 
-// Refuses a row that may be the pond's and would be skipped, since it has no name of its own.
+// Refuses the first row whose pond is a ditto mark, or is blank in a sheet of several ponds.
 pub fn find_pond(text: Str, wanted: Str) -> ChosenPond {
   claim if succeeds {
     names_pond(text, plain_name(wanted))
