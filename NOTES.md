@@ -1,11 +1,5 @@
 # Notes
 
-## Open questions
-- Should `-o` spare a report that has had measurements typed in below it? Only a file's beginning is
-  looked at, as the ticket says, so it's replaced.
-- Should narrow stockings that are measured in inches and in whole or half centimeters be allowed for?
-  They can be split even when the inches are exact (README.md's Limits), and the ticket leaves that be.
-
 ## Rules that must always hold
 1. Each bar shows exactly the fish that I measured at that length. None is lost or counted twice.
 2. The mesh correction never changes a bar. It's drawn apart from what I measured.
@@ -28,29 +22,28 @@
 15. A group that overlaps another always has a warning.
 
 ## Other rules
+These are the ones that neither SPEC.md nor README.md gives.
+
+### The sheet
 - Lengths are rounded to hundredths, and run from 0.01 to 100,000. A sample has at most a billion fish.
 - The file has to be UTF-8, and no two columns may have the same name, even ones that are ignored.
-- A ditto mark is reported before any other mistake in the file, even if its quote is never closed or
-  is in the header. A lone CR counts as a line end there.
-- Ditto marks in several columns can join two rows with neither date inside the cell that joins them.
-  That's refused too, when two lines of one row each have a piece for every column, and a valid date
-  in the same place. A quoted note may count as one piece there.
-- With `--pond`, the whole sheet still has to be valid CSV with no ditto marks, since a broken row in
-  another pond may hold the chosen pond's fish. So `12"` or `20,5` there is refused.
-- With `--pond`, a bad date can't excuse two joined rows. A row is refused, before any bad date, length
-  or count, if two of its lines each have a piece for every column, and either ditto marks join them,
-  or the row would be skipped though one of those lines has the chosen name under `pond`.
-- `--pond` reports the first row that has no pond name, before a name that isn't found, or any bad date,
-  length or count. A ditto mark isn't one of the sheet's ponds there, but without `--pond` it's a name.
-  A bare `"` opens a quoted cell, so it gets the message about swallowed rows or broken CSV instead.
-- A pond's name counts even in a row whose count is 0. The line given for it is the row's first.
-- An empty input names no ponds. A name that isn't found is given back as it was typed, but trimmed.
-- A pond's name is in the picture's title as well as its heading. A long one widens the picture, and
-  moves nothing in it.
 - Ignored columns are listed as they're spelled, but trimmed and with control characters escaped. One
   with a blank heading is listed if any of its cells isn't blank, even in a row that `--pond` skips.
-- A bar is centered on a multiple of its width, and includes its lower edge. One that's too thin for
-  its number has the number only in its tip.
+- A row that has swallowed another is refused, even if its quote is never closed or is in the header.
+  Besides a date inside its quoted cell, it's known by two lines that each have a piece for every
+  column, where a lone CR ends a line and a quoted note may count as one piece.
+  - If both lines have a valid date in the same place, that's enough. Like a date inside the cell, it's
+    reported before any other mistake in the file.
+  - With `--pond`, the dates don't matter if ditto marks join the lines, or if the row would be skipped
+    though one of them has the chosen name under `pond`.
+- `--pond` reports a swallowed row or broken CSV first, such as `12"`, `20,5` or a bare `"` in any pond's
+  row. Next comes the first row with no pond name, then a name that isn't found, and then a bad date,
+  length or count.
+- A pond's name counts even in a row whose count is 0, and the line given for it is the row's first. An
+  empty input names no ponds. A cell that holds just a ditto mark is a name only without `--pond`. A
+  name that isn't found is given back as it was typed, but trimmed.
+
+### The groups in a sample
 - Groups are added one at a time, and the first that doesn't beat the penalty ends the search. Its
   gain is measured against the best fit found without it, which includes a refit of the larger mixture.
 - A group's standard deviation is 3% to 25% of its mean, but at least 0.6 of the step that the fish
@@ -61,38 +54,39 @@
   so 7.5 in may be 19.0 or 19.1 cm. If fish heap on those marks, and no length is written more finely,
   the fit takes 15.2 as 15.24. One heap isn't taken for inches if every length is a multiple of 5 mm.
 - Up to 2% of a sample can be strays that belong to no group. They're still in the bars.
-- The farmer states the mesh, since one netful can't tell "few small fish" from "small fish slipped
-  through". Without that, nothing is corrected.
 - With a mesh, the net is taken to hold 2% of even the smallest fish, so a group is never scaled up
   more than 50 times.
-- A group can miss two samples in a row, or go unseen for 366 days, and still be linked.
-- A link may exceed the limit on growth by half of the group's standard deviation, for chance.
-- Each sample is fitted by itself, so a group that can't be told from its neighbor for three samples
-  loses its line.
+
+### Lines of growth
+- Each sample is fitted by itself, and a group can miss two in a row and still be linked. So one that
+  can't be told from its neighbor for three samples loses its line.
+- Linking, and the search for blends, expect a group to have grown by its rate over the growing days
+  since it was seen, but by no more than `--max-growth` allows over the calendar days. A link may exceed
+  that limit by half of the group's standard deviation, for chance.
 - Links into one sample keep the groups' expected order. A wide curve that looks like known groups
   fitted as one is linked to none of them, though it may continue another line. Nor are the halves of a
   split linked to the curve that split, if it's clearly wider than both. If it isn't, one may be.
-  A split puts a warning on its halves only if they overlap.
-- Overlap goes by the means and standard deviations in hundredths, though the report shows tenths.
-  Curves whose means are exactly that far apart don't overlap.
+- A split puts a warning on its halves only if they overlap. That goes by the means and standard
+  deviations in hundredths, though the report shows tenths.
+- Growth is the slope over the last 100 growing days, going further back if that's needed to take in a
+  sighting at least 14 before the latest.
+- A "reached" date is the first day on which the line between two sightings is at market length. It goes
+  by growing days, if there are any between them.
 - A season's numbers are plain digits, with no sign or decimal point, and only spaces may surround them.
-- Without a season, every day is a whole growing day. A season is never guessed from the samples.
-- A month of growth is 30 growing days. Growth is the slope over the last 100 of them, going further
-  back if that's needed to take in a sighting at least 14 before the latest.
-- A "reached" date is the first day on which the line between two sightings, going by growing days, is
-  at market length. With none between them it goes by the calendar, so it can be in a month at 0.
-- Linking, and the search for blends, expect a group to have grown by its rate over the growing days
-  since it was seen, but by no more than `--max-growth` allows over the calendar days.
-- There's no forecast for a group whose sightings span less than 14 growing days, that's no longer
-  followed, or that's more than 730 calendar days from market length.
-- With a season, the picture's lines follow the growing days, apart from one between two sightings with
-  none between them, which is straight. Months at 0 are shaded from their first date to their last.
+
+### The picture
+- A pond's name is in the picture's title as well as its heading. A long one widens the picture, and
+  moves nothing in it.
+- A bar is centered on a multiple of its width, and includes its lower edge. One that's too thin for
+  its number has the number only in its tip.
+- The date axis is stretched between close samples and squeezed between distant ones, and then says so.
 - A diamond is drawn at its date, which is a whole day, so a "reached" one can be up to a day past its
   line's crossing. It can be further from a straight line that skips a sample on a stretched axis.
-- The legend explains the shading whenever the season has a month at 0, even if none is in the picture.
-- The date axis is stretched between close samples and squeezed between distant ones, and then says so.
-- A file begins as a report does if it has `Samples` and then a sample's own line, after any `Pond:`
-  heading. It begins as a picture does if it has the picture's `<svg>` line and then its title.
-- `--out` looks at the file before the input is read, and again just before it saves.
-- `-o /dev/stdout` and `/dev/stderr` add to any file that the shell sent them to, unless it can't be
-  read, or its first line names the columns date and length.
+- Months at 0 are shaded from their first date to their last. The legend explains the shading whenever
+  the season has such a month, even if none is in the picture.
+
+### Saving
+- `-o` looks at its file before the input is read, and again just before it saves. A report begins with
+  `Samples` and then a sample's own line, after any `Pond:` heading. A picture begins with its `<svg>`
+  line and then its title. `/dev/stdout` and `/dev/stderr` are different: they add to any file that the
+  shell sent them to, unless it can't be read, or its first line names the columns date and length.
