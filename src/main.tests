@@ -5,11 +5,11 @@ import ./ponds { rounded_rows, stock }
 
 const one_fish = "date,length\n2026-04-01,20\n"
 
-fn with_tool(scene: fn()) {
+pub fn with_tool(scene: fn()) {
   scenarios.run(main, autostart: false, files: [("one.csv", one_fish)], scene)
 }
 
-fn refusal(exit_code: u8, message: Str) -> CommandResult {
+pub fn refusal(exit_code: u8, message: Str) -> CommandResult {
   CommandResult { exit_code, stderr: "sizegroups: {message}\n" }
 }
 
@@ -381,7 +381,7 @@ const wide: List<Int> = [1, 1, 3, 4, 6, 8, 10, 11, 10, 8, 6, 4, 3, 1, 1]
 const wider: List<Int> = [1, 1, 2, 3, 4, 5, 7, 9, 11, 12, 12, 12, 11, 9, 7, 5, 4, 3, 2, 1, 1]
 
 // Rows for a group around each of the means.
-fn groups_on(date: Str, counts: [Int], means: [Int]) -> Text {
+pub fn groups_on(date: Str, counts: [Int], means: [Int]) -> Text {
   var rows = ""
   for mean in means {
     for i, count in counts { rows.add("{date},{mean - counts.size / 2 + i},{count}\n") }
@@ -392,7 +392,7 @@ fn groups_on(date: Str, counts: [Int], means: [Int]) -> Text {
 
 // What a successful `--text` prints, with the default options. `season` is its sentence and a line
 // end.
-fn report_of(findings: Str, season: Str = "") -> Text {
+pub fn report_of(findings: Str, season: Str = "") -> Text {
   """
     {findings}
 
@@ -805,8 +805,8 @@ test "the list of ignored columns is whole, however long it is" with scenarios {
   })
 }
 
-const catfish = "0,0,20,60,100,100,100,100,90,50,15,0"
-const fifty: List<Int> = [1, 5, 11, 16, 11, 5, 1]
+pub const catfish = "0,0,20,60,100,100,100,100,90,50,15,0"
+pub const fifty: List<Int> = [1, 5, 11, 16, 11, 5, 1]
 
 fn expect_seasonal_report(input: Str, season: Str, findings: Str) {
   sentence =
