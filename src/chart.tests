@@ -5,13 +5,14 @@ import ./mesh { Mesh }
 import ./ponds { catfish_season, day, growing_days_by_hand, on, sighting, study_of, survey_of }
 import ./samples { Distance }
 import ./seasons { Season }
+import ./sheets
 import ./study { Settings }
 import ./units { Unit }
 
 fn picture_of(rows: Str, net: Mesh = :tight, bar_width: Length = 1) -> Text {
   limits = Limits { max_shrink: 5, max_growth: 6 }
   settings = Settings { unit: :cm, net, penalty: none, limits, market: 40, season: :steady }
-  draw(study.analyze(samples.read("date,length,count\n{rows}"), settings), bar_width)
+  draw(study.analyze(sheets.read_samples("date,length,count\n{rows}"), settings), bar_width)
 }
 
 // The lines of the picture that have an element of this class.
@@ -261,7 +262,7 @@ test "any lengths and any mesh give a picture made of real numbers" (
   net: Mesh,
 ) {
   rows = "{day(30 * month)},{tally.length},{tally.count.ceil_div(2)}\n{day(30 * other_month)},{length},1\n"
-  width = bars.automatic_width(samples.read("date,length,count\n{rows}"), :cm, 40)
+  width = bars.automatic_width(sheets.read_samples("date,length,count\n{rows}"), :cm, 40)
   picture = picture_of(rows, net, width)
   expect not picture.contains("NaN") and not picture.contains("inf")
 }
@@ -548,7 +549,8 @@ test "a season's longer wording stays clear of its neighbors and of the edge" {
     season: catfish_season,
   }
 
-  picture = draw(study.analyze(samples.read("date,length\n{rows}"), settings), Distance(scale))
+  picture =
+    draw(study.analyze(sheets.read_samples("date,length\n{rows}"), settings), Distance(scale))
   expect picture.contains("a month at full pace<") and picture.contains("14 growing days apart")
 
   width = attribute(picture.lines()[0].replace("\"", "'"), "width")

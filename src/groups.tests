@@ -1,5 +1,6 @@
 import ./plain_fit { Search }
 import ./ponds { Stock, day, ideal_net, leaky_net, net, rounded_rows, sample_of_rows, stock }
+import ./sheets
 
 // Counts the ponds, out of 40, in which the number of groups comes out right.
 fn times_right(stocks: [Stock], step: F64 = 0.1) -> Int {
@@ -27,12 +28,12 @@ test "the marks of a coarse ruler aren't groups" {
 
 test "a narrow stocking's one heap of rounded fish isn't a group" {
   rows = rounded_rows(stock(193, 2.0, 0.16), 1.0) + rounded_rows(stock(178, 2.0, 0.16), 1.0 / 6.0)
-  expect survey(samples.read("date,length,count\n{rows}")[0], :tight, none).groups.size == 1
+  expect survey(sheets.read_samples("date,length,count\n{rows}")[0], :tight, none).groups.size == 1
 }
 
 test "a slight dip between two marks doesn't make two groups" {
   rows = rounded_rows(stock(35, 2.4, 0.384), 1.0) + rounded_rows(stock(35, 2.4, 0.384), 0.5)
-  expect survey(samples.read("date,length,count\n{rows}")[0], :tight, none).groups.size == 1
+  expect survey(sheets.read_samples("date,length,count\n{rows}")[0], :tight, none).groups.size == 1
 }
 
 test "a gain that only equals the penalty doesn't add a group" {
@@ -65,7 +66,7 @@ test "a group that's cut by the mesh gets its true length and number back" {
 
 test "with a mesh, a great many fish of one length are still one group" {
   rows = [12, 20, 31].map(length => "{day(0)},{length},{10_000_000}\n{day(0)},{length}.1,300\n")
-  sample = samples.read("date,length,count\n{rows.join("")}")[0]
+  sample = sheets.read_samples("date,length,count\n{rows.join("")}")[0]
   expect survey(sample, mesh.leaky(each(5, 15, 25), none), none).groups.size == 3
 }
 

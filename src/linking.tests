@@ -1,6 +1,7 @@
 import ./ponds { Stock, catfish_season, day, net_rows, on, sighting, stock, study_of, survey_of }
 import ./report
 import ./samples { Distance }
+import ./sheets
 
 const usual = Limits { max_shrink: 5, max_growth: 6 }
 
@@ -303,8 +304,11 @@ test "three stockings are followed through a year of real-sized samples" {
       rows.add(net_rows(day(30 * month), stocks, u64(100 * seed + month)))
     }
 
-    pond =
-      link(samples.read(rows).map(sample => groups.survey(sample, :tight, none)), usual, :steady)
+    pond = link(
+      sheets.read_samples(rows).map(sample => groups.survey(sample, :tight, none)),
+      usual,
+      :steady,
+    )
     if pond.tracks.map(track => track.sightings.size) == [9, 12, 6] { right += 1 }
   }
 

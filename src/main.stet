@@ -7,13 +7,15 @@ import io
 import system
 import ./bars
 import ./chart
+import ./columns
 import ./groups
 import ./linking { Limits }
 import ./mesh
 import ./report
 import ./results
-import ./samples { ChosenPond, Columns, Length, Sample }
+import ./samples { Length, Sample }
 import ./seasons { Season }
+import ./sheets { ChosenPond }
 import ./study { Settings, Study }
 import ./tracks { Percent }
 import ./units { Unit }
@@ -71,28 +73,33 @@ fn read_season(typed: Text?) -> Season {
   seasons.read(text) catch mistake { fail Failure.bad_season(mistake.message()) }
 }
 
-fn read_samples(file: cli.File?, pond: PondName?) -> (List<Sample>, Columns, ChosenPond?) {
+fn read_samples(file: cli.File?, pond: PondName?) -> (List<Sample>, Text?, ChosenPond?) {
   bytes = io.reader_or_stdin(file?.path()).read_all() catch e { fail Failure.read_failed("{e}") }
   text = bytes.utf8() else fail Failure.bad_data("the input isn't UTF-8 text")
   read_sheet(text, pond) catch e {
     fail Failure.bad_data(match e {
-      samples.BadLine(bad) => "line {bad.line}: {bad.mistake.message}"
-      samples.TwoPonds(two) => "line {two.line}: pond \"{two.second}\" follows pond \"{two.first}\". Choose one with --pond"
-      samples.NoPond(missing) if missing.named.is_empty() =>
+      sheets.BadLine(bad) => "line {bad.line}: {bad.mistake.message}"
+      sheets.TwoPonds(two) => "line {two.line}: pond \"{two.second}\" follows pond \"{two.first}\". Choose one with --pond"
+      sheets.NoPond(missing) if missing.named.is_empty() =>
         "no pond \"{missing.wanted}\". The input names no ponds"
-      samples.NoPond(missing) =>
+      sheets.NoPond(missing) =>
         "no pond \"{missing.wanted}\". The input has {quoted_list(missing.named)}"
-      samples.NoFish(_) => "the input has no fish"
+      sheets.NoFish(_) => "the input has no fish"
       csv.ParseError(reason) => "{reason}"
     })
   }
 }
 
-fn read_sheet(text: Str, pond: PondName?) -> (List<Sample>, Columns, ChosenPond?) {
-  wanted = pond else return (samples.read(text), samples.columns(text), none)
-  chosen = samples.find_pond(text, wanted)
-  netfuls = if chosen.has_others { samples.read(text, wanted) } else { samples.read(text) }
-  (netfuls, samples.columns(text), chosen)
+fn read_sheet(text: Str, pond: PondName?) -> (List<Sample>, Text?, ChosenPond?) {
+  wanted = pond else return (sheets.read_samples(text), columns.warning(text), none)
+  chosen = sheets.find_pond(text, wanted)
+  netfuls = if chosen.has_others {
+    sheets.read_samples(text, wanted)
+  } else {
+    sheets.read_samples(text)
+  }
+
+  (netfuls, columns.warning(text), chosen)
 }
 
 fn quoted_list(names: [Text]) -> Text { names.map(name => "\"{name}\"").join(", ") }
@@ -108,7 +115,7 @@ const streams: List<Text> = ["/dev/stdout", "/dev/stderr", "/dev/fd/1", "/dev/fd
 fn may_save_to(path: Path) -> Bool {
   if io.stat(path)?.kind != :file { return true }  // Reading a pipe or a terminal would wait.
   contents = io.read(path) catch _ { return false }
-  if streams.has(path.display()) { return not samples.has_header(contents.utf8_lossy()) }
+  if streams.has(path.display()) { return not sheets.has_header(contents.utf8_lossy()) }
   contents.is_empty() or results.is_result(contents)
 }
 
@@ -121,7 +128,7 @@ fn check_out(out: Path?) {
 // The findings have all the samples that were read and all their groups, and follow the user's
 // options.
 spec fn is_as_asked(findings: Study, options: Options) -> Bool {
-  (last samples.read returned netfuls and findings.has_samples(netfuls))
+  (last sheets.read_samples returned netfuls and findings.has_samples(netfuls))
     and linking.has_each_group_once(findings.pond.tracks, findings.surveys)
     and findings.uses_penalty(options.penalty)
     and findings.settings.penalty == options.penalty
@@ -137,15 +144,15 @@ spec fn is_season_typed(season: Season, typed: Text?) -> Bool {
 }
 
 fn run(options: Options) {
-  claim before samples.read(text, _) {
+  claim before sheets.read_samples(text, _) {
     last io.Reader.read_all returned input and text.bytes == input
   }
 
   // Rows are skipped exactly when --pond names one of the sheet's ponds, and there are others.
-  claim before samples.read(text, only) {
+  claim before sheets.read_samples(text, only) {
     if options.pond is some(wanted) {
-      samples.names_pond(text, samples.plain_name(wanted))
-        and if samples.names_other_pond(text, samples.plain_name(wanted)) {
+      sheets.names_pond(text, sheets.plain_name(wanted))
+        and if sheets.names_other_pond(text, sheets.plain_name(wanted)) {
           only is some(name) and name == wanted
         } else {
           only is none
@@ -156,8 +163,8 @@ fn run(options: Options) {
   }
 
   // A row that's skipped is empty or names another pond, and a ditto mark isn't a pond.
-  claim before samples.read(text, only) {
-    only is none or not (samples.has_unnamed_row(text) or samples.names_ditto_mark(text))
+  claim before sheets.read_samples(text, only) {
+    only is none or not (sheets.has_unnamed_row(text) or sheets.names_ditto_mark(text))
   }
 
   claim before chart.draw(findings, _, _) { is_as_asked(findings, options) }
@@ -167,7 +174,7 @@ fn run(options: Options) {
   out = options.out?.path()
   check_out(out)
 
-  (netfuls, columns, chosen) = read_samples(options.file, options.pond)
+  (netfuls, warning, chosen) = read_samples(options.file, options.pond)
   pond_name = chosen.map(pond => printable(pond.name))
   findings = study.analyze(netfuls, settings)
   output = if options.text {
@@ -180,24 +187,7 @@ fn run(options: Options) {
   check_out(out)  // Whatever sent the input may have saved it there since.
   io.save_or_print(out, add => add(output)) catch e { fail Failure.write_failed("{e}") }
 
-  if not columns.unused.is_empty() { warn_of_unused(columns) }
-}
-
-fn warn_of_unused(columns: Columns) {
-  names = columns.unused
-    .map(column => match column {
-      :named(name) => "\"{name}\""
-      :unheaded(number) => "column {number} (no heading)"
-    })
-    .join(", ")
-
-  ending = if columns.has_count {
-    ""
-  } else {
-    ". There's no count column, so each row was taken as one fish"
-  }
-
-  Log.line("sizegroups: {system.unquoted_line("ignored columns: {names}{ending}")}")
+  if warning is some(line) { Log.line("sizegroups: {system.unquoted_line(line)}") }
 }
 
 fn report_error(exit_code: u8, message: Str) -> u8 {

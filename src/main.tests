@@ -639,7 +639,7 @@ table PondCell | typed: Str  | shown: Str | pond: Int? {
 
 type PondRows = List<(PondCell, Bool)> where it.size <= 6
 
-// The claim on `samples.read` would also hold if every file with a pond column were refused.
+// The claim on `sheets.read_samples` would also hold if every file with a pond column were refused.
 test "a pond column refuses the file at its second name, and otherwise changes nothing" (
   rows: PondRows,
 ) with scenarios {

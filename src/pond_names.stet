@@ -1,5 +1,5 @@
 // Tells a sheet's ponds apart, and finds the one that the farmer asked for.
-part of samples
+part of sheets
 
 import csv
 import ./dittos

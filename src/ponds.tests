@@ -6,6 +6,7 @@ import ./linking { Limits }
 import ./mesh { Mesh }
 import ./samples { Distance, Sample }
 import ./seasons { GrowingDays, Season }
+import ./sheets
 import ./study { Settings, Study }
 import ./tracks { Sighting, Track }
 
@@ -44,7 +45,7 @@ pub fn net_rows(date: time.Date, stocks: [Stock], seed: u64, step: F64 = 0.1) ->
   rows
 }
 
-pub fn sample_of_rows(rows: Str) -> Sample { samples.read("date,length\n{rows}")[0] }
+pub fn sample_of_rows(rows: Str) -> Sample { sheets.read_samples("date,length\n{rows}")[0] }
 
 pub fn net(stocks: [Stock], seed: u64, step: F64 = 0.1) -> Sample {
   sample_of_rows(net_rows(day(0), stocks, seed, step))
@@ -75,7 +76,7 @@ pub fn ideal_net(stocks: [Stock]) -> Sample {
     rows.add("{day(0)},{length},{count.to_fixed(0)}\n")
   }
 
-  samples.read(rows)[0]
+  sheets.read_samples(rows)[0]
 }
 
 // Rows with counts, for a stock that's measured to the nearest `step` with no chance in it.

@@ -1,9 +1,10 @@
 import ./groups
 import ./ponds { Stock, rounded_rows, stock }
+import ./sheets
 
 fn step_in_inches(stocks: [Stock], spacing: F64) -> F64 {
   rows = stocks.map(fish => rounded_rows(fish, spacing)).join("")
-  step(samples.read("date,length,count\n{rows}")[0].tallies, :inch)
+  step(sheets.read_samples("date,length,count\n{rows}")[0].tallies, :inch)
 }
 
 // Too coarse a step would widen the curves, and merge them.
@@ -48,7 +49,7 @@ fn to_the_millimeter(rows: Str, metric: Metric, ties_go_up: Bool) -> Text {
 }
 
 fn groups_in(rows: Str, unit: Unit) -> List<groups.Group> {
-  groups.survey(samples.read("date,length,count\n{rows}")[0], :tight, none, unit).groups
+  groups.survey(sheets.read_samples("date,length,count\n{rows}")[0], :tight, none, unit).groups
 }
 
 // Up to half of the fish are measured with a metric ruler.
@@ -101,6 +102,6 @@ test "a metric ruler isn't taken for one in inches" {
     each((25.0, 3.0, 5.0), (330.0, 6.0, 10.0), (152.0, 5.0, 1.0), (190.5, 6.0, 1.0))
   fish = stock(300, mean * metric.millimeter, spread * metric.millimeter)
   rows = rounded_rows(fish, spacing * metric.millimeter)
-  found = step(samples.read("date,length,count\n{rows}")[0].tallies, metric.unit)
+  found = step(sheets.read_samples("date,length,count\n{rows}")[0].tallies, metric.unit)
   expect found == spacing * metric.millimeter
 }

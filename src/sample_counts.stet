@@ -1,6 +1,6 @@
 // Counts the fish in a file and in its samples, so that a claim can compare them, and finds the
 // file's ponds. None of this runs.
-part of samples
+part of sheets
 
 import csv
 import time

@@ -1,5 +1,5 @@
 fn summary(text: Str) -> List<Text> {
-  read(text).map(sample => {
+  read_samples(text).map(sample => {
     tallies = sample.tallies.map(tally => "{tally.count}x{tally.length}")
     "{sample.date} {tallies.join(" ")}"
   })
@@ -20,36 +20,44 @@ test "a count of zero adds nothing" {
 }
 
 test "a file without fish is refused" {
-  expect read(each("", "date,length\n", "date,length,count\n2026-04-01,9,0\n")) fails NoFish {}
+  expect read_samples(
+    each("", "date,length\n", "date,length,count\n2026-04-01,9,0\n")
+  ) fails NoFish {}
 }
 
 test "a mistake is reported with its line" {
   headless = each("2026-04-01,9\n", "\u{feff}\",date,length\n\",2026-03-01,20\n,2026-03-01,21\n")
-  expect read(headless) fails BadLine { line: 1, mistake: :no_columns }
+  expect read_samples(headless) fails BadLine { line: 1, mistake: :no_columns }
 
   start = "date,length,count\n2026-04-01,9,1\n"
-  expect read("{start}2026-02-30,9,1") fails BadLine { line: 3, mistake: :bad_date }
-  expect read("{start}2026-04-01,9,1000000000") fails BadLine { line: 3, mistake: :too_many_fish }
+  expect read_samples("{start}2026-02-30,9,1") fails BadLine { line: 3, mistake: :bad_date }
+  expect read_samples("{start}2026-04-01,9,1000000000") fails BadLine {
+    line: 3,
+    mistake: :too_many_fish,
+  }
 
   length = each("", "0", "0.004", "-3", "nan", "1e300", "100000.01", "9cm")
-  expect read("{start}2026-04-01,{length},1") fails BadLine { line: 3, mistake: :bad_length }
+  expect read_samples("{start}2026-04-01,{length},1") fails BadLine {
+    line: 3,
+    mistake: :bad_length,
+  }
 
   count = each("", "-1", "1.5", "1000000001")
-  expect read("{start}2026-04-01,9,{count}") fails BadLine { line: 3, mistake: :bad_count }
+  expect read_samples("{start}2026-04-01,9,{count}") fails BadLine { line: 3, mistake: :bad_count }
 }
 
 test "damaged input is read or refused, without a panic" (position: u16, new_byte: u8?) {
   var input = copy "date,length,count\n2026-04-01,9.5,3\n\"2026-05-01\",12,1\n".bytes
   index = Int(position) % input.size
   if new_byte is some(byte) { input[index] = byte } else { input.truncate(index) }
-  _ = read(input.utf8_lossy()) catch _ { [] }
+  _ = read_samples(input.utf8_lossy()) catch _ { [] }
 }
 
 type Thousandths = Int where 5 <= it <= 100_000_004
 
 fn written(thousandths: Int) -> Text { "{thousandths / 1000}.{(thousandths % 1000).zero_pad(3)}" }
 
-// The claim on `read` takes `parse_length`'s word for what a cell says.
+// The claim on `read_samples` takes `parse_length`'s word for what a cell says.
 test "a length is rounded to the nearest hundredth, and a tie goes up" (length: Thousandths) {
   for thousandths in [length, (length - 5) / 10 * 10 + 5] {
     expect parse_length(written(thousandths))?.units == (thousandths + 5) / 10
@@ -62,7 +70,7 @@ type NearTwenty = Int where 19_980 <= it <= 20_020
 type Count = Int where 0 <= it <= 1000
 data Row { month: Month, thousandths: NearTwenty, count: Count, follows_gap: Bool }
 
-// The claim on `read` would also hold if every file were refused.
+// The claim on `read_samples` would also hold if every file were refused.
 test "a valid file is accepted, whatever the order of its rows and columns" (rows: List<Row>) {
   var expected = List<Text>()
   for month in 1..=3 {
@@ -93,7 +101,7 @@ test "a valid file is accepted, whatever the order of its rows and columns" (row
     }
 
     if expected.is_empty() {
-      expect read(text) fails NoFish {}
+      expect read_samples(text) fails NoFish {}
     } else {
       expect summary(text) == expected
     }
@@ -131,7 +139,7 @@ fn typed_file(rows: [[Note; 4]], before: NotesBefore, ending: Str) -> Text {
 }
 
 fn fish_read(text: Str) -> Int? {
-  netfuls = read(text) catch _ { return none }
+  netfuls = read_samples(text) catch _ { return none }
   netfuls.sum(sample => sample.fish_count())
 }
 
@@ -177,9 +185,10 @@ const farm = """
   """
 
 test "one pond's rows are read, whatever mistakes the others have" {
-  expect read(farm, "1") == read("date,length,count\n2026-06-01,22,2")
-  expect read(farm, each("north", " nORTH ")) == read("date,length,count\n2026-06-01,23,3")
-  expect read(farm, "01") fails BadLine { line: 6, mistake: :bad_length }
+  expect read_samples(farm, "1") == read_samples("date,length,count\n2026-06-01,22,2")
+  expect read_samples(farm, each("north", " nORTH "))
+    == read_samples("date,length,count\n2026-06-01,23,3")
+  expect read_samples(farm, "01") fails BadLine { line: 6, mistake: :bad_length }
 }
 
 test "a pond is found by its whole name, and given as first spelled" {
@@ -213,7 +222,7 @@ test "a real note of several lines is accepted in any pond, even beside a bad da
   note = each("moved from\nNorth", "thin\npale, slow, 20, sore", "\n", "\nNorth\n")
   text = "pond,date,length,note\nSouth,June,30,\"{note}\"\nNorth,2026-06-01,20,\"{note}\""
   expect find_pond(text, "North").name == "North"
-  expect read(text, "North") == read("date,length\n2026-06-01,20")
+  expect read_samples(text, "North") == read_samples("date,length\n2026-06-01,20")
 }
 
 // The first row is plainly North's. Each later one is North's, or South's with a bad date.
@@ -236,7 +245,7 @@ test "no pattern of ditto marks in any columns loses a row of the chosen pond" {
     }
 
     _ = find_pond(text, "North") catch _ { continue }
-    netfuls = read(text, "North") catch _ { continue }
+    netfuls = read_samples(text, "North") catch _ { continue }
     expect netfuls.sum(sample => sample.fish_count()) == 1 + is_north.count(is_so => is_so)
   }
 }

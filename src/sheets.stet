@@ -1,0 +1,203 @@
+// Reads the farmer's samples from a sheet of CSV.
+part pond_names, sample_counts
+
+import csv
+import time
+import ./columns
+import ./dittos
+import ./samples { Distance, Length, Sample, Tally, max_fish }
+
+pub table Mistake | message: Str {
+  no_columns      | "the first line has to name the columns date and length"
+  bad_date        | "expected a date such as 2026-04-15"
+  bad_length      | "expected a length from 0.01 to 100000"
+  bad_count       | "expected a count from 0 to 1000000000"
+  too_many_fish   | "one sample has more than a billion fish"
+  ditto_mark      | "a quote here swallows the rows below. Was a \" meant as a ditto mark?"
+  no_pond_name    | "no pond name. Name the pond in every row"
+}
+
+pub data BadLine { line: Int, mistake: Mistake }
+pub data NoFish {}
+
+// `line` is where the second name first appears.
+pub data TwoPonds { line: Int, first: Text, second: Text }
+
+// Reads CSV that has the columns date, length and optionally count and pond. The rows that share a
+// date are one sample, wherever they are in the file. Returns the samples, earliest first. With
+// `only`, it skips the rows that don't name that pond.
+pub fn read_samples(text: Str, only: Str? = none) -> List<Sample> {
+  // The samples have every fish in the file, or in that pond, at its date and length, and no
+  // others.
+  claim if succeeds {
+    every fish: Fish {
+      count_in_samples(result, fish) == count_in_file(text, only, fish)
+    }
+  }
+
+  // Fish that the file puts in different ponds are never pooled. With `only`, the claim above
+  // says so.
+  claim if succeeds and only is none {
+    every one: List<u8> {
+      every other: List<u8> {
+        if names_pond(text, one) and names_pond(text, other) { one == other }
+      }
+    }
+  }
+
+  // No date has two samples.
+  claim if succeeds {
+    every i in 1..result.size { result[i - 1].date < result[i].date }
+  }
+
+  if text.is_blank() { fail NoFish {} }
+  var reader = open_sheet(text)
+  spec rows = csv.table_of(csv.without_bom(text, true), ',')
+  var nets = Map<time.Date, Net>(), pond: Text? = none
+  spec names = bytes_of(reader.names)
+  while reader.next() {
+    invariant reader.separator_byte() == ',' and not reader.is_exact()
+    invariant every fish: Fish {
+      count_in_nets(nets, fish)
+          + count_in_rows(names, csv.table_of(reader.remaining(), ','), only, fish)
+        == count_in_file(text, only, fish)
+    }
+
+    invariant every name: List<u8> {
+      only is not none
+        or (pond is some(first) and first.bytes.lower_ascii() == name)
+        or rows_in_pond(names, csv.table_of(reader.remaining(), ','), name)
+          == rows_in_pond(names, rows[1..], name)
+    }
+
+    if only is none { check_pond(edit pond, reader) }
+    if is_skipped(reader, only) { continue }
+    if is_empty_row(reader) {
+      proof blank_row_has_no_fish(names, reader.row)
+      continue
+    }
+
+    add_row(edit nets, reader) catch mistake { fail BadLine { line: reader.line, mistake } }
+  }
+
+  if nets.is_empty() { fail NoFish {} }
+  samples_of(nets)
+}
+
+// Returns a reader that's about to read the first row after the header.
+fn open_sheet(text: Str) -> csv.Reader {
+  spec rows = csv.table_of(csv.without_bom(text, true), ',')
+  claim if succeeds {
+    result.separator_byte() == ','
+      and not result.is_exact()
+      and rows.size > 0
+      and rows[1..] == csv.table_of(result.remaining(), ',')
+      and bytes_of(result.names) == column_names(rows[0])
+  }
+
+  if dittos.find(text) is some(line) { fail BadLine { line, mistake: :ditto_mark } }
+  var reader = csv.named_reader(text, ',')
+  proof csv.table_splits_at_first_record(reader.names, csv.without_bom(text, true), ',')
+  reader.rename_columns(name => columns.name_of(name))
+  if not columns.has_required(reader.names) { fail BadLine { line: 1, mistake: :no_columns } }
+  reader
+}
+
+// A spreadsheet writes an empty row as a line of commas.
+fn is_empty_row(reader: csv.Reader) -> Bool { reader.row.all(cell => cell.is_blank()) }
+
+// Whether this begins as a file of measurements does, whatever its other rows hold.
+pub fn has_header(text: Str) -> Bool {
+  reader = csv.named_reader(text, ',') catch _ { return false }
+  columns.has_required(reader.names.map(name => columns.name_of(name)))
+}
+
+fn samples_of(nets: Map<time.Date, Net>) -> List<Sample> {
+  claim every fish: Fish { count_in_samples(result, fish) == count_in_nets(nets, fish) }
+  claim every i in 1..result.size { result[i - 1].date < result[i].date }
+
+  var netfuls = List<Sample>()
+  for date, net in nets {
+    invariant every fish: Fish {
+      count_in_samples(netfuls, fish)
+        == if _rest.has(fish.date) { 0 } else { count_in_nets(nets, fish) }
+    }
+
+    invariant every sample in netfuls { not _rest.has(sample.date) }
+    invariant every j in 0..netfuls.size {
+      every i in 0..j { netfuls[i].date != netfuls[j].date }
+    }
+
+    netfuls.push(Sample { date, tallies: net.tallies() })
+  }
+
+  netfuls.sorted_by(sample => sample.date)
+}
+
+// A sample while it's being read.
+type Net { counts: Map<Length, Int> = Map(), total: Int = 0 }
+
+fn Net.tallies(self) -> List<Tally> {
+  claim every length: Length {
+    count_in_tallies(result, length) == (@counts.get(length) else 0)
+  }
+
+  claim every i in 1..result.size { result[i - 1].length < result[i].length }
+
+  @counts.map((length, count) => Tally { length, count }).sorted_by(tally => tally.length)
+}
+
+// `pond` is the first pond that the file has named so far, as it was spelled there.
+fn check_pond(edit pond: Text?, reader: csv.Reader) {
+  claim old pond is none or pond == old pond
+  claim if succeeds {
+    every name: List<u8> {
+      if is_in_pond(bytes_of(reader.names), bytes_of(reader.row), name) {
+        pond is some(first) and first.bytes.lower_ascii() == name
+      }
+    }
+  }
+
+  name = pond_of(reader) else return
+  first = pond else {
+    pond = name
+    return
+  }
+
+  if not name.equals_no_case_ascii(first) {
+    fail TwoPonds { line: reader.line, first, second: name }
+  }
+}
+
+fn add_row(edit nets: Map<time.Date, Net>, reader: csv.Reader) {
+  claim if succeeds {
+    every fish: Fish {
+      count_in_nets(nets, fish)
+        == count_in_nets(old nets, fish)
+          + count_in_row(bytes_of(reader.names), bytes_of(reader.row), fish)
+    }
+  }
+
+  proof cell_is_found(reader, "date")
+  proof cell_is_found(reader, "length")
+  proof cell_is_found(reader, "count")
+  date = time.Date.parse(required_cell(reader, "date")) else fail Mistake.bad_date
+  length = parse_length(required_cell(reader, "length")) else fail Mistake.bad_length
+  count = (reader.get("count") else "1").trim().to_int() else fail Mistake.bad_count
+  if not (0 <= count <= max_fish) { fail Mistake.bad_count }
+  if count == 0 { return }
+
+  edit net = nets.get_or_insert(date, Net {})
+  if net.total + count > max_fish { fail Mistake.too_many_fish }
+  net.total += count
+  net.counts.get_or_insert(length, 0) += count
+}
+
+fn required_cell(reader: csv.Reader, column: Str) -> Text {
+  (reader.get(column) else panic("the header was checked")).trim()
+}
+
+// Rounds to hundredths, since a length that a spreadsheet has converted may have many more digits.
+fn parse_length(text: [u8]) -> Length? {
+  Length.of(try Distance.from_float(try text.to_float(), :half_up))
+}
