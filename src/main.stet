@@ -2,20 +2,18 @@
 //
 // This is the only module that reads or writes anything.
 import cli
-import csv
 import io
 import system
 import ./bars
 import ./chart
-import ./columns
 import ./groups
 import ./linking { Limits }
 import ./mesh
 import ./report
 import ./results
-import ./samples { Length, Sample }
+import ./samples { Length }
 import ./seasons { Season }
-import ./sheets { ChosenPond }
+import ./sheets { Sheet }
 import ./study { Settings, Study }
 import ./tracks { Percent }
 import ./units { Unit }
@@ -73,36 +71,10 @@ fn read_season(typed: Text?) -> Season {
   seasons.read(text) catch mistake { fail Failure.bad_season(mistake.message()) }
 }
 
-fn read_samples(file: cli.File?, pond: PondName?) -> (List<Sample>, Text?, ChosenPond?) {
-  bytes = io.reader_or_stdin(file?.path()).read_all() catch e { fail Failure.read_failed("{e}") }
-  text = bytes.utf8() else fail Failure.bad_data("the input isn't UTF-8 text")
-  read_sheet(text, pond) catch e {
-    fail Failure.bad_data(match e {
-      sheets.BadLine(bad) => "line {bad.line}: {bad.mistake.message}"
-      sheets.TwoPonds(two) => "line {two.line}: pond \"{two.second}\" follows pond \"{two.first}\". Choose one with --pond"
-      sheets.NoPond(missing) if missing.named.is_empty() =>
-        "no pond \"{missing.wanted}\". The input names no ponds"
-      sheets.NoPond(missing) =>
-        "no pond \"{missing.wanted}\". The input has {quoted_list(missing.named)}"
-      sheets.NoFish(_) => "the input has no fish"
-      csv.ParseError(reason) => "{reason}"
-    })
-  }
+fn read_sheet(file: cli.File?, pond: PondName?) -> Sheet {
+  input = io.reader_or_stdin(file?.path()).read_all() catch e { fail Failure.read_failed("{e}") }
+  sheets.read(input, pond) catch refusal { fail Failure.bad_data(refusal.message()) }
 }
-
-fn read_sheet(text: Str, pond: PondName?) -> (List<Sample>, Text?, ChosenPond?) {
-  wanted = pond else return (sheets.read_samples(text), columns.warning(text), none)
-  chosen = sheets.find_pond(text, wanted)
-  netfuls = if chosen.has_others {
-    sheets.read_samples(text, wanted)
-  } else {
-    sheets.read_samples(text)
-  }
-
-  (netfuls, columns.warning(text), chosen)
-}
-
-fn quoted_list(names: [Text]) -> Text { names.map(name => "\"{name}\"").join(", ") }
 
 // Escapes control characters as the messages do. The space is there because `unquoted_line` would
 // also escape a brace that begins its text.
@@ -174,20 +146,21 @@ fn run(options: Options) {
   out = options.out?.path()
   check_out(out)
 
-  (netfuls, warning, chosen) = read_samples(options.file, options.pond)
-  pond_name = chosen.map(pond => printable(pond.name))
-  findings = study.analyze(netfuls, settings)
+  sheet = read_sheet(options.file, options.pond)
+  pond_name = sheet.pond_name.map(name => printable(name))
+  findings = study.analyze(sheet.netfuls, settings)
   output = if options.text {
     report.text(findings, pond_name)
   } else {
-    width = options.bar_width else bars.automatic_width(netfuls, settings.unit, settings.market)
+    width =
+      options.bar_width else bars.automatic_width(sheet.netfuls, settings.unit, settings.market)
     chart.draw(findings, width, pond_name)
   }
 
   check_out(out)  // Whatever sent the input may have saved it there since.
   io.save_or_print(out, add => add(output)) catch e { fail Failure.write_failed("{e}") }
 
-  if warning is some(line) { Log.line("sizegroups: {system.unquoted_line(line)}") }
+  if sheet.warning is some(line) { Log.line("sizegroups: {system.unquoted_line(line)}") }
 }
 
 fn report_error(exit_code: u8, message: Str) -> u8 {

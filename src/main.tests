@@ -1188,7 +1188,7 @@ test "a pond's name is escaped as an ignored column's is" with scenarios {
 type Visit = Int where 0 <= it <= 3
 type Fish = Int where 0 <= it <= 40
 data SheetRow { cell: PondCell, visit: Visit, length: Mean, count: Fish, is_mistyped: Bool }
-type Sheet = List<SheetRow> where it.size <= 12
+type SheetRows = List<SheetRow> where it.size <= 12
 
 const other_options: List<Text> = [
   "",
@@ -1198,7 +1198,7 @@ const other_options: List<Text> = [
 ]
 
 test "apart from its name, a pond's report and picture are those from a file of its own" (
-  sheet: Sheet,
+  sheet: SheetRows,
   options_number: FewRows,
 ) with scenarios {
   rows = sheet.filter(row => row.cell.pond is not none)

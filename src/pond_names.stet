@@ -6,13 +6,10 @@ import ./dittos
 
 // `name` is as the sheet first spells it. A sheet with no other ponds is that pond's own file, so
 // all of it is to be read, even the rows that name no pond.
-pub data ChosenPond { name: Text, has_others: Bool }
-
-// `named` has each of the sheet's ponds once, in order and as first spelled.
-pub data NoPond { wanted: Text, named: List<Text> }
+data ChosenPond { name: Text, has_others: Bool }
 
 // Refuses the first row whose pond is a ditto mark, or is blank in a sheet of several ponds.
-pub fn find_pond(text: Str, wanted: Str) -> ChosenPond {
+fn find_pond(text: Str, wanted: Str) -> ChosenPond {
   claim if succeeds {
     names_pond(text, plain_name(wanted))
       and result.name.bytes.lower_ascii() == plain_name(wanted)
@@ -24,7 +21,7 @@ pub fn find_pond(text: Str, wanted: Str) -> ChosenPond {
   }
 
   typed = trim_blanks(wanted)
-  if text.is_blank() { fail NoPond { wanted: typed, named: [] } }
+  if text.is_blank() { fail Refusal.no_pond(typed, []) }
   var reader = open_sheet(text), spellings = Map<List<u8>, Text>()
   var first_ditto: Int? = none, first_blank: Int? = none
   spec rows = csv.table_of(csv.without_bom(text, true), ',')
@@ -44,7 +41,7 @@ pub fn find_pond(text: Str, wanted: Str) -> ChosenPond {
       or unnamed_rows(names, csv.table_of(reader.remaining(), ','))
         == unnamed_rows(names, rows[1..])
 
-    if hides_row(reader, wanted) { fail BadLine { line: reader.line, mistake: :ditto_mark } }
+    if hides_row(reader, wanted) { fail Refusal.bad_line(reader.line, :ditto_mark) }
     if is_unnamed_row(reader) { first_blank = first_blank else reader.line }
     name = pond_of(reader) else continue
     if is_ditto_mark(name) {
@@ -56,10 +53,10 @@ pub fn find_pond(text: Str, wanted: Str) -> ChosenPond {
 
   has_others = spellings.size > 1
   unnamed = [first_ditto, if has_others { first_blank } else { none }].filter_map(line => line)
-  if unnamed.min() is some(line) { fail BadLine { line, mistake: :no_pond_name } }
+  if unnamed.min() is some(line) { fail Refusal.bad_line(line, :no_pond_name) }
 
-  name = spellings.get(typed.bytes.lower_ascii())
-    else fail NoPond { wanted: typed, named: spellings.values() }
+  name =
+    spellings.get(typed.bytes.lower_ascii()) else fail Refusal.no_pond(typed, spellings.values())
   spec keys = spellings.keys()
   prove if keys.size > 1 {
     keys[0] != keys[1] and names_pond(text, keys[0]) and names_pond(text, keys[1])

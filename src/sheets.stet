@@ -5,23 +5,30 @@ import csv
 import time
 import ./columns
 import ./dittos
+import ./refusals { Mistake, Refusal }
 import ./samples { Distance, Length, Sample, Tally, max_fish }
 
-pub table Mistake | message: Str {
-  no_columns      | "the first line has to name the columns date and length"
-  bad_date        | "expected a date such as 2026-04-15"
-  bad_length      | "expected a length from 0.01 to 100000"
-  bad_count       | "expected a count from 0 to 1000000000"
-  too_many_fish   | "one sample has more than a billion fish"
-  ditto_mark      | "a quote here swallows the rows below. Was a \" meant as a ditto mark?"
-  no_pond_name    | "no pond name. Name the pond in every row"
+// All that a run takes from its input. `pond_name` is the chosen pond's, as the sheet first spells
+// it, and `warning` lists the columns that were ignored.
+pub data Sheet { netfuls: List<Sample>, pond_name: Text?, warning: Text? }
+
+// With `pond`, this reads just that pond's fish. It fails with a Refusal.
+pub fn read(input: [u8], pond: Str?) -> Sheet {
+  text = input.utf8() else fail Refusal.not_utf8
+  read_text(text, pond) catch csv.ParseError(reason) { fail Refusal.not_csv("{reason}") }
 }
 
-pub data BadLine { line: Int, mistake: Mistake }
-pub data NoFish {}
+fn read_text(text: Str, pond: Str?) -> Sheet {
+  wanted = pond else return Sheet {
+    netfuls: read_samples(text),
+    pond_name: none,
+    warning: columns.warning(text),
+  }
 
-// `line` is where the second name first appears.
-pub data TwoPonds { line: Int, first: Text, second: Text }
+  chosen = find_pond(text, wanted)
+  netfuls = if chosen.has_others { read_samples(text, wanted) } else { read_samples(text) }
+  Sheet { netfuls, pond_name: chosen.name, warning: columns.warning(text) }
+}
 
 // Reads CSV that has the columns date, length and optionally count and pond. The rows that share a
 // date are one sample, wherever they are in the file. Returns the samples, earliest first. With
@@ -50,7 +57,7 @@ pub fn read_samples(text: Str, only: Str? = none) -> List<Sample> {
     every i in 1..result.size { result[i - 1].date < result[i].date }
   }
 
-  if text.is_blank() { fail NoFish {} }
+  if text.is_blank() { fail Refusal.no_fish }
   var reader = open_sheet(text)
   spec rows = csv.table_of(csv.without_bom(text, true), ',')
   var nets = Map<time.Date, Net>(), pond: Text? = none
@@ -77,10 +84,10 @@ pub fn read_samples(text: Str, only: Str? = none) -> List<Sample> {
       continue
     }
 
-    add_row(edit nets, reader) catch mistake { fail BadLine { line: reader.line, mistake } }
+    add_row(edit nets, reader) catch mistake { fail Refusal.bad_line(reader.line, mistake) }
   }
 
-  if nets.is_empty() { fail NoFish {} }
+  if nets.is_empty() { fail Refusal.no_fish }
   samples_of(nets)
 }
 
@@ -95,11 +102,11 @@ fn open_sheet(text: Str) -> csv.Reader {
       and bytes_of(result.names) == column_names(rows[0])
   }
 
-  if dittos.find(text) is some(line) { fail BadLine { line, mistake: :ditto_mark } }
+  if dittos.find(text) is some(line) { fail Refusal.bad_line(line, :ditto_mark) }
   var reader = csv.named_reader(text, ',')
   proof csv.table_splits_at_first_record(reader.names, csv.without_bom(text, true), ',')
   reader.rename_columns(name => columns.name_of(name))
-  if not columns.has_required(reader.names) { fail BadLine { line: 1, mistake: :no_columns } }
+  if not columns.has_required(reader.names) { fail Refusal.bad_line(1, :no_columns) }
   reader
 }
 
@@ -164,9 +171,7 @@ fn check_pond(edit pond: Text?, reader: csv.Reader) {
     return
   }
 
-  if not name.equals_no_case_ascii(first) {
-    fail TwoPonds { line: reader.line, first, second: name }
-  }
+  if not name.equals_no_case_ascii(first) { fail Refusal.two_ponds(reader.line, first, name) }
 }
 
 fn add_row(edit nets: Map<time.Date, Net>, reader: csv.Reader) {

@@ -22,28 +22,22 @@ test "a count of zero adds nothing" {
 test "a file without fish is refused" {
   expect read_samples(
     each("", "date,length\n", "date,length,count\n2026-04-01,9,0\n")
-  ) fails NoFish {}
+  ) fails :no_fish
 }
 
 test "a mistake is reported with its line" {
   headless = each("2026-04-01,9\n", "\u{feff}\",date,length\n\",2026-03-01,20\n,2026-03-01,21\n")
-  expect read_samples(headless) fails BadLine { line: 1, mistake: :no_columns }
+  expect read_samples(headless) fails :bad_line(1, :no_columns)
 
   start = "date,length,count\n2026-04-01,9,1\n"
-  expect read_samples("{start}2026-02-30,9,1") fails BadLine { line: 3, mistake: :bad_date }
-  expect read_samples("{start}2026-04-01,9,1000000000") fails BadLine {
-    line: 3,
-    mistake: :too_many_fish,
-  }
+  expect read_samples("{start}2026-02-30,9,1") fails :bad_line(3, :bad_date)
+  expect read_samples("{start}2026-04-01,9,1000000000") fails :bad_line(3, :too_many_fish)
 
   length = each("", "0", "0.004", "-3", "nan", "1e300", "100000.01", "9cm")
-  expect read_samples("{start}2026-04-01,{length},1") fails BadLine {
-    line: 3,
-    mistake: :bad_length,
-  }
+  expect read_samples("{start}2026-04-01,{length},1") fails :bad_line(3, :bad_length)
 
   count = each("", "-1", "1.5", "1000000001")
-  expect read_samples("{start}2026-04-01,9,{count}") fails BadLine { line: 3, mistake: :bad_count }
+  expect read_samples("{start}2026-04-01,9,{count}") fails :bad_line(3, :bad_count)
 }
 
 test "damaged input is read or refused, without a panic" (position: u16, new_byte: u8?) {
@@ -101,7 +95,7 @@ test "a valid file is accepted, whatever the order of its rows and columns" (row
     }
 
     if expected.is_empty() {
-      expect read_samples(text) fails NoFish {}
+      expect read_samples(text) fails :no_fish
     } else {
       expect summary(text) == expected
     }
@@ -188,19 +182,19 @@ test "one pond's rows are read, whatever mistakes the others have" {
   expect read_samples(farm, "1") == read_samples("date,length,count\n2026-06-01,22,2")
   expect read_samples(farm, each("north", " nORTH "))
     == read_samples("date,length,count\n2026-06-01,23,3")
-  expect read_samples(farm, "01") fails BadLine { line: 6, mistake: :bad_length }
+  expect read_samples(farm, "01") fails :bad_line(6, :bad_length)
 }
 
 test "a pond is found by its whole name, and given as first spelled" {
-  expect find_pond(farm, " north") fails BadLine { line: 7, mistake: :no_pond_name }
+  expect find_pond(farm, " north") fails :bad_line(7, :no_pond_name)
   named = farm.replace("\n,", "\n1,")
   expect find_pond(named, " north") == ChosenPond { name: "North", has_others: true }
   expect find_pond("pond,date,length\n,,\nA,,\na,,", "a")
     == ChosenPond { name: "A", has_others: false }
 
-  expect find_pond(named, "0 ") fails NoPond { wanted: "0", named: ["10", "North", "1", "01"] }
+  expect find_pond(named, "0 ") fails :no_pond("0", ["10", "North", "1", "01"])
   nameless = each("", "date,length\n2026-06-01,20", "pond,date,length\n ,2026-06-01,20")
-  expect find_pond(nameless, "1") fails NoPond { wanted: "1", named: [] }
+  expect find_pond(nameless, "1") fails :no_pond("1", [])
 }
 
 // Without the check in `find_pond`, each of these passes for one row, and North loses its fish.
@@ -215,7 +209,7 @@ test "another pond's bad date can't hide a row that a stray quote swallowed" {
     "pond,date,length,note\nSouth,\",30,\nNorth,\",20,\"thin, pale\"",
     "pond,a,b,date,length,c,d\nSouth,,,2026-06-31,30,\",\n\",\",North,2026-06-01,20,,\"",
   )
-  expect find_pond(text, "North") fails BadLine { line: 2, mistake: :ditto_mark }
+  expect find_pond(text, "North") fails :bad_line(2, :ditto_mark)
 }
 
 test "a real note of several lines is accepted in any pond, even beside a bad date" {
