@@ -553,7 +553,7 @@ test "one stocking that's fitted as two for a month gets a warning" with scenari
   })
 }
 
-fn ditto_refusal(line: Int) -> CommandResult {
+fn swallowed_row_refusal(line: Int) -> CommandResult {
   refusal(1, "line {line}: a quote here swallows the rows below. Was a \" meant as a ditto mark?")
 }
 
@@ -569,8 +569,8 @@ test "ditto marks that would swallow rows are refused" with scenarios {
     """
   before_the_date = "notes,length,date\n\",20,2026-03-01\n\",21,2026-03-01\n"
   with_tool(() => {
-    expect run_command("--text", input: under_a_note) == ditto_refusal(3)
-    expect run_command("--text", input: before_the_date) == ditto_refusal(2)
+    expect run_command("--text", input: under_a_note) == swallowed_row_refusal(3)
+    expect run_command("--text", input: before_the_date) == swallowed_row_refusal(2)
   })
 }
 
@@ -601,7 +601,7 @@ test "a ditto mark's row is named, whatever comes before it and whatever closes 
     + " 2026-03-01 ,23,{last_notes}"
   input = if is_exported { "\u{feff}{typed.replace("\n", "\r\n")}\r\n" } else { typed }
   with_tool(() => {
-    expect run_command("", input: input) == ditto_refusal(2 + 2 * long_notes + blank_lines)
+    expect run_command("", input: input) == swallowed_row_refusal(2 + 2 * long_notes + blank_lines)
   })
 }
 
@@ -614,7 +614,9 @@ test "a swallowed row is found wherever its quote opens" with scenarios {
     ("date,length,notes\n2026-03-01,20,\"\r2026-03-01,21,\"\n", 2),
     ("a,b,date,length,c,d\n,,2026-03-01,20,\",\n\",\",2026-03-01,21,,\"\n", 2),
   )
-  with_tool(() => { expect run_command("", input: input) == ditto_refusal(line) })
+  with_tool(() => {
+    expect run_command("", input: input) == swallowed_row_refusal(line)
+  })
 }
 
 test "fish from two ponds aren't pooled" with scenarios {
@@ -1151,8 +1153,12 @@ test "a pond that can't be used is refused, and nothing is printed or saved" wit
     ("--pond West", two, refusal(1, "no pond \"West\". The input has \"North\", \"South\"")),
     ("--pond West", nameless, refusal(1, "no pond \"West\". The input names no ponds")),
     ("--pond North", fishless, refusal(1, "the input has no fish")),
-    ("--pond North", "{two}South,\",30\nNorth,\",20\n", ditto_refusal(6)),
-    ("--pond North", "{two}South,2026-08-01,30,\"\nNorth,2026-08-01,20,\"\n", ditto_refusal(6)),
+    ("--pond North", "{two}South,\",30\nNorth,\",20\n", swallowed_row_refusal(6)),
+    (
+      "--pond North",
+      "{two}South,2026-08-01,30,\"\nNorth,2026-08-01,20,\"\n",
+      swallowed_row_refusal(6),
+    ),
     ("--pond ' '", two, refusal(2, "--pond: needs a pond's name (see --help)")),
     ("--pond=", two, refusal(2, "--pond: needs a pond's name (see --help)")),
     ("", two, refusal(1, "line 3: pond \"South\" follows pond \"North\". Choose one with --pond")),

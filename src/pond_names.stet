@@ -2,7 +2,7 @@
 part of sheets
 
 import csv
-import ./dittos
+import ./swallowed_rows
 
 // `name` is as the sheet first spells it. A sheet with no other ponds is that pond's own file, so
 // all of it is to be read, even the rows that name no pond.
@@ -41,7 +41,7 @@ fn find_pond(text: Str, wanted: Str) -> ChosenPond {
       or unnamed_rows(names, csv.table_of(reader.remaining(), ','))
         == unnamed_rows(names, rows[1..])
 
-    if hides_row(reader, wanted) { fail Refusal.bad_line(reader.line, :ditto_mark) }
+    if has_swallowed_row(reader, wanted) { fail Refusal.bad_line(reader.line, :swallowed_row) }
     if is_unnamed_row(reader) { first_blank = first_blank else reader.line }
     name = pond_of(reader) else continue
     if is_ditto_mark(name) {
@@ -74,9 +74,9 @@ fn is_unnamed_row(reader: csv.Reader) -> Bool {
   pond_of(reader) is none and not is_empty_row(reader)
 }
 
-fn hides_row(reader: csv.Reader, wanted: Str) -> Bool {
+fn has_swallowed_row(reader: csv.Reader, wanted: Str) -> Bool {
   column = reader.names.find("pond") else return false
-  dittos.hides_row(
+  swallowed_rows.is_shown_by_shape(
     reader.row.map(cell => cell[..]),
     row => trim_blanks(row[column]).equals_no_case_ascii(trim_blanks(wanted)),
   )

@@ -14,7 +14,7 @@ pub table Mistake | message: Str {
   bad_length      | "expected a length from 0.01 to 100000"
   bad_count       | "expected a count from 0 to 1000000000"
   too_many_fish   | "one sample has more than a billion fish"
-  ditto_mark      | "a quote here swallows the rows below. Was a \" meant as a ditto mark?"
+  swallowed_row   | "a quote here swallows the rows below. Was a \" meant as a ditto mark?"
   no_pond_name    | "no pond name. Name the pond in every row"
 }
 

@@ -4,9 +4,9 @@ part pond_names, sample_counts
 import csv
 import time
 import ./columns
-import ./dittos
 import ./refusals { Mistake, Refusal }
 import ./samples { Distance, Length, Sample, Tally, max_fish }
+import ./swallowed_rows
 
 // All that a run takes from its input. `pond_name` is the chosen pond's, as the sheet first spells
 // it, and `warning` lists the columns that were ignored.
@@ -102,7 +102,7 @@ fn open_sheet(text: Str) -> csv.Reader {
       and bytes_of(result.names) == column_names(rows[0])
   }
 
-  if dittos.find(text) is some(line) { fail Refusal.bad_line(line, :ditto_mark) }
+  if swallowed_rows.find(text) is some(line) { fail Refusal.bad_line(line, :swallowed_row) }
   var reader = csv.named_reader(text, ',')
   proof csv.table_splits_at_first_record(reader.names, csv.without_bom(text, true), ',')
   reader.rename_columns(name => columns.name_of(name))

@@ -209,7 +209,7 @@ test "another pond's bad date can't hide a row that a stray quote swallowed" {
     "pond,date,length,note\nSouth,\",30,\nNorth,\",20,\"thin, pale\"",
     "pond,a,b,date,length,c,d\nSouth,,,2026-06-31,30,\",\n\",\",North,2026-06-01,20,,\"",
   )
-  expect find_pond(text, "North") fails :bad_line(2, :ditto_mark)
+  expect find_pond(text, "North") fails :bad_line(2, :swallowed_row)
 }
 
 test "a real note of several lines is accepted in any pond, even beside a bad date" {

@@ -1,14 +1,14 @@
-// Finds rows of fish that a stray quote has swallowed. A `"` that's typed as a ditto mark opens a
-// quoted cell, which runs on to the next quote.
+// Finds rows of fish that a stray quote has swallowed. A bare `"` opens a quoted cell, which runs
+// on to the next quote. (A ditto mark that's valid CSV swallows nothing. See pond_names.stet.)
 //
-// This cuts the text into cells by itself, because what follows such a mark often isn't valid CSV,
+// This cuts the text into cells by itself, because what follows such a quote often isn't valid CSV,
 // and the CSV reader then gives no cells to look at.
 import time
 
 const line_ends = ascii_set("\r\n")
 const piece_ends = ascii_set(",\r\n")
 
-// Returns the line on which the first row that has swallowed another begins.
+// Returns the line on which the first row that has swallowed another begins, going by their dates.
 pub fn find(text: Str) -> Int? {
   if not text.has('"') { return none }
 
@@ -18,7 +18,7 @@ pub fn find(text: Str) -> Int? {
     cells.push(cell)
     end = after.bytes.find_in_or_end(piece_ends)
     if after.get(end) != ',' {
-      if has_swallowed_row(cells) { return line }
+      if is_shown_by_dates(cells) { return line }
       line += cells.sum(finished => finished.count("\n"))
       if after.get(end) == '\n' { line += 1 }
       cells.clear()
@@ -42,7 +42,7 @@ fn cut_cell(text: Str) -> (Str, Str) {
   (quoted[..end], quoted[end..])
 }
 
-fn has_swallowed_row(cells: [Str]) -> Bool {
+fn is_shown_by_dates(cells: [Str]) -> Bool {
   long_cells = cells.filter(cell => is_long(cell))
   if long_cells.is_empty() { return false }
   long_cells.any(cell => cell.split_in(piece_ends).any(piece => is_date(piece)))
@@ -50,10 +50,10 @@ fn has_swallowed_row(cells: [Str]) -> Bool {
     or has_two_whole_rows(without_notes(cells))
 }
 
-// `find` knows a swallowed row by its date, which isn't enough where other ponds' dates may be bad.
-// This goes by a row's shape: whether ditto marks join two whole rows in it, or it isn't wanted and
-// yet holds a whole row that is.
-pub fn hides_row(cells: [Str], is_wanted: fn([Text]) -> Bool) -> Bool {
+// Dates aren't enough to go by where other ponds' dates may be bad. This goes by a row's shape:
+// whether stray quotes join two whole rows in it, or it isn't wanted and yet holds a whole row that
+// is.
+pub fn is_shown_by_shape(cells: [Str], is_wanted: fn([Text]) -> Bool) -> Bool {
   if not cells.any(cell => is_long(cell)) { return false }
   if whole_rows(without_notes(cells)).size >= 2 { return true }
   rows = whole_rows(cells)
@@ -66,15 +66,15 @@ fn without_notes(cells: [Str]) -> List<Str> {
   cells.map(cell => if is_quoted_note(cell) { "" } else { cell })
 }
 
-// A real note is one cell of its row, however many pieces it has. The text between two ditto marks
+// A real note is one cell of its row, however many pieces it has. The text between two stray quotes
 // differs from one in that it begins and ends at the edge of a cell.
 fn is_quoted_note(cell: Str) -> Bool {
   pieces = cell.split_in(piece_ends)
   pieces.size > 1 and (pieces[0] != "" or pieces[pieces.size - 1] != "")
 }
 
-// Marks in several columns can join two rows and leave both dates outside the cell that joins them.
-// Each of those lines still has a piece for every cell, with its date in the same place.
+// Quotes in several columns can join two rows and leave both dates outside the cell that joins
+// them. Each of those lines still has a piece for every cell, with its date in the same place.
 fn has_two_whole_rows(cells: [Str]) -> Bool {
   rows = whole_rows(cells)
   for column in 0..cells.size {
