@@ -4,101 +4,15 @@ part of sheets
 import csv
 import ./swallowed_rows
 
-// `name` is as the sheet first spells it. A sheet with no other ponds is that pond's own file, so
-// all of it is to be read, even the rows that name no pond.
-data ChosenPond { name: Text, has_others: Bool }
+// `name` is as it was spelled, but trimmed. Two names mean one pond exactly when they have the same
+// `key`, so Pond.new is the whole rule for matching them.
+data Pond { name: Text, key: List<u8> }
 
-// Refuses the first row whose pond is a ditto mark, or is blank in a sheet of several ponds.
-fn find_pond(text: Str, wanted: Str) -> ChosenPond {
-  claim if succeeds {
-    names_pond(text, plain_name(wanted))
-      and result.name.bytes.lower_ascii() == plain_name(wanted)
-      and result.has_others == names_other_pond(text, plain_name(wanted))
-  }
+fn Pond.new(typed: Str) -> Pond {
+  claim result.key == plain_name(typed) and result.name.bytes.lower_ascii() == result.key
 
-  claim if succeeds {
-    not names_ditto_mark(text) and not (result.has_others and has_unnamed_row(text))
-  }
-
-  typed = trim_blanks(wanted)
-  if text.is_blank() { fail Refusal.no_pond(typed, []) }
-  var reader = open_sheet(text), spellings = Map<List<u8>, Text>()
-  var first_ditto: Int? = none, first_blank: Int? = none
-  spec rows = csv.table_of(csv.without_bom(text, true), ',')
-  spec names = bytes_of(reader.names)
-  while reader.next() {
-    invariant reader.separator_byte() == ',' and not reader.is_exact()
-    invariant bytes_of(reader.names) == names
-    invariant every key, name in spellings { name.bytes.lower_ascii() == key }
-    invariant every key: List<u8> {
-      left = rows_in_pond(names, csv.table_of(reader.remaining(), ','), key)
-      total = rows_in_pond(names, rows[1..], key)
-      first_ditto is not none or if spellings.has(key) { left < total } else { left == total }
-    }
-
-    invariant not (spellings.has("\"") or spellings.has("“") or spellings.has("”"))
-    invariant first_blank is not none
-      or unnamed_rows(names, csv.table_of(reader.remaining(), ','))
-        == unnamed_rows(names, rows[1..])
-
-    if has_swallowed_row(reader, wanted) { fail Refusal.bad_line(reader.line, :swallowed_row) }
-    if is_unnamed_row(reader) { first_blank = first_blank else reader.line }
-    name = pond_of(reader) else continue
-    if is_ditto_mark(name) {
-      first_ditto = first_ditto else reader.line
-    } else {
-      _ = spellings.get_or_insert(name.bytes.lower_ascii(), name)
-    }
-  }
-
-  has_others = spellings.size > 1
-  unnamed = [first_ditto, if has_others { first_blank } else { none }].filter_map(line => line)
-  if unnamed.min() is some(line) { fail Refusal.bad_line(line, :no_pond_name) }
-
-  name =
-    spellings.get(typed.bytes.lower_ascii()) else fail Refusal.no_pond(typed, spellings.values())
-  spec keys = spellings.keys()
-  prove if keys.size > 1 {
-    keys[0] != keys[1] and names_pond(text, keys[0]) and names_pond(text, keys[1])
-  }
-
-  ChosenPond { name, has_others }
-}
-
-// A spreadsheet saves one as valid CSV, and may curl it.
-fn is_ditto_mark(name: Str) -> Bool { name == "\"" or name == "“" or name == "”" }
-
-fn is_unnamed_row(reader: csv.Reader) -> Bool {
-  claim result == is_unnamed(bytes_of(reader.names), bytes_of(reader.row))
-
-  pond_of(reader) is none and not is_empty_row(reader)
-}
-
-fn has_swallowed_row(reader: csv.Reader, wanted: Str) -> Bool {
-  column = reader.names.find("pond") else return false
-  swallowed_rows.is_shown_by_shape(
-    reader.row.map(cell => cell[..]),
-    row => trim_blanks(row[column]).equals_no_case_ascii(trim_blanks(wanted)),
-  )
-}
-
-fn is_skipped(reader: csv.Reader, only: Str?) -> Bool {
-  claim result == not is_kept(bytes_of(reader.names), bytes_of(reader.row), only)
-
-  wanted = only else return false
-  name = pond_of(reader) else return true
-  not name.equals_no_case_ascii(trim_blanks(wanted))
-}
-
-// The name in the current row, trimmed, unless it's blank or there's no such column.
-fn pond_of(reader: csv.Reader) -> Str? {
-  claim every key: List<u8> {
-    is_in_pond(bytes_of(reader.names), bytes_of(reader.row), key)
-      == (result is some(name) and name.bytes.lower_ascii() == key)
-  }
-
-  cell = try reader.get("pond")
-  if cell.is_blank() { none } else { trim_blanks(cell) }
+  name = trim_blanks(typed)
+  Pond { name, key: name.bytes.lower_ascii() }
 }
 
 // `trim` only knows ASCII, and `unicode.trim` leaves the zero-width spaces that `is_blank` counts.
@@ -121,4 +35,120 @@ fn trim_blanks(name: Str) -> Str {
   }
 
   rest
+}
+
+// The pond that the current row names, unless its cell is blank or there's no such column.
+fn pond_of(reader: csv.Reader) -> Pond? {
+  claim every key: List<u8> {
+    is_in_pond(bytes_of(reader.names), bytes_of(reader.row), key)
+      == (result is some(pond) and pond.key == key)
+  }
+
+  claim if result is some(pond) { pond.name.bytes.lower_ascii() == pond.key }
+
+  cell = try reader.get("pond")
+  if cell.is_blank() { none } else { Pond.new(cell) }
+}
+
+fn is_row_of(reader: csv.Reader, wanted: Pond) -> Bool {
+  claim result == is_in_pond(bytes_of(reader.names), bytes_of(reader.row), wanted.key)
+
+  pond_of(reader) is some(pond) and pond.key == wanted.key
+}
+
+// Without --pond, a sheet may name only one. `first_pond` is the first that it has named so far.
+fn refuse_second_pond(edit first_pond: Pond?, reader: csv.Reader) {
+  claim old first_pond is none or first_pond == old first_pond
+  claim if succeeds {
+    every key: List<u8> {
+      if is_in_pond(bytes_of(reader.names), bytes_of(reader.row), key) {
+        first_pond is some(first) and first.key == key
+      }
+    }
+  }
+
+  pond = pond_of(reader) else return
+  first = first_pond else {
+    first_pond = pond
+    return
+  }
+
+  if pond.key != first.key { fail Refusal.two_ponds(reader.line, first.name, pond.name) }
+}
+
+// `name` is as the sheet first spells it. A sheet with no other ponds is that pond's own file, so
+// all of it is to be read, even the rows that name no pond.
+data ChosenPond { name: Text, has_others: Bool }
+
+// Refuses the first row whose pond is a ditto mark, or is blank in a sheet of several ponds.
+fn find_pond(text: Str, typed: Str) -> ChosenPond {
+  claim if succeeds {
+    names_pond(text, plain_name(typed))
+      and result.name.bytes.lower_ascii() == plain_name(typed)
+      and result.has_others == names_other_pond(text, plain_name(typed))
+  }
+
+  claim if succeeds {
+    not names_ditto_mark(text) and not (result.has_others and has_unnamed_row(text))
+  }
+
+  wanted = Pond.new(typed)
+  if text.is_blank() { fail Refusal.no_pond(wanted.name, []) }
+  var reader = open_sheet(text), spellings = Map<List<u8>, Text>()
+  var first_ditto: Int? = none, first_blank: Int? = none
+  spec rows = csv.table_of(csv.without_bom(text, true), ',')
+  spec names = bytes_of(reader.names)
+  while reader.next() {
+    invariant reader.separator_byte() == ',' and not reader.is_exact()
+    invariant bytes_of(reader.names) == names
+    invariant every key, name in spellings { name.bytes.lower_ascii() == key }
+    invariant every key: List<u8> {
+      left = rows_in_pond(names, csv.table_of(reader.remaining(), ','), key)
+      total = rows_in_pond(names, rows[1..], key)
+      first_ditto is not none or if spellings.has(key) { left < total } else { left == total }
+    }
+
+    invariant not (spellings.has("\"") or spellings.has("“") or spellings.has("”"))
+    invariant first_blank is not none
+      or unnamed_rows(names, csv.table_of(reader.remaining(), ','))
+        == unnamed_rows(names, rows[1..])
+
+    if has_swallowed_row(reader, wanted) { fail Refusal.bad_line(reader.line, :swallowed_row) }
+    if is_unnamed_row(reader) { first_blank = first_blank else reader.line }
+    pond = pond_of(reader) else continue
+    if is_ditto_mark(pond.name) {
+      first_ditto = first_ditto else reader.line
+    } else {
+      _ = spellings.get_or_insert(pond.key, pond.name)
+    }
+  }
+
+  has_others = spellings.size > 1
+  unnamed = [first_ditto, if has_others { first_blank } else { none }].filter_map(line => line)
+  if unnamed.min() is some(line) { fail Refusal.bad_line(line, :no_pond_name) }
+
+  name = spellings.get(wanted.key) else fail Refusal.no_pond(wanted.name, spellings.values())
+  spec keys = spellings.keys()
+  prove if keys.size > 1 {
+    keys[0] != keys[1] and names_pond(text, keys[0]) and names_pond(text, keys[1])
+  }
+
+  ChosenPond { name, has_others }
+}
+
+// A spreadsheet saves one as valid CSV, and may curl it.
+fn is_ditto_mark(name: Str) -> Bool { name == "\"" or name == "“" or name == "”" }
+
+fn is_unnamed_row(reader: csv.Reader) -> Bool {
+  claim result == is_unnamed(bytes_of(reader.names), bytes_of(reader.row))
+
+  pond_of(reader) is none and not is_empty_row(reader)
+}
+
+fn has_swallowed_row(reader: csv.Reader, wanted: Pond) -> Bool {
+  column = reader.names.find("pond") else return false
+  swallowed_rows.is_shown_by_shape(
+    reader.row.map(cell => cell[..]),
+    row => Pond.new(row[column]).key == wanted.key,
+  )
 }

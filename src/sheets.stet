@@ -1,5 +1,5 @@
 // Reads the farmer's samples from a sheet of CSV.
-part pond_names, sample_counts
+part fish_count_specs, pond_name_specs, pond_names
 
 import csv
 import time
@@ -58,9 +58,10 @@ pub fn read_samples(text: Str, only: Str? = none) -> List<Sample> {
   }
 
   if text.is_blank() { fail Refusal.no_fish }
+  chosen = only.map(name => Pond.new(name))
   var reader = open_sheet(text)
   spec rows = csv.table_of(csv.without_bom(text, true), ',')
-  var nets = Map<time.Date, Net>(), pond: Text? = none
+  var nets = Map<time.Date, Net>(), first_pond: Pond? = none
   spec names = bytes_of(reader.names)
   while reader.next() {
     invariant reader.separator_byte() == ',' and not reader.is_exact()
@@ -72,13 +73,17 @@ pub fn read_samples(text: Str, only: Str? = none) -> List<Sample> {
 
     invariant every name: List<u8> {
       only is not none
-        or (pond is some(first) and first.bytes.lower_ascii() == name)
+        or (first_pond is some(first) and first.key == name)
         or rows_in_pond(names, csv.table_of(reader.remaining(), ','), name)
           == rows_in_pond(names, rows[1..], name)
     }
 
-    if only is none { check_pond(edit pond, reader) }
-    if is_skipped(reader, only) { continue }
+    if chosen is some(pond) {
+      if not is_row_of(reader, pond) { continue }
+    } else {
+      refuse_second_pond(edit first_pond, reader)
+    }
+
     if is_empty_row(reader) {
       proof blank_row_has_no_fish(names, reader.row)
       continue
@@ -152,26 +157,6 @@ fn Net.tallies(self) -> List<Tally> {
   claim every i in 1..result.size { result[i - 1].length < result[i].length }
 
   @counts.map((length, count) => Tally { length, count }).sorted_by(tally => tally.length)
-}
-
-// `pond` is the first pond that the file has named so far, as it was spelled there.
-fn check_pond(edit pond: Text?, reader: csv.Reader) {
-  claim old pond is none or pond == old pond
-  claim if succeeds {
-    every name: List<u8> {
-      if is_in_pond(bytes_of(reader.names), bytes_of(reader.row), name) {
-        pond is some(first) and first.bytes.lower_ascii() == name
-      }
-    }
-  }
-
-  name = pond_of(reader) else return
-  first = pond else {
-    pond = name
-    return
-  }
-
-  if not name.equals_no_case_ascii(first) { fail Refusal.two_ponds(reader.line, first, name) }
 }
 
 fn add_row(edit nets: Map<time.Date, Net>, reader: csv.Reader) {
