@@ -94,56 +94,112 @@ fn find_pond(text: Str, typed: Str) -> ChosenPond {
 
   wanted = Pond.new(typed)
   if text.is_blank() { fail Refusal.no_pond(wanted.name, []) }
-  var reader = open_sheet(text), spellings = Map<List<u8>, Text>()
-  var first_ditto: Int? = none, first_blank: Int? = none
+  column = read_pond_column(text, wanted)
+  if column.first_nameless_line() is some(line) { fail Refusal.bad_line(line, :no_pond_name) }
+
+  name = column.spellings.get(wanted.key)
+    else fail Refusal.no_pond(wanted.name, column.spellings.values())
+  spec keys = column.spellings.keys()
+  prove if keys.size > 1 {
+    keys[0] != keys[1] and names_pond(text, keys[0]) and names_pond(text, keys[1])
+  }
+
+  ChosenPond { name, has_others: column.has_several_ponds() }
+}
+
+// What a sheet's pond column holds. `spellings` has each pond's name by its key, in order and as
+// it's first spelled. The others are the first lines with a ditto mark, and with no name in a row
+// that isn't empty.
+data PondColumn {
+  spellings: Map<List<u8>, Text> = Map(),
+  first_ditto: Int? = none,
+  first_blank: Int? = none,
+}
+
+fn PondColumn.has_several_ponds(self) -> Bool { @spellings.size > 1 }
+
+// The first row whose pond can't be told. If only one pond is named, a blank cell means that one.
+fn PondColumn.first_nameless_line(self) -> Int? {
+  claim (result is none)
+    == (@first_ditto is none and (@first_blank is none or @spellings.size <= 1))
+
+  blank = if @has_several_ponds() { @first_blank } else { none }
+  [@first_ditto, blank].filter_map(line => line).min()
+}
+
+fn PondColumn.add_row(edit self, reader: csv.Reader) {
+  spec names = bytes_of(reader.names)
+  spec row = bytes_of(reader.row)
+  claim (@first_blank is none) == (old @first_blank is none and not is_unnamed(names, row))
+  claim @first_ditto is not none
+    or (old @first_ditto is none and every key: List<u8> {
+      @spellings.has(key) == ((old @spellings).has(key) or is_in_pond(names, row, key))
+    })
+
+  match pond_cell(reader) {
+    :named(pond) => _ = @spellings.get_or_insert(pond.key, pond.name)
+    :ditto_mark => @first_ditto = @first_ditto else reader.line
+    :blank => @first_blank = @first_blank else reader.line
+    :empty_row => {}
+  }
+}
+
+// Refuses a swallowed row on the way, since its pond would otherwise go unseen.
+fn read_pond_column(text: Str, wanted: Pond) -> PondColumn {
+  claim if succeeds {
+    every key, name in result.spellings { name.bytes.lower_ascii() == key }
+  }
+
+  claim if succeeds and result.first_ditto is none {
+    not names_ditto_mark(text)
+      and every key: List<u8> { result.spellings.has(key) == names_pond(text, key) }
+  }
+
+  claim if succeeds and result.first_blank is none { not has_unnamed_row(text) }
+
+  var reader = open_sheet(text), column = PondColumn {}
   spec rows = csv.table_of(csv.without_bom(text, true), ',')
   spec names = bytes_of(reader.names)
   while reader.next() {
     invariant reader.separator_byte() == ',' and not reader.is_exact()
     invariant bytes_of(reader.names) == names
-    invariant every key, name in spellings { name.bytes.lower_ascii() == key }
+    invariant every key, name in column.spellings { name.bytes.lower_ascii() == key }
     invariant every key: List<u8> {
       left = rows_in_pond(names, csv.table_of(reader.remaining(), ','), key)
       total = rows_in_pond(names, rows[1..], key)
-      first_ditto is not none or if spellings.has(key) { left < total } else { left == total }
+      column.first_ditto is not none
+        or if column.spellings.has(key) { left < total } else { left == total }
     }
 
-    invariant not (spellings.has("\"") or spellings.has("“") or spellings.has("”"))
-    invariant first_blank is not none
+    invariant not (column.spellings.has("\"")
+      or column.spellings.has("“")
+      or column.spellings.has("”"))
+    invariant column.first_blank is not none
       or unnamed_rows(names, csv.table_of(reader.remaining(), ','))
         == unnamed_rows(names, rows[1..])
 
     if has_swallowed_row(reader, wanted) { fail Refusal.bad_line(reader.line, :swallowed_row) }
-    if is_unnamed_row(reader) { first_blank = first_blank else reader.line }
-    pond = pond_of(reader) else continue
-    if is_ditto_mark(pond.name) {
-      first_ditto = first_ditto else reader.line
-    } else {
-      _ = spellings.get_or_insert(pond.key, pond.name)
-    }
+    column.add_row(reader)
   }
 
-  has_others = spellings.size > 1
-  unnamed = [first_ditto, if has_others { first_blank } else { none }].filter_map(line => line)
-  if unnamed.min() is some(line) { fail Refusal.bad_line(line, :no_pond_name) }
+  column
+}
 
-  name = spellings.get(wanted.key) else fail Refusal.no_pond(wanted.name, spellings.values())
-  spec keys = spellings.keys()
-  prove if keys.size > 1 {
-    keys[0] != keys[1] and names_pond(text, keys[0]) and names_pond(text, keys[1])
+type PondCell = named(Pond) | ditto_mark | blank | empty_row
+
+fn pond_cell(reader: csv.Reader) -> PondCell {
+  claim (result is :blank) == is_unnamed(bytes_of(reader.names), bytes_of(reader.row))
+  claim result is :ditto_mark or every key: List<u8> {
+    is_in_pond(bytes_of(reader.names), bytes_of(reader.row), key)
+      == (result is :named(pond) and pond.key == key)
   }
 
-  ChosenPond { name, has_others }
+  pond = pond_of(reader) else return if is_empty_row(reader) { :empty_row } else { :blank }
+  if is_ditto_mark(pond.key) { :ditto_mark } else { :named(pond) }
 }
 
 // A spreadsheet saves one as valid CSV, and may curl it.
-fn is_ditto_mark(name: Str) -> Bool { name == "\"" or name == "“" or name == "”" }
-
-fn is_unnamed_row(reader: csv.Reader) -> Bool {
-  claim result == is_unnamed(bytes_of(reader.names), bytes_of(reader.row))
-
-  pond_of(reader) is none and not is_empty_row(reader)
-}
+fn is_ditto_mark(key: [u8]) -> Bool { key == "\"" or key == "“" or key == "”" }
 
 fn has_swallowed_row(reader: csv.Reader, wanted: Pond) -> Bool {
   column = reader.names.find("pond") else return false
