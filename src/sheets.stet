@@ -183,7 +183,7 @@ fn add_row(edit nets: Map<time.Date, Net>, reader: csv.Reader) {
   net.counts.get_or_insert(length, 0) += count
 }
 
-fn required_cell(reader: csv.Reader, column: Str) -> Text {
+fn required_cell(reader: csv.Reader, column: Str) -> Str {
   (reader.get(column) else panic("the header was checked")).trim()
 }
 
