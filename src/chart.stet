@@ -82,6 +82,9 @@ pub fn draw(findings: Study, bar_width: Length, pond_name: Text? = none) -> Text
   styles = if plan.season is :steady { style } else { Html.join([style, season_style]) }
   width = svg.pixels(right.ceil())
   height = svg.pixels(y + 12.0)
+
+  // -o knows an earlier picture by these first two lines. If they change, so must
+  // `saving.begins_as_picture`.
   picture: Html = """
     <svg xmlns="http://www.w3.org/2000/svg" width="{width}" height="{height}" viewBox="0 0 {width} {height}">
     <title>{title}</title>

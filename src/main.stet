@@ -1,6 +1,6 @@
 // sizegroups [FILE]
 //
-// This is the only module that reads or writes anything.
+// Only this module and saving.stet read or write anything.
 import cli
 import io
 import system
@@ -10,8 +10,8 @@ import ./groups
 import ./linking { Limits }
 import ./mesh
 import ./report
-import ./results
 import ./samples { Length }
+import ./saving
 import ./seasons { Season }
 import ./sheets { Sheet }
 import ./study { Settings, Study }
@@ -58,13 +58,8 @@ fn Options.settings(self) -> Settings {
   }
 }
 
-// The ways that a run can fail. A Text is the message for the user.
-type Failure =
-  | bad_season(Text)
-  | bad_data(Text)
-  | read_failed(Text)
-  | write_failed(Text)
-  | out_may_hold_measurements
+// The ways that a run can fail, apart from saving. A Text is the message for the user.
+type Failure = bad_season(Text) | bad_data(Text) | read_failed(Text)
 
 fn read_season(typed: Text?) -> Season {
   text = typed else return :steady
@@ -79,23 +74,6 @@ fn read_sheet(file: cli.File?, pond: PondName?) -> Sheet {
 // Escapes control characters as the messages do. The space is there because `unquoted_line` would
 // also escape a brace that begins its text.
 fn printable(name: Str) -> Text { system.unquoted_line(" {name}").unquoted()[1..] }
-
-// The shell may have sent one of these to a file, which is then added to and not replaced.
-const streams: List<Text> = ["/dev/stdout", "/dev/stderr", "/dev/fd/1", "/dev/fd/2"]
-
-// This goes by what the file holds, since a pipe doesn't say which file its input came from.
-fn may_save_to(path: Path) -> Bool {
-  if io.stat(path)?.kind != :file { return true }  // Reading a pipe or a terminal would wait.
-  contents = io.read(path) catch _ { return false }
-  if streams.has(path.display()) { return not sheets.has_header(contents.utf8_lossy()) }
-  contents.is_empty() or results.is_result(contents)
-}
-
-fn check_out(out: Path?) {
-  path = out else return
-  is_free = may_save_to(path) catch e { fail Failure.write_failed("{e}") }
-  if not is_free { fail Failure.out_may_hold_measurements }
-}
 
 // The findings have all the samples that were read and all their groups, and follow the user's
 // options.
@@ -144,7 +122,7 @@ fn run(options: Options) {
 
   settings = options.settings()
   out = options.out?.path()
-  check_out(out)
+  saving.check(out)
 
   sheet = read_sheet(options.file, options.pond)
   pond_name = sheet.pond_name.map(name => printable(name))
@@ -157,9 +135,7 @@ fn run(options: Options) {
     chart.draw(findings, width, pond_name)
   }
 
-  check_out(out)  // Whatever sent the input may have saved it there since.
-  io.save_or_print(out, add => add(output)) catch e { fail Failure.write_failed("{e}") }
-
+  saving.save_or_print(out, output)
   if sheet.warning is some(line) { Log.line("sizegroups: {system.unquoted_line(line)}") }
 }
 
@@ -171,12 +147,12 @@ fn main() -> u8 {
   options = cli.read<Options>("sizegroups") catch e { return cli.report(e) }
   run(options) catch failure {
     return match failure {
-      :bad_season(message) => report_error(2, "--season {message}")
-      :bad_data(message) => report_error(1, message)
-      :read_failed(message) => report_error(2, message)
-      :out_may_hold_measurements =>
+      Failure(:bad_season(message)) => report_error(2, "--season {message}")
+      Failure(:bad_data(message)) => report_error(1, message)
+      Failure(:read_failed(message)) => report_error(2, message)
+      saving.Failure(:may_hold_measurements) =>
         report_error(2, "--out would overwrite a file that may hold measurements")
-      :write_failed(message) => report_error(3, message)
+      saving.Failure(:write_failed(message)) => report_error(3, message)
     }
   }
 

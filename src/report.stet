@@ -8,6 +8,8 @@ import ./study { Settings, Study }
 import ./tracks { Track }
 import ./units { Unit }
 
+// -o knows an earlier report by how it begins, up to its first sample's line. If that changes, so
+// must `saving.begins_as_report`.
 pub fn text(findings: Study, pond_name: Text? = none) -> Text {
   unit = findings.settings.unit
   var lines = List<Text>()

@@ -118,12 +118,6 @@ fn open_sheet(text: Str) -> csv.Reader {
 // A spreadsheet writes an empty row as a line of commas.
 fn is_empty_row(reader: csv.Reader) -> Bool { reader.row.all(cell => cell.is_blank()) }
 
-// Whether this begins as a file of measurements does, whatever its other rows hold.
-pub fn has_header(text: Str) -> Bool {
-  reader = csv.named_reader(text, ',') catch _ { return false }
-  columns.has_required(reader.names.map(name => columns.name_of(name)))
-}
-
 fn samples_of(nets: Map<time.Date, Net>) -> List<Sample> {
   claim every fish: Fish { count_in_samples(result, fish) == count_in_nets(nets, fish) }
   claim every i in 1..result.size { result[i - 1].date < result[i].date }
