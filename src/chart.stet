@@ -30,7 +30,7 @@ const number_height = 7.5
 pub fn draw(findings: Study, bar_width: Length, pond_name: Text? = none) -> Text {
   plan = Layout.new(findings, bar_width)
   unit = findings.settings.unit
-  followed = findings.pond.tracks
+  followed = findings.tracking.tracks
   (key, key_right) = legend(plan, findings)
   title = "Fish size groups over time" + if pond_name is some(name) { ": {name}" } else { "" }
   var parts: List<Html> = [no_growth_shading(plan), heading(findings, title), key, grid(plan, unit)]
@@ -147,7 +147,7 @@ fn grid(plan: Layout, unit: Unit) -> Html {
 }
 
 fn summary_row(findings: Study, index: Size, y: F64) -> Html {
-  track = findings.pond.tracks[index]
+  track = findings.tracking.tracks[index]
   Html.join([
     svg.group(color(index), growth_lines.badge(plot_left + 9.0, y, report.group_name(index))),
     label("strong", summary_left, y, report.verdict(findings, track)),

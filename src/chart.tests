@@ -454,7 +454,7 @@ test "lines, their shading and forecasts keep to the season's pace on every day"
   picture = draw(findings, 1)
   (growth, bands) = (polylines(picture, "growth"), polylines(picture, "band"))
   var forecasts = polylines(picture, "forecast").reversed()
-  for index, track in findings.pond.tracks {
+  for index, track in findings.tracking.tracks {
     half = bands[index].size / 2
     (upper, lower) = (bands[index][..half], bands[index][half..].reversed())
     for i in 1..track.sightings.size {

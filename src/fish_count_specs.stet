@@ -57,9 +57,9 @@ spec fn count_in_tallies(tallies: [Tally], length: Length) -> Int {
   tallies.sum(tally => if tally.length == length { tally.count } else { 0 })
 }
 
-spec fn count_in_nets(nets: Map<time.Date, Net>, fish: Fish) -> Int {
-  net = nets.get(fish.date) else return 0
-  net.counts.get(fish.length) else 0
+spec fn count_in_partials(partials: Map<time.Date, PartialSample>, fish: Fish) -> Int {
+  partial = partials.get(fish.date) else return 0
+  partial.counts.get(fish.length) else 0
 }
 
 spec fn bytes_of(cells: [Text]) -> List<List<u8>> { cells.map(cell => cell.bytes) }

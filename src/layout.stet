@@ -41,7 +41,7 @@ pub fn Layout.new(findings: Study, bar_width: Length) -> Layout {
   }
 
   days = findings.surveys.map(survey => survey.sample.date.day_number())
-  market_days = findings.pond.tracks.filter_map(track => findings.outlook(track).day())
+  market_days = findings.tracking.tracks.filter_map(track => findings.outlook(track).day())
   until = market_days.max() else days[days.size - 1]
   dates = DateAxis.new(days, until, plot_left + number_room + name_room)
   histograms = findings.surveys.map(survey => Histogram {

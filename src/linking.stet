@@ -21,11 +21,12 @@ const skip_discount = 0.6
 const blend_reach = 1.5
 const blend_widening = 1.2
 
-// `days` has the day of each sample so far. The tracks are in order of first sighting, and those
-// that began together are longest first, which is usually the order of stocking.
+// The lines of growth through the samples so far, whose days are in `days`. The tracks are in order
+// of first sighting, and those that began together are longest first, which is usually the order of
+// stocking.
 // If a track has a curve that was taken for other tracks fitted as one, `blends` has those others,
 // in order, for the latest such curve. It refers to tracks by their indexes.
-pub type Pond {
+pub type Tracking {
   pub readonly limits: Limits,
   season: Season,
   pub readonly tracks: List<Track> = [],
@@ -59,7 +60,7 @@ pub spec fn was_seen_lately(track: Track, surveys: [Survey]) -> Bool {
   }
 }
 
-pub fn link(surveys: [Survey], limits: Limits, season: Season) -> Pond {
+pub fn link(surveys: [Survey], limits: Limits, season: Season) -> Tracking {
   proved require every i in 1..surveys.size { surveys[i - 1].sample.date < surveys[i].sample.date }
   claim result.limits == limits
   claim has_each_group_once(result.tracks, surveys)
@@ -67,21 +68,21 @@ pub fn link(surveys: [Survey], limits: Limits, season: Season) -> Pond {
     result.is_following(track) == was_seen_lately(track, surveys)
   }
 
-  var pond = Pond { limits, season }
+  var tracking = Tracking { limits, season }
   for at, survey in surveys {
-    invariant pond.days.size == at and (at > 0 or pond.tracks.is_empty())
-    invariant every i, day in pond.days { day == time.epoch_day(surveys[i].sample.date) }
+    invariant tracking.days.size == at and (at > 0 or tracking.tracks.is_empty())
+    invariant every i, day in tracking.days { day == time.epoch_day(surveys[i].sample.date) }
 
-    pond.add_sample(survey.sample.date.day_number(), survey.groups)
+    tracking.add_sample(survey.sample.date.day_number(), survey.groups)
   }
 
-  prove every i in 1..surveys.size { pond.days[i - 1] < pond.days[i] }
+  prove every i in 1..surveys.size { tracking.days[i - 1] < tracking.days[i] }
 
-  pond
+  tracking
 }
 
 // Whether a later sample could still continue this track.
-pub fn Pond.is_following(self, track: Track) -> Bool {
+pub fn Tracking.is_following(self, track: Track) -> Bool {
   claim if @days.is_sorted() {
     result == every i, day in @days {
       day - track.latest().day <= if i >= @days.size - max_missed { max_unseen_days } else { 0 }
@@ -91,16 +92,16 @@ pub fn Pond.is_following(self, track: Track) -> Bool {
   @is_following_on(track, @days.last() else panic("a track begins with a sample"))
 }
 
-fn Pond.is_following_on(self, track: Track, day: time.DayNumber) -> Bool {
+fn Tracking.is_following_on(self, track: Track, day: time.DayNumber) -> Bool {
   @samples_missed(track) <= max_missed and day - track.latest().day <= max_unseen_days
 }
 
-pub fn Pond.samples_missed(self, track: Track) -> Int {
+pub fn Tracking.samples_missed(self, track: Track) -> Int {
   @days.size - @days.partition_point(day => day <= track.latest().day)
 }
 
 // The groups have to be shortest first.
-fn Pond.add_sample(edit self, day: time.DayNumber, found: [Group]) {
+fn Tracking.add_sample(edit self, day: time.DayNumber, found: [Group]) {
   claim @limits == old @limits
   claim every seen: Sighting {
     times_tracked(@tracks, seen)
@@ -143,7 +144,7 @@ data Lead { track: Size, expected: Shape }
 data Shape { mean: F64, spread: F64 }
 
 // Returns the leads, shortest first.
-fn Pond.leads(self, day: time.DayNumber) -> List<Lead> {
+fn Tracking.leads(self, day: time.DayNumber) -> List<Lead> {
   var followed = List<Size>()
   for index, track in @tracks {
     if @is_following_on(track, day) { followed.push(index) }
@@ -174,7 +175,7 @@ fn Pond.leads(self, day: time.DayNumber) -> List<Lead> {
 }
 
 // This goes by the calendar, so that a mild winter doesn't break a line.
-fn Pond.most_growth(self, earlier: Sighting, day: time.DayNumber) -> F64 {
+fn Tracking.most_growth(self, earlier: Sighting, day: time.DayNumber) -> F64 {
   F64(@limits.max_growth) * (F64(day - earlier.day) / F64(days_per_month))
 }
 
@@ -182,7 +183,7 @@ fn Pond.most_growth(self, earlier: Sighting, day: time.DayNumber) -> F64 {
 // wide curve, that blend continues neither of them, and neither continues it. Such a link would
 // show a leap in growth, and could pass a group's history on to its neighbor. `merged` has the
 // leads that each sighting is a blend of, and `split` the sightings that each lead is a blend of.
-fn Pond.link_scores(
+fn Tracking.link_scores(
   self,
   leads: [Lead],
   sightings: [Sighting],
@@ -209,7 +210,7 @@ fn parts_of(index: Size, wholes: [Shape], parts: [Shape]) -> List<Size> {
 }
 
 // Rates a link from 0 to 1, or returns none if it isn't allowed.
-fn Pond.link_score(self, lead: Lead, next: Sighting) -> F64? {
+fn Tracking.link_score(self, lead: Lead, next: Sighting) -> F64? {
   track = @tracks[lead.track]
   if not track.may_add(next) { return none }
 

@@ -8,23 +8,23 @@ const usual = Limits { max_shrink: 5, max_growth: 6 }
 // Links samples that are 30 days apart. Each word is a sample, with commas between its means. A
 // group's spread is 2, or 4 if its mean is marked with ~.
 fn linked(months: Str) -> List<Text> {
-  var pond = Pond { limits: usual, season: :steady }
+  var tracking = Tracking { limits: usual, season: :steady }
   for month, word in months.words().list() {
-    pond.add_sample(day(30 * month).day_number(), groups_in(word))
+    tracking.add_sample(day(30 * month).day_number(), groups_in(word))
   }
 
-  means_of(pond)
+  means_of(tracking)
 }
 
 // Each word is a date, a colon, and a sample as above.
-fn seasonal_pond(visits: Str) -> Pond {
-  var pond = Pond { limits: usual, season: catfish_season }
+fn seasonal_tracking(visits: Str) -> Tracking {
+  var tracking = Tracking { limits: usual, season: catfish_season }
   for word in visits.words() {
     (date, some(means)) = word.cut(':') else panic("a sample has a date")
-    pond.add_sample(on(date), groups_in(means))
+    tracking.add_sample(on(date), groups_in(means))
   }
 
-  pond
+  tracking
 }
 
 fn groups_in(word: Str) -> List<Group> {
@@ -34,8 +34,8 @@ fn groups_in(word: Str) -> List<Group> {
   })
 }
 
-fn means_of(pond: Pond) -> List<Text> {
-  pond.tracks.map(track => track.sightings.map(seen => "{F64(seen.group.mean)}").join(" "))
+fn means_of(tracking: Tracking) -> List<Text> {
+  tracking.tracks.map(track => track.sightings.map(seen => "{F64(seen.group.mean)}").join(" "))
 }
 
 test "groups are followed as they grow" {
@@ -77,39 +77,39 @@ test "a group that only widens is still followed" {
 
 test "a group isn't followed across a break of more than a year" {
   (days, count) = each((366, 1), (367, 2))
-  var pond = Pond { limits: usual, season: each(Season.steady, catfish_season) }
-  pond.add_sample(day(0).day_number(), [sighting(0, 20).group])
-  pond.add_sample(day(days).day_number(), [sighting(days, 35).group])
-  expect pond.tracks.size == count
-  expect pond.is_following(pond.tracks[0]) == (count == 1)
+  var tracking = Tracking { limits: usual, season: each(Season.steady, catfish_season) }
+  tracking.add_sample(day(0).day_number(), [sighting(0, 20).group])
+  tracking.add_sample(day(days).day_number(), [sighting(days, 35).group])
+  expect tracking.tracks.size == count
+  expect tracking.is_following(tracking.tracks[0]) == (count == 1)
 }
 
 test "a small stocking isn't linked to a large one across the winter" {
-  pond = seasonal_pond("2026-09-15:20,31 2026-10-15:22,33 2027-03-15:23,34")
-  expect means_of(pond) == ["31 33 34", "20 22 23"]
+  tracking = seasonal_tracking("2026-09-15:20,31 2026-10-15:22,33 2027-03-15:23,34")
+  expect means_of(tracking) == ["31 33 34", "20 22 23"]
 }
 
 test "a group with no rate yet isn't expected to grow in the winter either" {
-  expect means_of(seasonal_pond("2026-11-30:20,26 2027-02-28:26")) == ["26 26", "20"]
+  expect means_of(seasonal_tracking("2026-11-30:20,26 2027-02-28:26")) == ["26 26", "20"]
 }
 
 test "a mild winter doesn't break a line" {
-  expect means_of(seasonal_pond("2026-12-01:20 2026-12-31:27")) == ["20 27"]
-  expect means_of(seasonal_pond("2026-12-01:20 2026-12-31:27.01")) == ["20", "27.01"]
+  expect means_of(seasonal_tracking("2026-12-01:20 2026-12-31:27")) == ["20 27"]
+  expect means_of(seasonal_tracking("2026-12-01:20 2026-12-31:27.01")) == ["20", "27.01"]
 }
 
 test "a blend is looked for where the season puts its parts" {
-  pond = seasonal_pond("2026-09-30:18,24 2026-11-30:20,26 2027-02-28:~23")
-  expect pond.blends.get(2) == [0, 1]
+  tracking = seasonal_tracking("2026-09-30:18,24 2026-11-30:20,26 2027-02-28:~23")
+  expect tracking.blends.get(2) == [0, 1]
 }
 
 test "a group is expected to grow at its rate, up to the calendar's limit" {
   // It grew 4 cm in 15 growing days, which is 8 cm a month at full pace.
-  pond = seasonal_pond("2026-10-01:20 2026-10-31:24")
-  expect (pond.leads(on("2026-11-30"))[0].expected.mean - 25.2).abs() < 1e-9
+  tracking = seasonal_tracking("2026-10-01:20 2026-10-31:24")
+  expect (tracking.leads(on("2026-11-30"))[0].expected.mean - 25.2).abs() < 1e-9
 
   // In May, that's more than the 6 cm that 30 days allow.
-  in_spring = seasonal_pond("2027-04-05:20 2027-04-30:24")
+  in_spring = seasonal_tracking("2027-04-05:20 2027-04-30:24")
   expect in_spring.leads(on("2027-05-30"))[0].expected.mean == 30.0
 }
 
@@ -121,16 +121,16 @@ test "every group is in exactly one track" (
   limits: Limits,
   season: Season,
 ) {
-  var pond = Pond { limits, season }, days = 0, given = List<(Int, Distance)>()
+  var tracking = Tracking { limits, season }, days = 0, given = List<(Int, Distance)>()
   for (gap, means) in months {
     days += gap
     found = means.sorted().map(mean => sighting(days, Distance(mean)))
     given.append(found.map(seen => (seen.day, seen.group.mean)))
-    pond.add_sample(day(days).day_number(), found.map(seen => seen.group))
+    tracking.add_sample(day(days).day_number(), found.map(seen => seen.group))
   }
 
   kept =
-    pond.tracks.flat_map(track => track.sightings.map(seen => (Int(seen.day), seen.group.mean)))
+    tracking.tracks.flat_map(track => track.sightings.map(seen => (Int(seen.day), seen.group.mean)))
   expect kept.sorted() == given
 }
 
@@ -155,15 +155,15 @@ test "`link` puts every group in exactly one track, within the limits" (
   season: Season,
 ) {
   surveys = surveys_of(netfuls)
-  pond = link(surveys, limits, season)
+  tracking = link(surveys, limits, season)
   given = surveys.flat_map(survey => {
     survey.groups.map(group => Sighting { day: survey.sample.date.day_number(), group })
   })
 
-  kept = pond.tracks.flat_map(track => track.sightings)
+  kept = tracking.tracks.flat_map(track => track.sightings)
   expect kept.sorted_by(seen => (seen.day, seen.group.mean, seen.group.spread)) == given
 
-  for track in pond.tracks {
+  for track in tracking.tracks {
     for i in 1..track.sightings.size {
       (before, after) = (track.sightings[i - 1], track.sightings[i])
       days = after.day - before.day
@@ -183,7 +183,7 @@ type Curves = List<(NearMean, Spread)> where 1 <= it.size <= 4
 type CrowdedMonths = List<Curves> where 2 <= it.size <= 10
 
 // The groups that linking takes each of the survey's curves for, which is none for most curves.
-fn taken_for(earlier: Pond, survey: Survey) -> List<List<Size>> {
+fn taken_for(earlier: Tracking, survey: Survey) -> List<List<Size>> {
   leads = earlier.leads(survey.sample.date.day_number())
   found = survey.groups.map(group => Shape { mean: F64(group.mean), spread: F64(group.spread) })
   List.filled_by(found.size, row => {
@@ -204,9 +204,9 @@ fn names_in_words(indexes: [Size]) -> Text {
   names
 }
 
-fn track_with(pond: Pond, survey: Survey, group: Group) -> Size {
+fn track_with(tracking: Tracking, survey: Survey, group: Group) -> Size {
   seen = Sighting { day: survey.sample.date.day_number(), group }
-  pond.tracks.find_where(track => track.sightings.has(seen)) else panic("it's in a track")
+  tracking.tracks.find_where(track => track.sightings.has(seen)) else panic("it's in a track")
 }
 
 test "a group has a warning exactly when a curve of its was taken for a blend, or overlaps" (
@@ -223,7 +223,7 @@ test "a group has a warning exactly when a curve of its was taken for a blend, o
   })
 
   findings = study_of(surveys, season)
-  followed = findings.pond.tracks
+  followed = findings.tracking.tracks
   var warnings = List<Text?>.filled(followed.size, none)
   for survey in surveys {
     for group in survey.groups {
@@ -235,17 +235,17 @@ test "a group has a warning exactly when a curve of its was taken for a blend, o
       })
 
       if others.is_empty() { continue }
-      names = names_in_words(others.map(other => track_with(findings.pond, survey, other)))
-      warnings[track_with(findings.pond, survey, group)] =
+      names = names_in_words(others.map(other => track_with(findings.tracking, survey, other)))
+      warnings[track_with(findings.tracking, survey, group)] =
         "may be the same stocking as {names}, so don't rely on its growth or date"
     }
   }
 
   // A blend's warning takes the place of any other.
   for month, survey in surveys {
-    for row, parts in taken_for(link(surveys[..month], findings.pond.limits, season), survey) {
+    for row, parts in taken_for(link(surveys[..month], findings.tracking.limits, season), survey) {
       if parts.is_empty() { continue }
-      blend = track_with(findings.pond, survey, survey.groups[row])
+      blend = track_with(findings.tracking, survey, survey.groups[row])
       expect not parts.has(blend)
       warnings[blend] =
         "may be {names_in_words(parts)} seen as one, so don't rely on its growth or date"
@@ -304,12 +304,12 @@ test "three stockings are followed through a year of real-sized samples" {
       rows.add(net_rows(day(30 * month), stocks, u64(100 * seed + month)))
     }
 
-    pond = link(
+    tracking = link(
       sheets.read_samples(rows).map(sample => groups.survey(sample, :tight, none)),
       usual,
       :steady,
     )
-    if pond.tracks.map(track => track.sightings.size) == [9, 12, 6] { right += 1 }
+    if tracking.tracks.map(track => track.sightings.size) == [9, 12, 6] { right += 1 }
   }
 
   expect right >= 18

@@ -79,13 +79,13 @@ fn printable(name: Str) -> Text { system.unquoted_line(" {name}").unquoted()[1..
 // options.
 spec fn is_as_asked(findings: Study, options: Options) -> Bool {
   (last sheets.read_samples returned netfuls and findings.has_samples(netfuls))
-    and linking.has_each_group_once(findings.pond.tracks, findings.surveys)
+    and linking.has_each_group_once(findings.tracking.tracks, findings.surveys)
     and findings.uses_penalty(options.penalty)
     and findings.settings.penalty == options.penalty
     and findings.settings.market == (options.market else options.unit.market)
     and is_season_typed(findings.settings.season, options.season)
     and findings.settings.limits.max_shrink == options.max_shrink
-    and every track in findings.pond.tracks { track.max_shrink == options.max_shrink }
+    and every track in findings.tracking.tracks { track.max_shrink == options.max_shrink }
 }
 
 spec fn is_season_typed(season: Season, typed: Text?) -> Bool {

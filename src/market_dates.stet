@@ -23,7 +23,7 @@ pub fn draw(plan: Layout, findings: Study) -> Html {
   ]
 
   var taken = List<(F64, F64)>()
-  for index, track in findings.pond.tracks {
+  for index, track in findings.tracking.tracks {
     mark: Html = match findings.outlook(track) {
       // A label here would hide bars, so this date is only given below the plot.
       :reached(day) => svg.diamond("reached", plan.dates.x(day), y)

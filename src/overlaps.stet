@@ -16,22 +16,22 @@ pub spec fn overlaps_another(lines: [Track], index: Int) -> Bool {
   }
 }
 
-// A sighting, and the index of its track.
-data Curve { track: Size, day: DayNumber, mean: Distance, spread: Distance }
+// The lengths within one spread of a sighting's mean, and the index of its track.
+data Span { track: Size, day: DayNumber, mean: Distance, spread: Distance }
 
-fn Curve.new(track: Size, seen: Sighting) -> Curve {
-  Curve { track, day: seen.day, mean: seen.group.mean, spread: seen.group.spread }
+fn Span.new(track: Size, seen: Sighting) -> Span {
+  Span { track, day: seen.day, mean: seen.group.mean, spread: seen.group.spread }
 }
 
-fn Curve.overlaps(self, other: Curve) -> Bool {
+fn Span.overlaps(self, other: Span) -> Bool {
   @day == other.day
     and @track != other.track
     and (@mean - other.mean).abs() < @spread + other.spread
 }
 
-spec fn has_curve(lines: [Track], curve: Curve) -> Bool {
-  curve.track < lines.size
-    and any seen in lines[curve.track].sightings { Curve.new(curve.track, seen) == curve }
+spec fn has_span(lines: [Track], span: Span) -> Bool {
+  span.track < lines.size
+    and any seen in lines[span.track].sightings { Span.new(span.track, seen) == span }
 }
 
 // For each track, returns the others that overlap its latest curve that any do, in order.
@@ -39,58 +39,58 @@ pub fn find(lines: [Track]) -> List<List<Size>> {
   claim result.size == lines.size
   claim every index, others in result { others.is_empty() != overlaps_another(lines, index) }
 
-  curves = curves_of(lines)
-  by_day = curves.group_by(curve => curve.day)
+  spans = spans_of(lines)
+  by_day = spans.group_by(span => span.day)
   var latest = List.filled(lines.size, List<Size>())
-  for at, curve in curves {
+  for at, span in spans {
     invariant latest.size == lines.size
     invariant every index, others in latest {
-      others.is_empty() != any done in curves[..at] {
-        done.track == index and any other in curves { done.overlaps(other) }
+      others.is_empty() != any done in spans[..at] {
+        done.track == index and any other in spans { done.overlaps(other) }
       }
     }
 
-    same_day = by_day.get(curve.day) else panic("each curve is under its day")
-    prove every other in curves {
-      if other.day == curve.day { same_day.has(other) }
+    same_day = by_day.get(span.day) else panic("each span is under its day")
+    prove every other in spans {
+      if other.day == span.day { same_day.has(other) }
     }
 
-    prove every other in same_day { curves.has(other) }
-    others = same_day.filter(other => curve.overlaps(other))
-    if not others.is_empty() { latest[curve.track] = others.map(other => other.track) }
+    prove every other in same_day { spans.has(other) }
+    others = same_day.filter(other => span.overlaps(other))
+    if not others.is_empty() { latest[span.track] = others.map(other => other.track) }
   }
 
   prove every index in 0..lines.size {
-    overlaps_another(lines, index) == any one in curves {
-      one.track == index and any other in curves { one.overlaps(other) }
+    overlaps_another(lines, index) == any one in spans {
+      one.track == index and any other in spans { one.overlaps(other) }
     }
   } by {
-    curves_overlap_as_tracks_do(lines, curves, index)
+    spans_overlap_as_tracks_do(lines, spans, index)
   }
 
   latest
 }
 
-proof fn curves_overlap_as_tracks_do(lines: [Track], curves: [Curve], index: Int) {
+proof fn spans_overlap_as_tracks_do(lines: [Track], spans: [Span], index: Int) {
   require 0 <= index < lines.size
-  require every curve: Curve { curves.has(curve) == has_curve(lines, curve) }
-  claim overlaps_another(lines, index) == any one in curves {
-    one.track == index and any other in curves { one.overlaps(other) }
+  require every span: Span { spans.has(span) == has_span(lines, span) }
+  claim overlaps_another(lines, index) == any one in spans {
+    one.track == index and any other in spans { one.overlaps(other) }
   }
 
   prove every other, track in lines {
-    every seen in track.sightings { curves.has(Curve.new(other, seen)) }
+    every seen in track.sightings { spans.has(Span.new(other, seen)) }
   }
 }
 
 // These are in order of track, and then of day.
-fn curves_of(lines: [Track]) -> List<Curve> {
-  claim every curve: Curve { result.has(curve) == has_curve(lines, curve) }
+fn spans_of(lines: [Track]) -> List<Span> {
+  claim every span: Span { result.has(span) == has_span(lines, span) }
 
-  var curves = List<Curve>()
+  var spans = List<Span>()
   for index, track in lines {
-    curves.append(track.sightings.map(seen => Curve.new(index, seen)))
+    spans.append(track.sightings.map(seen => Span.new(index, seen)))
   }
 
-  curves
+  spans
 }

@@ -139,5 +139,5 @@ pub fn survey_of(days: Int, found: [Group]) -> Survey {
 pub fn study_of(surveys: [Survey], season: Season = :steady) -> Study {
   limits = Limits { max_shrink: 5, max_growth: 6 }
   settings = Settings { unit: :cm, net: :tight, penalty: none, limits, market: 40, season }
-  Study { settings, surveys, pond: linking.link(surveys, limits, season) }
+  Study { settings, surveys, tracking: linking.link(surveys, limits, season) }
 }

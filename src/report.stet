@@ -23,7 +23,7 @@ pub fn text(findings: Study, pond_name: Text? = none) -> Text {
 
   lines.push("\nGroups")
   cautions = warnings(findings)
-  for index, track in findings.pond.tracks {
+  for index, track in findings.tracking.tracks {
     lines.push("  {group_name(index)}: {history(track, findings.settings)}")
     lines.push("    {verdict(findings, track)}")
     if cautions[index] is some(warning) { lines.push("    {warning}") }
@@ -74,7 +74,7 @@ pub fn verdict(findings: Study, track: Track) -> Text {
   match findings.outlook(track) {
     :already_there => "was already {market} when first seen"
     :reached(day) => "reached {market} about {long_date(day)}"
-    :due(day) if findings.pond.samples_missed(track) > 0 =>
+    :due(day) if findings.tracking.samples_missed(track) > 0 =>
       "not in the last sample; due at {market} about {long_date(day)}"
     :due(day) => "should reach {market} about {long_date(day)}"
     :too_early if findings.settings.season is :steady =>
@@ -88,16 +88,17 @@ pub fn verdict(findings: Study, track: Track) -> Text {
 
 // Returns the warning that goes under each group's verdict, if it has one.
 pub fn warnings(findings: Study) -> List<Text?> {
-  claim result.size == findings.pond.tracks.size
+  claim result.size == findings.tracking.tracks.size
   claim every index, warning in result {
     (warning is not none)
-      == (findings.pond.blends.has(index) or overlaps.overlaps_another(findings.pond.tracks, index))
+      == (findings.tracking.blends.has(index)
+        or overlaps.overlaps_another(findings.tracking.tracks, index))
   }
 
-  overlapping = overlaps.find(findings.pond.tracks)
+  overlapping = overlaps.find(findings.tracking.tracks)
   advice = "so don't rely on its growth or date"
   List.filled_by(overlapping.size, index => {
-    if findings.pond.blends.get(index) is some(parts) {
+    if findings.tracking.blends.get(index) is some(parts) {
       "may be {name_list(parts)} seen as one, {advice}"
     } else if overlapping[index].is_empty() {
       none

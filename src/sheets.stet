@@ -61,12 +61,12 @@ pub fn read_samples(text: Str, only: Str? = none) -> List<Sample> {
   chosen = only.map(name => Pond.new(name))
   var reader = open_sheet(text)
   spec rows = csv.table_of(csv.without_bom(text, true), ',')
-  var nets = Map<time.Date, Net>(), first_pond: Pond? = none
+  var partials = Map<time.Date, PartialSample>(), first_pond: Pond? = none
   spec names = bytes_of(reader.names)
   while reader.next() {
     invariant reader.separator_byte() == ',' and not reader.is_exact()
     invariant every fish: Fish {
-      count_in_nets(nets, fish)
+      count_in_partials(partials, fish)
           + count_in_rows(names, csv.table_of(reader.remaining(), ','), only, fish)
         == count_in_file(text, only, fish)
     }
@@ -89,11 +89,11 @@ pub fn read_samples(text: Str, only: Str? = none) -> List<Sample> {
       continue
     }
 
-    add_row(edit nets, reader) catch mistake { fail Refusal.bad_line(reader.line, mistake) }
+    add_row(edit partials, reader) catch mistake { fail Refusal.bad_line(reader.line, mistake) }
   }
 
-  if nets.is_empty() { fail Refusal.no_fish }
-  samples_of(nets)
+  if partials.is_empty() { fail Refusal.no_fish }
+  samples_of(partials)
 }
 
 // Returns a reader that's about to read the first row after the header.
@@ -118,15 +118,18 @@ fn open_sheet(text: Str) -> csv.Reader {
 // A spreadsheet writes an empty row as a line of commas.
 fn is_empty_row(reader: csv.Reader) -> Bool { reader.row.all(cell => cell.is_blank()) }
 
-fn samples_of(nets: Map<time.Date, Net>) -> List<Sample> {
-  claim every fish: Fish { count_in_samples(result, fish) == count_in_nets(nets, fish) }
+fn samples_of(partials: Map<time.Date, PartialSample>) -> List<Sample> {
+  claim every fish: Fish {
+    count_in_samples(result, fish) == count_in_partials(partials, fish)
+  }
+
   claim every i in 1..result.size { result[i - 1].date < result[i].date }
 
   var netfuls = List<Sample>()
-  for date, net in nets {
+  for date, partial in partials {
     invariant every fish: Fish {
       count_in_samples(netfuls, fish)
-        == if _rest.has(fish.date) { 0 } else { count_in_nets(nets, fish) }
+        == if _rest.has(fish.date) { 0 } else { count_in_partials(partials, fish) }
     }
 
     invariant every sample in netfuls { not _rest.has(sample.date) }
@@ -134,16 +137,16 @@ fn samples_of(nets: Map<time.Date, Net>) -> List<Sample> {
       every i in 0..j { netfuls[i].date != netfuls[j].date }
     }
 
-    netfuls.push(Sample { date, tallies: net.tallies() })
+    netfuls.push(Sample { date, tallies: partial.tallies() })
   }
 
   netfuls.sorted_by(sample => sample.date)
 }
 
 // A sample while it's being read.
-type Net { counts: Map<Length, Int> = Map(), total: Int = 0 }
+type PartialSample { counts: Map<Length, Int> = Map(), total: Int = 0 }
 
-fn Net.tallies(self) -> List<Tally> {
+fn PartialSample.tallies(self) -> List<Tally> {
   claim every length: Length {
     count_in_tallies(result, length) == (@counts.get(length) else 0)
   }
@@ -153,11 +156,11 @@ fn Net.tallies(self) -> List<Tally> {
   @counts.map((length, count) => Tally { length, count }).sorted_by(tally => tally.length)
 }
 
-fn add_row(edit nets: Map<time.Date, Net>, reader: csv.Reader) {
+fn add_row(edit partials: Map<time.Date, PartialSample>, reader: csv.Reader) {
   claim if succeeds {
     every fish: Fish {
-      count_in_nets(nets, fish)
-        == count_in_nets(old nets, fish)
+      count_in_partials(partials, fish)
+        == count_in_partials(old partials, fish)
           + count_in_row(bytes_of(reader.names), bytes_of(reader.row), fish)
     }
   }
@@ -171,10 +174,10 @@ fn add_row(edit nets: Map<time.Date, Net>, reader: csv.Reader) {
   if not (0 <= count <= max_fish) { fail Mistake.bad_count }
   if count == 0 { return }
 
-  edit net = nets.get_or_insert(date, Net {})
-  if net.total + count > max_fish { fail Mistake.too_many_fish }
-  net.total += count
-  net.counts.get_or_insert(length, 0) += count
+  edit partial = partials.get_or_insert(date, PartialSample {})
+  if partial.total + count > max_fish { fail Mistake.too_many_fish }
+  partial.total += count
+  partial.counts.get_or_insert(length, 0) += count
 }
 
 fn required_cell(reader: csv.Reader, column: Str) -> Str {

@@ -1,7 +1,7 @@
 // The whole analysis, from samples to findings.
 import ./forecast { Outlook }
 import ./groups { Penalty, Survey }
-import ./linking { Limits, Pond }
+import ./linking { Limits, Tracking }
 import ./mesh { Mesh }
 import ./samples { Length, Sample }
 import ./seasons { Season }
@@ -18,7 +18,7 @@ pub data Settings {
   season: Season,
 }
 
-pub data Study { settings: Settings, surveys: List<Survey>, pond: Pond }
+pub data Study { settings: Settings, surveys: List<Survey>, tracking: Tracking }
 
 // Every sample is there once, in order, and as it was measured.
 pub spec fn Study.has_samples(self, netfuls: [Sample]) -> Bool {
@@ -36,23 +36,23 @@ pub spec fn Study.uses_penalty(self, penalty: Penalty?) -> Bool {
 pub fn analyze(netfuls: [Sample], settings: Settings) -> Study {
   proved require every i in 1..netfuls.size { netfuls[i - 1].date < netfuls[i].date }
   claim result.settings == settings
-  claim every track in result.pond.tracks { track.max_shrink == settings.limits.max_shrink }
+  claim every track in result.tracking.tracks { track.max_shrink == settings.limits.max_shrink }
   claim result.has_samples(netfuls)
   claim result.uses_penalty(settings.penalty)
-  claim linking.has_each_group_once(result.pond.tracks, result.surveys)
-  claim every track in result.pond.tracks {
-    result.pond.is_following(track) == linking.was_seen_lately(track, result.surveys)
+  claim linking.has_each_group_once(result.tracking.tracks, result.surveys)
+  claim every track in result.tracking.tracks {
+    result.tracking.is_following(track) == linking.was_seen_lately(track, result.surveys)
   }
 
   surveys =
     netfuls.map(sample => groups.survey(sample, settings.net, settings.penalty, settings.unit))
-  Study { settings, surveys, pond: linking.link(surveys, settings.limits, settings.season) }
+  Study { settings, surveys, tracking: linking.link(surveys, settings.limits, settings.season) }
 }
 
 pub fn Study.outlook(self, track: Track) -> Outlook {
   // This carries the claims on `forecast.outlook` over to what the report and the picture ask for.
   claim result
-    == forecast.outlook(track, @pond.is_following(track), @settings.market, @settings.season)
+    == forecast.outlook(track, @tracking.is_following(track), @settings.market, @settings.season)
 
-  forecast.outlook(track, @pond.is_following(track), @settings.market, @settings.season)
+  forecast.outlook(track, @tracking.is_following(track), @settings.market, @settings.season)
 }
