@@ -2,7 +2,6 @@
 import time
 import zone
 import ./groups { Choice, Group, Survey }
-import ./overlaps
 import ./samples { Distance }
 import ./study { Settings, Study }
 import ./tracks { Track }
@@ -89,22 +88,13 @@ pub fn verdict(findings: Study, track: Track) -> Text {
 // Returns the warning that goes under each group's verdict, if it has one.
 pub fn warnings(findings: Study) -> List<Text?> {
   claim result.size == findings.tracking.tracks.size
-  claim every index, warning in result {
-    (warning is not none)
-      == (findings.tracking.blends.has(index)
-        or overlaps.overlaps_another(findings.tracking.tracks, index))
-  }
+  claim every index, warning in result { (warning is not none) == findings.is_in_doubt(index) }
 
-  overlapping = overlaps.find(findings.tracking.tracks)
   advice = "so don't rely on its growth or date"
-  List.filled_by(overlapping.size, index => {
-    if findings.tracking.blends.get(index) is some(parts) {
-      "may be {name_list(parts)} seen as one, {advice}"
-    } else if overlapping[index].is_empty() {
-      none
-    } else {
-      "may be the same stocking as {name_list(overlapping[index])}, {advice}"
-    }
+  findings.doubts().map(doubt => match doubt {
+    some(:blend(parts)) => "may be {name_list(parts)} seen as one, {advice}"
+    some(:overlap(others)) => "may be the same stocking as {name_list(others)}, {advice}"
+    none => none
   })
 }
 

@@ -3,6 +3,7 @@ import ./forecast { Outlook }
 import ./groups { Penalty, Survey }
 import ./linking { Limits, Tracking }
 import ./mesh { Mesh }
+import ./overlaps
 import ./samples { Length, Sample }
 import ./seasons { Season }
 import ./tracks { Track }
@@ -55,4 +56,30 @@ pub fn Study.outlook(self, track: Track) -> Outlook {
     == forecast.outlook(track, @tracking.is_following(track), @settings.market, @settings.season)
 
   forecast.outlook(track, @tracking.is_following(track), @settings.market, @settings.season)
+}
+
+// Why a group's growth and date can't be relied on. Both cases hold other tracks' indexes.
+pub type Doubt =
+  | blend(List<Size>)    // It may be those groups seen as one.
+  | overlap(List<Size>)  // It may be the same stocking as those.
+
+pub spec fn Study.is_in_doubt(self, index: Size) -> Bool {
+  @tracking.blends.has(index) or overlaps.overlaps_another(@tracking.tracks, index)
+}
+
+// Returns each track's doubt, if it has one. A blend takes the place of an overlap.
+pub fn Study.doubts(self) -> List<Doubt?> {
+  claim result.size == @tracking.tracks.size
+  claim every index, doubt in result { (doubt is not none) == @is_in_doubt(index) }
+
+  overlapping = overlaps.find(@tracking.tracks)
+  List.filled_by(overlapping.size, index => {
+    if @tracking.blends.get(index) is some(parts) {
+      :blend(parts)
+    } else if overlapping[index].is_empty() {
+      none
+    } else {
+      :overlap(overlapping[index])
+    }
+  })
 }
