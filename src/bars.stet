@@ -38,7 +38,7 @@ pub fn count(tallies: [Tally], width: Length) -> Map<Int, Int> {
 // Chooses a round width that's a whole number of the ruler's steps. With any other, some bars would
 // cover more marks than their neighbors, and look like peaks.
 pub fn automatic_width(netfuls: [Sample], unit: Unit, market: Length) -> Length {
-  var step = unit.ruler.units, longest = market.units
+  var step = units.rulers(unit).whole_step().units, longest = market.units
   for sample in netfuls {
     for tally in sample.tallies {
       step = step.gcd(tally.length.units)

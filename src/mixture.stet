@@ -61,8 +61,8 @@ pub type Fitter {
 }
 
 pub fn Fitter.new(sample: Sample, net: Mesh, unit: Unit) -> Fitter {
-  tallies = ruler.as_measured(sample.tallies, unit)
-  exact_points = tallies.map(tally => Point.new(F64(tally.length), F64(tally.count), net))
+  measuring = ruler.infer(sample.tallies, unit)
+  exact_points = measuring.tallies.map(tally => Point.new(F64(tally.length), F64(tally.count), net))
   Fitter {
     mesh: net,
     exact_points,
@@ -70,7 +70,7 @@ pub fn Fitter.new(sample: Sample, net: Mesh, unit: Unit) -> Fitter {
     fish_count: F64(sample.fish_count()),
     stray_density: 1.0 / exact_points[exact_points.size - 1].length,
     // A narrower curve could sit on one mark of the ruler, and make a group of each mark.
-    ruler_spread: 0.6 * ruler.step(tallies, unit),
+    ruler_spread: 0.6 * measuring.step,
   }
 }
 

@@ -1,55 +1,57 @@
 // Estimates how finely a sample's fish were measured.
 import ./samples { Distance, Length, Tally }
-import ./units { Unit }
+import ./units { Rulers, Unit }
 
-// The steps that people round to, including inches that were converted afterward.
-fn common_steps(unit: Unit) -> List<Length> {
-  match unit {
-    :cm => [2.54, 1.27, 1, 0.5]
-    :mm => [25.4, 12.7, 10, 5]
-    :inch => [1, 0.5, 0.25]
-  }
-}
+// The lengths that a sample's fish seem to have been measured at, shortest first, and the step that
+// they were rounded to. If they weren't all measured alike, it's the coarsest one that shows.
+pub data Measuring { tallies: List<Tally>, step: F64 }
 
-// Converted inches may be written to the nearest millimeter. Those that weren't converted are
-// exact.
-table grain(unit: Unit) -> Length {
-  :cm   => 0.1
-  :mm   => 1
-  :inch => 0.01
+// The tallies have to be shortest first.
+//
+// Both stages look for heaps, and the second can't use the first's answers. Each move changes which
+// lengths are on the other steps' marks, so the step is judged on the lengths as they end up. And
+// heaps count toward the step even in a sample whose lengths can't be moved.
+pub fn infer(written: [Tally], unit: Unit) -> Measuring {
+  rulers = units.rulers(unit)
+  tallies = with_exact_inches(written, rulers)
+  Measuring { tallies, step: coarsest_step(tallies, rulers) }
 }
 
 // If the fish heap on inches that were written to the millimeter, gives those their exact lengths.
-// The tallies have to be shortest first, and stay so.
-pub fn as_measured(written: [Tally], unit: Unit) -> List<Tally> {
+// A sample in which any length is written more finely is left alone.
+fn with_exact_inches(written: [Tally], rulers: Rulers) -> List<Tally> {
   var tallies = copy written
-  if not are_multiples(written, grain(unit)) { return tallies }
-  for spacing in common_steps(unit) {
-    moved = moved_to_marks(tallies, spacing, unit)
+  if not are_multiples(written, rulers.grain) { return tallies }
+  for spacing in rulers.converted_steps {
+    moved = moved_to_marks(tallies, spacing, rulers.grain)
     if has_heaps(moved, spacing) { tallies = moved }
   }
 
   tallies
 }
 
-// The tallies have to be shortest first. If the fish weren't all measured alike, this is the
-// coarsest step that shows in their counts.
-pub fn step(tallies: [Tally], unit: Unit) -> F64 {
+fn coarsest_step(tallies: [Tally], rulers: Rulers) -> F64 {
   var coarsest = usual_gap(tallies)
-
-  // One heap is no sign of inches if a metric ruler explains every length, as with fry of 2.5 cm.
-  is_metric = are_multiples(tallies, grain(unit) * 5)
-  for spacing in common_steps(unit) {
-    moved = moved_to_marks(tallies, spacing, unit)
-    if has_heaps(moved, spacing) {
-      coarsest = max(coarsest, F64(spacing))
-    } else if is_mostly_on_marks(if is_metric { tallies } else { moved }, spacing) {
-      // One heap may be rounding or a very narrow group, and half of the step suits both.
-      coarsest = max(coarsest, F64(spacing) / 2.0)
-    }
+  for spacing in rulers.converted_steps + rulers.own_steps {
+    coarsest = max(coarsest, step_shown(tallies, spacing, rulers) else continue)
   }
 
   coarsest
+}
+
+// How coarse a step the counts show on marks that are `spacing` apart, if they show one.
+fn step_shown(tallies: [Tally], spacing: Length, rulers: Rulers) -> F64? {
+  moved = moved_to_marks(tallies, spacing, rulers.grain)
+  if has_heaps(moved, spacing) { return F64(spacing) }
+
+  // One heap may be rounding or a very narrow group, and half of the step suits both. But it's no
+  // sign of inches if the unit's own ruler explains every length, as with fry of 2.5 cm.
+  lengths = if fits_own_ruler(tallies, rulers) { tallies } else { moved }
+  if is_mostly_on_marks(lengths, spacing) { F64(spacing) / 2.0 } else { none }
+}
+
+fn fits_own_ruler(tallies: [Tally], rulers: Rulers) -> Bool {
+  rulers.own_steps.any(spacing => are_multiples(tallies, spacing))
 }
 
 fn are_multiples(tallies: [Tally], spacing: Length) -> Bool {
@@ -57,12 +59,12 @@ fn are_multiples(tallies: [Tally], spacing: Length) -> Bool {
 }
 
 // Moves each length that's how a mark is written onto that mark. A tie may be written either way.
-fn moved_to_marks(tallies: [Tally], spacing: Length, unit: Unit) -> List<Tally> {
+fn moved_to_marks(tallies: [Tally], spacing: Length, grain: Length) -> List<Tally> {
   var counts = Map<Int, Int>()
   for tally in tallies {
     written = tally.length.units
     mark = (written + spacing.units / 2) / spacing.units * spacing.units
-    is_mark = written % grain(unit).units == 0 and 2 * (written - mark).abs() <= grain(unit).units
+    is_mark = written % grain.units == 0 and 2 * (written - mark).abs() <= grain.units
     counts.get_or_insert(if is_mark { mark } else { written }, 0) += tally.count
   }
 

@@ -4,7 +4,7 @@ import ./sheets
 
 fn step_in_inches(stocks: [Stock], spacing: F64) -> F64 {
   rows = stocks.map(fish => rounded_rows(fish, spacing)).join("")
-  step(sheets.read_samples("date,length,count\n{rows}")[0].tallies, :inch)
+  infer(sheets.read_samples("date,length,count\n{rows}")[0].tallies, :inch).step
 }
 
 // Too coarse a step would widen the curves, and merge them.
@@ -102,6 +102,6 @@ test "a metric ruler isn't taken for one in inches" {
     each((25.0, 3.0, 5.0), (330.0, 6.0, 10.0), (152.0, 5.0, 1.0), (190.5, 6.0, 1.0))
   fish = stock(300, mean * metric.millimeter, spread * metric.millimeter)
   rows = rounded_rows(fish, spacing * metric.millimeter)
-  found = step(sheets.read_samples("date,length,count\n{rows}")[0].tallies, metric.unit)
+  found = infer(sheets.read_samples("date,length,count\n{rows}")[0].tallies, metric.unit).step
   expect found == spacing * metric.millimeter
 }
