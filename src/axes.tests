@@ -1,4 +1,4 @@
-import ./ponds { day }
+import ./fixtures { day }
 
 fn axis_of(days: [Int], until: Int = 0) -> DateAxis {
   DateAxis.new(days.map(offset => day(offset).day_number()), day(until).day_number(), 100.0)

@@ -1,4 +1,4 @@
-import ./ponds { day, sample_of_rows }
+import ./fixtures { day, sample_of_rows }
 
 fn sample_of(lengths: Str) -> Sample {
   sample_of_rows(lengths.words().map(length => "{day(0)},{length}\n").join(""))

@@ -1,8 +1,11 @@
 import ./bars
+import ./fixtures {
+  catfish_season, day, growing_days_by_hand, on, sighting, study_of, survey_of, usual_limits,
+  usual_settings,
+}
 import ./groups { Group }
 import ./linking { Limits }
 import ./mesh { Mesh }
-import ./ponds { catfish_season, day, growing_days_by_hand, on, sighting, study_of, survey_of }
 import ./samples { Distance }
 import ./seasons { Season }
 import ./sheets
@@ -10,8 +13,7 @@ import ./study { Settings }
 import ./units { Unit }
 
 fn picture_of(rows: Str, net: Mesh = :tight, bar_width: Length = 1) -> Text {
-  limits = Limits { max_shrink: 5, max_growth: 6 }
-  settings = Settings { unit: :cm, net, penalty: none, limits, market: 40, season: :steady }
+  settings = Settings { ..usual_settings, net }
   draw(study.analyze(sheets.read_samples("date,length,count\n{rows}"), settings), bar_width)
 }
 
@@ -26,6 +28,11 @@ fn between(text: Str, start: Str, end: Str) -> Text {
 
 fn attribute(element: Str, name: Str) -> F64 {
   between(element, " {name}='", "'").to_float() else panic("{name} isn't a number")
+}
+
+// The picture's own "width" or "height".
+fn page_size(picture: Str, name: Str) -> F64 {
+  attribute(picture.lines()[0].replace("\"", "'"), name)
 }
 
 // This leaves out the legend's samples, which have no tips.
@@ -291,7 +298,6 @@ fn words(element: Str) -> Text { between(element, "em'>", "<").replace("&#39;", 
 test "a group's summary has the report's lines, each in a clear place" (sizes: Clusters) {
   findings = study_of_clusters(sizes)
   picture = draw(findings, 1)
-  page = picture.lines()[0].replace("\"", "'")
   axis_y = attribute(lines_with(picture, "axis")[0], "y1")
   below = picture.lines()
     .filter(row => row.contains("<text"))
@@ -322,10 +328,10 @@ test "a group's summary has the report's lines, each in a clear place" (sizes: C
     y = attribute(text, "y")
     expect attribute(below[i - 1], "y") <= y - 16.0 and y + 18.0 <= attribute(below[i + 1], "y")
     length = words(text).bytes.sum(byte => if byte is 'A'..='Z' { 9.0 } else { 5.5 })
-    expect attribute(text, "x") + length < attribute(page, "width")
+    expect attribute(text, "x") + length < page_size(picture, "width")
   }
 
-  expect below.all(text => attribute(text, "y") + 8.0 < attribute(page, "height"))
+  expect below.all(text => attribute(text, "y") + 8.0 < page_size(picture, "height"))
 }
 
 // Each visit has a sample's date, and its groups' means.
@@ -544,7 +550,7 @@ test "a season's longer wording stays clear of its neighbors and of the edge" {
     unit,
     net: each(Mesh.tight, mesh.leaky(Distance(5 * scale), none)),
     penalty: 0,
-    limits: Limits { max_shrink: 5, max_growth: Distance(6 * scale) },
+    limits: Limits { ..usual_limits, max_growth: Distance(6 * scale) },
     market: Distance(40 * scale),
     season: catfish_season,
   }
@@ -553,7 +559,7 @@ test "a season's longer wording stays clear of its neighbors and of the edge" {
     draw(study.analyze(sheets.read_samples("date,length\n{rows}"), settings), Distance(scale))
   expect picture.contains("a month at full pace<") and picture.contains("14 growing days apart")
 
-  width = attribute(picture.lines()[0].replace("\"", "'"), "width")
+  width = page_size(picture, "width")
   texts = picture.split_text("<text").list()[1..].map(rest => "<text{rest.cut('<').0}<")
   longer = texts.filter(
     text => text.contains("pace") or text.contains("growing") or text.contains("no growth")
@@ -573,8 +579,6 @@ test "a season's longer wording stays clear of its neighbors and of the edge" {
   ) == 1
 }
 
-fn picture_width(picture: Str) -> F64 { attribute(picture.lines()[0].replace("\"", "'"), "width") }
-
 test "a pond's name is in the heading and the title, and changes nothing else" {
   findings = seasonal_study([("2026-07-01", [20]), ("2026-07-31", [22])])
   heading = ">Fish size groups over time"
@@ -589,7 +593,7 @@ test "a long name widens the picture to fit, and moves nothing" {
   count = each(1, 25, 30, 45, 1000)
   findings = seasonal_study([("2026-07-01", [20])])
   picture = draw(findings, 1, letter.repeat(count))
-  expect picture_width(picture) > plot_left + 300.0 + pixels * F64(count)
+  expect page_size(picture, "width") > plot_left + 300.0 + pixels * F64(count)
   expect picture.replace(": {letter.repeat(count)}<", "<").lines()[1..]
     == draw(findings, 1).lines()[1..]
 }

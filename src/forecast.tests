@@ -1,4 +1,4 @@
-import ./ponds {
+import ./fixtures {
   catfish_season, dated_track, day, growing_days_by_hand, monthly_track, on, sighting,
 }
 

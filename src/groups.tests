@@ -1,12 +1,16 @@
+import ./fixtures {
+  Stock, day, ideal_netful, leaky_netful, netful, rounded_rows, sample_of_counts, sample_of_rows,
+  stock,
+}
 import ./plain_fit { Search }
-import ./ponds { Stock, day, ideal_net, leaky_net, net, rounded_rows, sample_of_rows, stock }
-import ./sheets
 
 // Counts the ponds, out of 40, in which the number of groups comes out right.
 fn times_right(stocks: [Stock], step: F64 = 0.1) -> Int {
   var right = 0
   for seed in 0..40 {
-    if survey(net(stocks, u64(seed), step), :tight, none).groups.size == stocks.size { right += 1 }
+    if survey(netful(stocks, u64(seed), step), :tight, none).groups.size == stocks.size {
+      right += 1
+    }
   }
 
   right
@@ -28,16 +32,16 @@ test "the marks of a coarse ruler aren't groups" {
 
 test "a narrow stocking's one heap of rounded fish isn't a group" {
   rows = rounded_rows(stock(193, 2.0, 0.16), 1.0) + rounded_rows(stock(178, 2.0, 0.16), 1.0 / 6.0)
-  expect survey(sheets.read_samples("date,length,count\n{rows}")[0], :tight, none).groups.size == 1
+  expect survey(sample_of_counts(rows), :tight, none).groups.size == 1
 }
 
 test "a slight dip between two marks doesn't make two groups" {
   rows = rounded_rows(stock(35, 2.4, 0.384), 1.0) + rounded_rows(stock(35, 2.4, 0.384), 0.5)
-  expect survey(sheets.read_samples("date,length,count\n{rows}")[0], :tight, none).groups.size == 1
+  expect survey(sample_of_counts(rows), :tight, none).groups.size == 1
 }
 
 test "a gain that only equals the penalty doesn't add a group" {
-  sample = net([stock(120, 20.0, 2.0), stock(100, 28.0, 2.4)], 1)
+  sample = netful([stock(120, 20.0, 2.0), stock(100, 28.0, 2.4)], 1)
   gain = survey(sample, :tight, none).choice.gains()[0]
   expect survey(sample, :tight, gain).groups.size == 1
   expect survey(sample, :tight, gain - 0.01).groups.size == 2
@@ -54,7 +58,8 @@ test "the default penalty is three times the log of the number of fish" {
 }
 
 test "a group that's cut by the mesh gets its true length and number back" {
-  sample = leaky_net([stock(4000, 15.0, 2.0), stock(1500, 27.0, 2.5)], u64(each(1..=5)), 16.0, 3.0)
+  sample =
+    leaky_netful([stock(4000, 15.0, 2.0), stock(1500, 27.0, 2.5)], u64(each(1..=5)), 16.0, 3.0)
   uncorrected = survey(sample, :tight, none).groups[0]
   expect uncorrected.mean > 16 and uncorrected.escaped == 0.0
 
@@ -66,7 +71,7 @@ test "a group that's cut by the mesh gets its true length and number back" {
 
 test "with a mesh, a great many fish of one length are still one group" {
   rows = [12, 20, 31].map(length => "{day(0)},{length},{10_000_000}\n{day(0)},{length}.1,300\n")
-  sample = sheets.read_samples("date,length,count\n{rows.join("")}")[0]
+  sample = sample_of_counts(rows.join(""))
   expect survey(sample, mesh.leaky(each(5, 15, 25), none), none).groups.size == 3
 }
 
@@ -86,26 +91,29 @@ test "an independent search finds the same scores" {
     [stock(200, 20.0, 1.2), stock(150, 26.0, 1.5), stock(70, 33.0, 2.0)],
   )
   seed = u64(each(1, 2))
-  for gap in shortfalls(net(stocks, seed, step: 0.5)) { expect gap.abs() < 0.1 }
-  for gap in shortfalls(leaky_net(stocks, seed, 19.0, 3.0), mesh.leaky(19, 3)) {
+  for gap in shortfalls(netful(stocks, seed, step: 0.5)) { expect gap.abs() < 0.1 }
+  for gap in shortfalls(leaky_netful(stocks, seed, 19.0, 3.0), mesh.leaky(19, 3)) {
     expect gap.abs() < 0.1
   }
 }
 
 test "a curve that's as wide as allowed is still put where it fits best" {
-  sample =
-    net(each([stock(100, 20.0, 6.0)], [stock(60, 14.0, 2.0), stock(60, 28.0, 3.0)]), 1, step: 0.5)
+  sample = netful(
+    each([stock(100, 20.0, 6.0)], [stock(60, 14.0, 2.0), stock(60, 28.0, 3.0)]),
+    1,
+    step: 0.5,
+  )
   expect shortfalls(sample)[0].abs() < 0.1
 }
 
 test "a small stocking beside a large one isn't taken for strays" {
-  sample = net([stock(3000, 38.0, 3.5), stock(25, 16.0, 1.2)], u64(each(1..=5)), step: 0.5)
+  sample = netful([stock(3000, 38.0, 3.5), stock(25, 16.0, 1.2)], u64(each(1..=5)), step: 0.5)
   expect survey(sample, :tight, none).groups.map(group => F64(group.mean).round()) == [16.0, 38.0]
 }
 
 // Judges each extra group against the independent search's fit with one fewer.
 fn expect_groups_are_earned(seed: Int) {
-  (sample, gear) = ponds.any_pond(seed)
+  (sample, gear) = fixtures.any_netful(seed)
   choice = survey(sample, gear, none).choice
   search = Search.new(sample, gear)
   for fit in choice.accepted[1..] {
@@ -125,7 +133,7 @@ test "a fit that settled on the wrong peak doesn't buy an extra group" {
 
 test "a slow climb in a huge sample doesn't buy an extra group" {
   fish = each(100_000, 10_000_000, 100_000_000)
-  sample = ideal_net([stock(fish, 35.0, 5.0), stock(fish, 42.0, 4.5)])
+  sample = ideal_netful([stock(fish, 35.0, 5.0), stock(fish, 42.0, 4.5)])
   expect survey(sample, :tight, none).groups.size == 2
   for gap in shortfalls(sample) { expect gap < 1.0 }
 }

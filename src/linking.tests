@@ -1,14 +1,14 @@
-import ./ponds { Stock, catfish_season, day, net_rows, on, sighting, stock, study_of, survey_of }
+import ./fixtures {
+  Stock, catfish_season, day, net_rows, on, sighting, stock, study_of, survey_of, usual_limits,
+}
 import ./report
 import ./samples { Distance }
 import ./sheets
 
-const usual = Limits { max_shrink: 5, max_growth: 6 }
-
 // Links samples that are 30 days apart. Each word is a sample, with commas between its means. A
 // group's spread is 2, or 4 if its mean is marked with ~.
 fn linked(months: Str) -> List<Text> {
-  var tracking = Tracking { limits: usual, season: :steady }
+  var tracking = Tracking { limits: usual_limits, season: :steady }
   for month, word in months.words().list() {
     tracking.add_sample(day(30 * month).day_number(), groups_in(word))
   }
@@ -18,7 +18,7 @@ fn linked(months: Str) -> List<Text> {
 
 // Each word is a date, a colon, and a sample as above.
 fn seasonal_tracking(visits: Str) -> Tracking {
-  var tracking = Tracking { limits: usual, season: catfish_season }
+  var tracking = Tracking { limits: usual_limits, season: catfish_season }
   for word in visits.words() {
     (date, some(means)) = word.cut(':') else panic("a sample has a date")
     tracking.add_sample(on(date), groups_in(means))
@@ -77,7 +77,7 @@ test "a group that only widens is still followed" {
 
 test "a group isn't followed across a break of more than a year" {
   (days, count) = each((366, 1), (367, 2))
-  var tracking = Tracking { limits: usual, season: each(Season.steady, catfish_season) }
+  var tracking = Tracking { limits: usual_limits, season: each(Season.steady, catfish_season) }
   tracking.add_sample(day(0).day_number(), [sighting(0, 20).group])
   tracking.add_sample(day(days).day_number(), [sighting(days, 35).group])
   expect tracking.tracks.size == count
@@ -306,7 +306,7 @@ test "three stockings are followed through a year of real-sized samples" {
 
     tracking = link(
       sheets.read_samples(rows).map(sample => groups.survey(sample, :tight, none)),
-      usual,
+      usual_limits,
       :steady,
     )
     if tracking.tracks.map(track => track.sightings.size) == [9, 12, 6] { right += 1 }

@@ -1,7 +1,7 @@
 // These tests run the real main on a simulated machine.
 import file_details
 import server/scenarios { CommandResult, read_file, run_command, write_file }
-import ./ponds { rounded_rows, stock }
+import ./fixtures { rounded_rows, stock }
 
 const one_fish = "date,length\n2026-04-01,20\n"
 
@@ -1029,7 +1029,7 @@ test "twelve 100s change nothing in the report but its wording" (visits: Visits)
   for (gap, netful) in visits {
     days += gap
     for (mean, is_wide) in netful {
-      input.add(groups_on("{ponds.day(days)}", if is_wide { wide } else { narrow }, [mean]))
+      input.add(groups_on("{fixtures.day(days)}", if is_wide { wide } else { narrow }, [mean]))
     }
   }
 
@@ -1211,7 +1211,7 @@ test "apart from its name, a pond's report and picture are those from a file of 
   chosen = (rows.last() else return).cell
   var input = "date,length,count,Pond\n", own = "date,length,count\n"
   for row in rows {
-    cells = "{ponds.day(30 * row.visit)},{row.length},{row.count}"
+    cells = "{fixtures.day(30 * row.visit)},{row.length},{row.count}"
     if row.cell.pond == chosen.pond { own.add("{cells}\n") }
     is_bad = row.is_mistyped and row.cell.pond != chosen.pond
     input.add("{if is_bad { "June,2x,-1" } else { cells }},{row.cell.typed}\n")

@@ -1,4 +1,4 @@
-import ./ponds { day, net, net_rows, sample_of_rows, stock }
+import ./fixtures { day, net_rows, netful, sample_of_rows, stock }
 
 fn fit_curves(sample: Sample, count: Int, gear: Mesh = :tight) -> Mixture {
   fitter = Fitter.new(sample, gear, :cm)
@@ -23,7 +23,7 @@ fn plain_score(sample: Sample, mixture: Mixture, gear: Mesh) -> F64 {
 
 test "overlapping curves are recovered" {
   stocks = [stock(3000, 18.0, 2.0), stock(5000, 25.0, 2.5), stock(2000, 33.0, 3.0)]
-  mixture = fit_curves(net(stocks, u64(each(1..=5))), 3)
+  mixture = fit_curves(netful(stocks, u64(each(1..=5))), 3)
   for i, curve in mixture.curves {
     expect (curve.mean - stocks[i].mean).abs() < 0.4
     expect (curve.spread - stocks[i].spread).abs() < 0.25
@@ -33,7 +33,7 @@ test "overlapping curves are recovered" {
 
 test "a small group is found beside two large ones" {
   stocks = [stock(300, 15.0, 1.5), stock(300, 25.0, 2.0), stock(10, 48.0, 2.0)]
-  mixture = fit_curves(net(stocks, u64(each(1..=5))), 3)
+  mixture = fit_curves(netful(stocks, u64(each(1..=5))), 3)
   expect (mixture.curves[2].mean - 48.0).abs() < 2.0
 }
 
@@ -67,7 +67,7 @@ test "any sample gets a whole mixture with an honest score" (
 }
 
 test "lengths measured to a hundredth are fitted as well as any" {
-  sample = net([stock(5000, 30.0, 2.0), stock(5000, 38.0, 3.0)], 1, step: 0.01)
+  sample = netful([stock(5000, 30.0, 2.0), stock(5000, 38.0, 3.0)], 1, step: 0.01)
   mixture = fit_curves(sample, 2)
   expect (mixture.curves[0].mean - 30.0).abs() < 0.15
     and (mixture.curves[1].spread - 3.0).abs() < 0.15

@@ -1,10 +1,9 @@
+import ./fixtures { Stock, rounded_rows, sample_of_counts, stock }
 import ./groups
-import ./ponds { Stock, rounded_rows, stock }
-import ./sheets
 
 fn step_in_inches(stocks: [Stock], spacing: F64) -> F64 {
   rows = stocks.map(fish => rounded_rows(fish, spacing)).join("")
-  infer(sheets.read_samples("date,length,count\n{rows}")[0].tallies, :inch).step
+  infer(sample_of_counts(rows).tallies, :inch).step
 }
 
 // Too coarse a step would widen the curves, and merge them.
@@ -49,7 +48,7 @@ fn to_the_millimeter(rows: Str, metric: Metric, ties_go_up: Bool) -> Text {
 }
 
 fn groups_in(rows: Str, unit: Unit) -> List<groups.Group> {
-  groups.survey(sheets.read_samples("date,length,count\n{rows}")[0], :tight, none, unit).groups
+  groups.survey(sample_of_counts(rows), :tight, none, unit).groups
 }
 
 // Up to half of the fish are measured with a metric ruler.
@@ -102,6 +101,6 @@ test "a metric ruler isn't taken for one in inches" {
     each((25.0, 3.0, 5.0), (330.0, 6.0, 10.0), (152.0, 5.0, 1.0), (190.5, 6.0, 1.0))
   fish = stock(300, mean * metric.millimeter, spread * metric.millimeter)
   rows = rounded_rows(fish, spacing * metric.millimeter)
-  found = infer(sheets.read_samples("date,length,count\n{rows}")[0].tallies, metric.unit).step
+  found = infer(sample_of_counts(rows).tallies, metric.unit).step
   expect found == spacing * metric.millimeter
 }

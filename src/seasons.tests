@@ -1,4 +1,4 @@
-import ./ponds { catfish_season, growing_days_by_hand, on }
+import ./fixtures { catfish_season, growing_days_by_hand, on }
 
 test "growing days start after the first date, and include the second" {
   expect catfish_season.growing_days(on("2026-10-31"), on("2026-11-01")) == 0.15

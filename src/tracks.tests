@@ -1,4 +1,4 @@
-import ./ponds { catfish_season, dated_track, growing_days_by_hand, monthly_track, sighting }
+import ./fixtures { catfish_season, dated_track, growing_days_by_hand, monthly_track, sighting }
 
 test "a group may fall by the allowance, and no further" {
   track = monthly_track([20])

@@ -1,4 +1,4 @@
-// Made-up ponds for the tests, in which the right answer is known.
+// Made-up fish, samples and findings that the tests share, for which the right answer is known.
 import random
 import time
 import ./groups { Group, Survey }
@@ -47,12 +47,14 @@ pub fn net_rows(date: time.Date, stocks: [Stock], seed: u64, step: F64 = 0.1) ->
 
 pub fn sample_of_rows(rows: Str) -> Sample { sheets.read_samples("date,length\n{rows}")[0] }
 
-pub fn net(stocks: [Stock], seed: u64, step: F64 = 0.1) -> Sample {
+pub fn sample_of_counts(rows: Str) -> Sample { sheets.read_samples("date,length,count\n{rows}")[0] }
+
+pub fn netful(stocks: [Stock], seed: u64, step: F64 = 0.1) -> Sample {
   sample_of_rows(net_rows(day(0), stocks, seed, step))
 }
 
 // Nets the fish, and lets each one try to slip through the mesh.
-pub fn leaky_net(stocks: [Stock], seed: u64, half: F64, range: F64) -> Sample {
+pub fn leaky_netful(stocks: [Stock], seed: u64, half: F64, range: F64) -> Sample {
   var rng = random.new(seed + 1000), held = ""
   for row in net_rows(day(0), stocks, seed).lines() {
     length = (row.cut(',').1 else "").to_float() else panic("a row ends with a length")
@@ -64,8 +66,8 @@ pub fn leaky_net(stocks: [Stock], seed: u64, half: F64, range: F64) -> Sample {
 }
 
 // A netful with no chance in it, whose counts follow the stocks' curves. It can be of any size.
-pub fn ideal_net(stocks: [Stock]) -> Sample {
-  var rows = "date,length,count\n"
+pub fn ideal_netful(stocks: [Stock]) -> Sample {
+  var rows = ""
   for halves in 1..200 {
     length = F64(halves) / 2.0
     count = stocks.sum(fish => {
@@ -76,7 +78,7 @@ pub fn ideal_net(stocks: [Stock]) -> Sample {
     rows.add("{day(0)},{length},{count.to_fixed(0)}\n")
   }
 
-  sheets.read_samples(rows)[0]
+  sample_of_counts(rows)
 }
 
 // Rows with counts, for a stock that's measured to the nearest `step` with no chance in it.
@@ -95,7 +97,7 @@ pub fn rounded_rows(fish: Stock, step: F64) -> Text {
 
 // One to four stockings of any lengths, however they overlap. The seed also sets the size of the
 // netful, which is up to 12,000 fish, and whether it has a mesh.
-pub fn any_pond(seed: Int) -> (Sample, Mesh) {
+pub fn any_netful(seed: Int) -> (Sample, Mesh) {
   var rng = random.new(u64(seed)), stocks = List<Stock>()
   for _ in 0..1 + rng.below(4) {
     mean = 8.0 + 40.0 * rng.float()
@@ -104,10 +106,10 @@ pub fn any_pond(seed: Int) -> (Sample, Mesh) {
   }
 
   if seed % 3 == 0 and stocks.any(fish => fish.mean > 20.0) {
-    return (leaky_net(stocks, u64(seed), 18.0, 3.0), mesh.leaky(18, 3))
+    return (leaky_netful(stocks, u64(seed), 18.0, 3.0), mesh.leaky(18, 3))
   }
 
-  (net(stocks, u64(seed), [0.1, 0.5, 1.0][rng.below(3)]), :tight)
+  (netful(stocks, u64(seed), [0.1, 0.5, 1.0][rng.below(3)]), :tight)
 }
 
 pub fn sighting(days: Int, mean: Distance, caught: F64 = 100.0) -> Sighting {
@@ -135,9 +137,20 @@ pub fn survey_of(days: Int, found: [Group]) -> Survey {
   Survey { ..groups.survey(sample, :tight, none), groups: found }
 }
 
+// The default options, in centimeters.
+pub const usual_limits = Limits { max_shrink: 5, max_growth: 6 }
+
+pub const usual_settings = Settings {
+  unit: :cm,
+  net: :tight,
+  penalty: none,
+  limits: usual_limits,
+  market: 40,
+  season: :steady,
+}
+
 // The findings from these surveys, with the default options.
 pub fn study_of(surveys: [Survey], season: Season = :steady) -> Study {
-  limits = Limits { max_shrink: 5, max_growth: 6 }
-  settings = Settings { unit: :cm, net: :tight, penalty: none, limits, market: 40, season }
-  Study { settings, surveys, tracking: linking.link(surveys, limits, season) }
+  settings = Settings { ..usual_settings, season }
+  Study { settings, surveys, tracking: linking.link(surveys, usual_limits, season) }
 }
