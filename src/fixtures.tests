@@ -134,7 +134,7 @@ pub fn dated_track(visits: [(Str, Distance)]) -> Track {
 // `link` only looks at a survey's date and groups, so the rest comes from a sample of one fish.
 pub fn survey_of(days: Int, found: [Group]) -> Survey {
   sample = samples.Sample { date: day(days), tallies: [samples.Tally { length: 20, count: 1 }] }
-  Survey { ..groups.survey(sample, :tight, none), groups: found }
+  Survey { ..groups.survey(sample, :tight, none, :cm), groups: found }
 }
 
 // The default options, in centimeters.

@@ -78,7 +78,7 @@ pub data Group { mean: Distance, spread: Distance, caught: F64, escaped: F64 }
 // A sample and its groups, shortest first.
 pub data Survey { sample: Sample, choice: Choice, groups: List<Group> }
 
-pub fn survey(sample: Sample, net: Mesh, penalty: Penalty?, unit: Unit = :cm) -> Survey {
+pub fn survey(sample: Sample, net: Mesh, penalty: Penalty?, unit: Unit) -> Survey {
   // Allowing for the mesh leaves the measurements as they were.
   claim result.sample == sample
   claim result.groups.size == result.choice.accepted.size

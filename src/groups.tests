@@ -8,7 +8,7 @@ import ./plain_fit { Search }
 fn times_right(stocks: [Stock], step: F64 = 0.1) -> Int {
   var right = 0
   for seed in 0..40 {
-    if survey(netful(stocks, u64(seed), step), :tight, none).groups.size == stocks.size {
+    if survey(netful(stocks, u64(seed), step), :tight, none, :cm).groups.size == stocks.size {
       right += 1
     }
   }
@@ -32,24 +32,24 @@ test "the marks of a coarse ruler aren't groups" {
 
 test "a narrow stocking's one heap of rounded fish isn't a group" {
   rows = rounded_rows(stock(193, 2.0, 0.16), 1.0) + rounded_rows(stock(178, 2.0, 0.16), 1.0 / 6.0)
-  expect survey(sample_of_counts(rows), :tight, none).groups.size == 1
+  expect survey(sample_of_counts(rows), :tight, none, :cm).groups.size == 1
 }
 
 test "a slight dip between two marks doesn't make two groups" {
   rows = rounded_rows(stock(35, 2.4, 0.384), 1.0) + rounded_rows(stock(35, 2.4, 0.384), 0.5)
-  expect survey(sample_of_counts(rows), :tight, none).groups.size == 1
+  expect survey(sample_of_counts(rows), :tight, none, :cm).groups.size == 1
 }
 
 test "a gain that only equals the penalty doesn't add a group" {
   sample = netful([stock(120, 20.0, 2.0), stock(100, 28.0, 2.4)], 1)
-  gain = survey(sample, :tight, none).choice.gains()[0]
-  expect survey(sample, :tight, gain).groups.size == 1
-  expect survey(sample, :tight, gain - 0.01).groups.size == 2
+  gain = survey(sample, :tight, none, :cm).choice.gains()[0]
+  expect survey(sample, :tight, gain, :cm).groups.size == 1
+  expect survey(sample, :tight, gain - 0.01, :cm).groups.size == 2
 }
 
 test "fish of one length are one group, even with no penalty" {
   sample = sample_of_rows("{day(0)},20\n".repeat(each(1, 500)))
-  expect survey(sample, :tight, each(none, 0)).groups.map(group => group.mean) == [20]
+  expect survey(sample, :tight, each(none, 0), :cm).groups.map(group => group.mean) == [20]
 }
 
 test "the default penalty is three times the log of the number of fish" {
@@ -60,10 +60,11 @@ test "the default penalty is three times the log of the number of fish" {
 test "a group that's cut by the mesh gets its true length and number back" {
   sample =
     leaky_netful([stock(4000, 15.0, 2.0), stock(1500, 27.0, 2.5)], u64(each(1..=5)), 16.0, 3.0)
-  uncorrected = survey(sample, :tight, none).groups[0]
+  uncorrected = survey(sample, :tight, none, :cm).groups[0]
   expect uncorrected.mean > 16 and uncorrected.escaped == 0.0
 
-  [small, large] = survey(sample, mesh.leaky(16, 3), none).groups else panic("expected two groups")
+  [small, large] =
+    survey(sample, mesh.leaky(16, 3), none, :cm).groups else panic("expected two groups")
   expect (small.mean - 15).abs() < 0.25 and (small.spread - 2).abs() < 0.15
   expect (small.caught + small.escaped - 4000.0).abs() < 400.0
   expect (large.mean - 27).abs() < 0.25 and large.escaped < 10.0
@@ -72,14 +73,14 @@ test "a group that's cut by the mesh gets its true length and number back" {
 test "with a mesh, a great many fish of one length are still one group" {
   rows = [12, 20, 31].map(length => "{day(0)},{length},{10_000_000}\n{day(0)},{length}.1,300\n")
   sample = sample_of_counts(rows.join(""))
-  expect survey(sample, mesh.leaky(each(5, 15, 25), none), none).groups.size == 3
+  expect survey(sample, mesh.leaky(each(5, 15, 25), none), none, :cm).groups.size == 3
 }
 
 // How far each accepted fit's score is below the best that the independent search finds. That much
 // of the next group's gain isn't its own.
 fn shortfalls(sample: Sample, gear: Mesh = :tight) -> List<F64> {
   search = Search.new(sample, gear)
-  survey(sample, gear, none).choice.accepted
+  survey(sample, gear, none, :cm).choice.accepted
     .map(fit => search.best_score(fit.curves.size) - F64(fit.score))
 }
 
@@ -108,13 +109,14 @@ test "a curve that's as wide as allowed is still put where it fits best" {
 
 test "a small stocking beside a large one isn't taken for strays" {
   sample = netful([stock(3000, 38.0, 3.5), stock(25, 16.0, 1.2)], u64(each(1..=5)), step: 0.5)
-  expect survey(sample, :tight, none).groups.map(group => F64(group.mean).round()) == [16.0, 38.0]
+  expect survey(sample, :tight, none, :cm).groups.map(group => F64(group.mean).round())
+    == [16.0, 38.0]
 }
 
 // Judges each extra group against the independent search's fit with one fewer.
 fn expect_groups_are_earned(seed: Int) {
   (sample, gear) = fixtures.any_netful(seed)
-  choice = survey(sample, gear, none).choice
+  choice = survey(sample, gear, none, :cm).choice
   search = Search.new(sample, gear)
   for fit in choice.accepted[1..] {
     // The two scores that the program compared were each rounded to a hundredth.
@@ -134,6 +136,6 @@ test "a fit that settled on the wrong peak doesn't buy an extra group" {
 test "a slow climb in a huge sample doesn't buy an extra group" {
   fish = each(100_000, 10_000_000, 100_000_000)
   sample = ideal_netful([stock(fish, 35.0, 5.0), stock(fish, 42.0, 4.5)])
-  expect survey(sample, :tight, none).groups.size == 2
+  expect survey(sample, :tight, none, :cm).groups.size == 2
   for gap in shortfalls(sample) { expect gap < 1.0 }
 }

@@ -305,7 +305,7 @@ test "three stockings are followed through a year of real-sized samples" {
     }
 
     tracking = link(
-      sheets.read_samples(rows).map(sample => groups.survey(sample, :tight, none)),
+      sheets.read_samples(rows).map(sample => groups.survey(sample, :tight, none, :cm)),
       usual_limits,
       :steady,
     )
