@@ -1,13 +1,14 @@
 // Draws the findings as SVG.
 import markup
 import zone
-import ./axes
 import ./growth_lines { color }
 import ./layout { Histogram, Layout, plot_left }
+import ./legend { Legend }
 import ./market_dates
 import ./report
 import ./samples { Length }
 import ./study { Study }
+import ./summary { Summary }
 import ./svg { label, line }
 import ./units { Unit }
 
@@ -17,23 +18,31 @@ const season_style: Html = embed "season_style.html"
 // This fits the longest line of text, apart from a warning that names very many groups, and the
 // longer wording that comes with a season.
 const min_width = 940.0
-const char_width = 7.0
+const market_label_width = 70.0
+const bottom_margin = 12.0
 const heading_size = 22.0  // as in style.html
-const summary_left = plot_left + 26.0
-const history_left = plot_left + 400.0
-const row_height = 23.0
-const line_height = 18.0
 
 // A bar that's thinner than this has no room for its number, which is then only in its tip.
 const number_height = 7.5
 
 pub fn draw(findings: Study, bar_width: Length, pond_name: Text? = none) -> Text {
   plan = Layout.new(findings, bar_width)
+  title = "Fish size groups over time" + if pond_name is some(name) { ": {name}" } else { "" }
+  key = legend.draw(plan, findings.settings)
+  below = summary.draw(plan, findings)
+
+  // These run from the back of the picture to the front.
+  var parts: List<Html> = [no_growth_shading(plan), heading(findings, title)]
+  parts.extend(key.parts)
+  parts.append(plot_layers(plan, findings))
+  parts.extend(below.parts)
+  document(plan, title, page_width(plan, title, key, below), below.bottom + bottom_margin, parts)
+}
+
+fn plot_layers(plan: Layout, findings: Study) -> List<Html> {
   unit = findings.settings.unit
   followed = findings.tracking.tracks
-  (key, key_right) = legend(plan, findings)
-  title = "Fish size groups over time" + if pond_name is some(name) { ": {name}" } else { "" }
-  var parts: List<Html> = [no_growth_shading(plan), heading(findings, title), key, grid(plan, unit)]
+  var parts: List<Html> = [grid(plan, unit)]
   for index, track in followed {
     parts.push(svg.group(color(index), growth_lines.band(plan, track)))
   }
@@ -52,36 +61,20 @@ pub fn draw(findings: Study, bar_width: Length, pond_name: Text? = none) -> Text
 
   // The numbers go on top, so that no line hides one.
   for histogram in plan.histograms { parts.push(bar_numbers(plan, histogram)) }
+  parts
+}
 
-  var y = plan.lengths.bottom + 64.0, right = max(plan.dates.right + 70.0, min_width)
+fn page_width(plan: Layout, title: Str, key: Legend, below: Summary) -> F64 {
+  var right = max(plan.dates.right + market_label_width, min_width)
   right = max(right, plot_left + heading_width(title))
-  if plan.season is not :steady { right = max(right, key_right) }
-  warnings = report.warnings(findings)
-  for index, track in followed {
-    parts.push(summary_row(findings, index, y))
-    if plan.season is not :steady {
-      right =
-        max(right, history_left + char_width * F64(report.history(track, findings.settings).size))
-    }
+  right = max(right, below.warnings_right)
+  if plan.season is not :steady { right = max(right, max(key.right, below.histories_right)) }
+  right.ceil()
+}
 
-    if warnings[index] is some(warning) {
-      y += line_height
-      parts.push(label("strong", summary_left, y, warning))
-      right = max(right, summary_left + char_width * F64(warning.size))
-    }
-
-    y += row_height
-  }
-
-  y += 6.0
-  for note in notes(plan, findings) {
-    parts.push(label("quiet", plot_left, y, note))
-    y += line_height
-  }
-
+fn document(plan: Layout, title: Str, right: F64, bottom: F64, parts: [Html]) -> Text {
   styles = if plan.season is :steady { style } else { Html.join([style, season_style]) }
-  width = svg.pixels(right.ceil())
-  height = svg.pixels(y + 12.0)
+  (width, height) = (svg.pixels(right), svg.pixels(bottom))
 
   // -o knows an earlier picture by these first two lines. If they change, so must
   // `saving.begins_as_picture`.
@@ -99,8 +92,8 @@ pub fn draw(findings: Study, bar_width: Length, pond_name: Text? = none) -> Text
 fn heading(findings: Study, title: Str) -> Html {
   fish = findings.surveys.sum(survey => survey.sample.fish_count()).with_commas()
   first = report.long_date(findings.surveys[0].sample.date.day_number())
-  summary = "{fish} fish measured in {findings.surveys.size.with_noun("sample", "samples")}, starting on {first}"
-  Html.join([label("heading", plot_left, 34.0, title), label("", plot_left, 58.0, summary)])
+  census = "{fish} fish measured in {findings.surveys.size.with_noun("sample", "samples")}, starting on {first}"
+  Html.join([label("heading", plot_left, 34.0, title), label("", plot_left, 58.0, census)])
 }
 
 // This errs on the wide side, since the viewer chooses the font.
@@ -146,15 +139,6 @@ fn grid(plan: Layout, unit: Unit) -> Html {
   Html.join(parts)
 }
 
-fn summary_row(findings: Study, index: Size, y: F64) -> Html {
-  track = findings.tracking.tracks[index]
-  Html.join([
-    svg.group(color(index), growth_lines.badge(plot_left + 9.0, y, report.group_name(index))),
-    label("strong", summary_left, y, report.verdict(findings, track)),
-    label("", history_left, y, report.history(track, findings.settings)),
-  ])
-}
-
 // The line that a histogram stands on, and the words above it.
 fn caption(plan: Layout, histogram: Histogram) -> Html {
   x = histogram.x
@@ -195,59 +179,8 @@ fn escaped_bars(plan: Layout, histogram: Histogram, unit: Unit) -> Html {
   }))
 }
 
-// Also returns the x at which the legend ends.
-fn legend(plan: Layout, findings: Study) -> (Html, F64) {
-  y = 80.0
-
-  // The sample bar is also the scale.
-  fish = axes.round_number_above(max(16.0 / plan.pixels_per_fish, 1.0))
-  length = fish * plan.pixels_per_fish
-  bar_size = "{F64(plan.bar_width)} {findings.settings.unit.symbol}"
-  var parts: List<Html> = [
-    svg.bar("measured", plot_left, y, length, 9.0),
-    label(
-      "quiet",
-      plot_left + length + 6.0,
-      y,
-      "{fish.to_fixed(0)} fish measured, in {bar_size} bars",
-    ),
-  ]
-
-  x = plot_left + length + 190.0
-  parts.push(line("growth", x, y, x + 22.0, y))
-  parts.push(svg.dot("mean", x + 11.0, y, 3.5))
-  parts.push(label("quiet", x + 28.0, y, "group's mean, shaded ± 1 SD"))
-  var end = x + 192.0
-  if findings.settings.net is not :tight {
-    parts.push(svg.bar("escaped", x + 192.0, y, 22.0, 8.0))
-    parts.push(label("quiet", x + 220.0, y, "slipped through the mesh (estimate)"))
-    parts.push(svg.dot("mean unsure", x + 420.0, y, 3.5))
-    parts.push(label("quiet", x + 430.0, y, "most of the group slipped through"))
-    end = x + 630.0
-  }
-
-  if plan.season.has_standstill() {
-    parts.push(svg.bar("no-growth", end, y, 22.0, 12.0))
-    parts.push(label("quiet", end + 28.0, y, "months with no growth"))
-    end += 170.0
-  }
-
-  (Html.join(parts), end)
-}
-
 fn bar_range(bar: Int, width: Length, unit: Unit) -> Text {
   low = max((F64(bar) - 0.5) * F64(width), 0.0)
   high = (F64(bar) + 0.5) * F64(width)
   "{low.round_to(3)} to under {high.round_to(3)} {unit.symbol}"
-}
-
-fn notes(plan: Layout, findings: Study) -> List<Text> {
-  var lines = report.assumptions(findings.settings)
-  if not plan.dates.is_steady {
-    lines.push(
-      "The date axis is stretched between close samples, or squeezed between distant ones."
-    )
-  }
-
-  lines
 }
