@@ -12,9 +12,6 @@ import ./summary { Summary }
 import ./svg { label, line }
 import ./units { Unit }
 
-const style: Html = embed "style.html"
-const season_style: Html = embed "season_style.html"
-
 // This fits the longest line of text, apart from a warning that names very many groups, and the
 // longer wording that comes with a season.
 const min_width = 940.0
@@ -68,12 +65,11 @@ fn page_width(plan: Layout, title: Str, key: Legend, below: Summary) -> F64 {
   var right = max(plan.dates.right + market_label_width, min_width)
   right = max(right, plot_left + heading_width(title))
   right = max(right, below.warnings_right)
-  if plan.season is not :steady { right = max(right, max(key.right, below.histories_right)) }
+  if plan.look.has_longer_wording { right = max(right, max(key.right, below.histories_right)) }
   right.ceil()
 }
 
 fn document(plan: Layout, title: Str, right: F64, bottom: F64, parts: [Html]) -> Text {
-  styles = if plan.season is :steady { style } else { Html.join([style, season_style]) }
   (width, height) = (svg.pixels(right), svg.pixels(bottom))
 
   // -o knows an earlier picture by these first two lines. If they change, so must
@@ -81,7 +77,7 @@ fn document(plan: Layout, title: Str, right: F64, bottom: F64, parts: [Html]) ->
   picture: Html = """
     <svg xmlns="http://www.w3.org/2000/svg" width="{width}" height="{height}" viewBox="0 0 {width} {height}">
     <title>{title}</title>
-    {styles}<pattern id="hatching" width="3" height="3" patternUnits="userSpaceOnUse" patternTransform="rotate(45)">
+    {plan.look.styles()}<pattern id="hatching" width="3" height="3" patternUnits="userSpaceOnUse" patternTransform="rotate(45)">
     <line class="hatch" y2="3"/></pattern>
     <rect class="paper" width="100%" height="100%"/>
     {parts}</svg>

@@ -4,6 +4,7 @@ import ./axes { DateAxis, LengthAxis }
 import ./bars
 import ./estimates
 import ./groups { Survey }
+import ./looks { Look }
 import ./samples { Distance, Length }
 import ./seasons { Season }
 import ./study { Study }
@@ -28,6 +29,7 @@ pub data Layout {
   dates: DateAxis,
   lengths: LengthAxis,
   season: Season,
+  look: Look,
   bar_width: Length,
   pixels_per_fish: F64,
   histograms: List<Histogram>,
@@ -55,6 +57,7 @@ pub fn Layout.new(findings: Study, bar_width: Length) -> Layout {
     dates,
     lengths: length_axis(histograms, F64(bar_width), F64(findings.settings.market)),
     season: findings.settings.season,
+    look: looks.of(findings.settings.season),
     bar_width,
     pixels_per_fish: pixels_per_fish(histograms),
     histograms,
@@ -119,7 +122,7 @@ fn Layout.bends(
 ) -> List<(F64, F64)> {
   ((first_day, first_length), (last_day, last_length)) = (start, end)
   period = @season.growing_days(first_day, last_day)
-  if @season is :steady or period == 0 { return [] }
+  if not @look.has_bends or period == 0 { return [] }
 
   var bends = List<(F64, F64)>()
   for day in first_day + 1..last_day {

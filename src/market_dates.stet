@@ -59,10 +59,10 @@ fn forecast(
   (end_x, end_y) = corners[corners.size - 1]
 
   var parts: List<Html> = [
-    if plan.season is :steady {
-      line("forecast", start_x, start_y, end_x, end_y)
-    } else {
+    if plan.look.has_bends {
       svg.polyline("forecast", corners)
+    } else {
+      line("forecast", start_x, start_y, end_x, end_y)
     },
   ]
   if not is_cut { parts.push(svg.diamond("due", end_x, end_y)) }
