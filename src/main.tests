@@ -1,16 +1,16 @@
 // These tests run the real main on a simulated machine.
 import file_details
 import server/scenarios { CommandResult, read_file, run_command, write_file }
-import ./fixtures { rounded_rows, stock }
+import ./fixtures { day, rounded_rows, stock }
+import ./end_to_end/helpers {
+  catfish, counts_on, fifty, groups_on, in_pond, narrow, one_fish_a_row, refusal, report_of,
+  season_sentence, swallowed_row_refusal, wide,
+}
 
-const one_fish = "date,length\n2026-04-01,20\n"
+pub const one_fish = "date,length\n2026-04-01,20\n"
 
 pub fn with_tool(scene: fn()) {
   scenarios.run(main, autostart: false, files: [("one.csv", one_fish)], scene)
-}
-
-pub fn refusal(exit_code: u8, message: Str) -> CommandResult {
-  CommandResult { exit_code, stderr: "sizegroups: {message}\n" }
 }
 
 test "a file and standard input are read alike" with scenarios {
@@ -375,34 +375,7 @@ test "samples on neighboring days don't set a group's growth by themselves" with
   })
 }
 
-// The numbers of fish in one group, at each centimeter from its shortest to its longest.
-const narrow: List<Int> = [2, 10, 15, 10, 2]
-const wide: List<Int> = [1, 1, 3, 4, 6, 8, 10, 11, 10, 8, 6, 4, 3, 1, 1]
 const wider: List<Int> = [1, 1, 2, 3, 4, 5, 7, 9, 11, 12, 12, 12, 11, 9, 7, 5, 4, 3, 2, 1, 1]
-
-// Rows for a group around each of the means.
-pub fn groups_on(date: Str, counts: [Int], means: [Int]) -> Text {
-  var rows = ""
-  for mean in means {
-    for i, count in counts { rows.add("{date},{mean - counts.size / 2 + i},{count}\n") }
-  }
-
-  rows
-}
-
-// What a successful `--text` prints, with the default options. `season` is its sentence and a line
-// end.
-pub fn report_of(findings: Str, season: Str = "") -> Text {
-  """
-    {findings}
-
-    An extra group has to improve the fit (2 × log likelihood) by more than a penalty of 3 × ln(fish measured, or 20 if fewer).
-    A linked group never falls more than 5% below its longest mean so far, and may grow up to 6 cm a month.
-    A market date is for the group's mean, and supposes that its recent growth goes on.
-    {season}No allowance is made for fish that slip through the mesh.
-
-    """
-}
 
 test "two stockings that are seen as one get a warning" with scenarios {
   input = "date,length,count\n"
@@ -516,11 +489,6 @@ test "an older group that a blend continues gets the warning, and its halves don
   })
 }
 
-// Rows for these numbers of fish, at each centimeter from the shortest.
-fn counts_on(date: Str, shortest: Int, counts: [Int]) -> Text {
-  groups_on(date, counts, [shortest + counts.size / 2])
-}
-
 test "one stocking that's fitted as two for a month gets a warning" with scenarios {
   input = "date,length,count\n"
     + counts_on("2026-05-01", 15, [4, 5, 18, 32, 29, 34, 31, 24, 19, 4])
@@ -551,10 +519,6 @@ test "one stocking that's fitted as two for a month gets a warning" with scenari
     expect run_command("--text", input: input) == CommandResult { stdout: report_of(findings) }
     expect run_command("", input: input).stdout.count("may be the same stocking as") == 2
   })
-}
-
-fn swallowed_row_refusal(line: Int) -> CommandResult {
-  refusal(1, "line {line}: a quote here swallows the rows below. Was a \" meant as a ditto mark?")
 }
 
 test "ditto marks that would swallow rows are refused" with scenarios {
@@ -665,8 +629,6 @@ test "a pond column refuses the file at its second name, and otherwise changes n
     }
   })
 }
-
-const one_fish_a_row = ". There's no count column, so each row was taken as one fish"
 
 test "counts under another name are ignored, with a warning" with scenarios {
   input =
@@ -807,16 +769,11 @@ test "the list of ignored columns is whole, however long it is" with scenarios {
   })
 }
 
-pub const catfish = "0,0,20,60,100,100,100,100,90,50,15,0"
-pub const fifty: List<Int> = [1, 5, 11, 16, 11, 5, 1]
-
 fn expect_seasonal_report(input: Str, season: Str, findings: Str) {
-  sentence =
-    "Growth from January to December is taken as {season.replace(",", ", ")}% of full pace."
   with_tool(() => {
     expect run_command("--text --season {season}", input: input)
-      == CommandResult { stdout: report_of(findings, "{sentence}\n") }
-    expect run_command("--season {season}", input: input).stdout.count(sentence) == 1
+      == CommandResult { stdout: report_of(findings, season) }
+    expect run_command("--season {season}", input: input).stdout.count(season_sentence(season)) == 1
   })
 }
 
@@ -1029,23 +986,19 @@ test "twelve 100s change nothing in the report but its wording" (visits: Visits)
   for (gap, netful) in visits {
     days += gap
     for (mean, is_wide) in netful {
-      input.add(groups_on("{fixtures.day(days)}", if is_wide { wide } else { narrow }, [mean]))
+      input.add(groups_on("{day(days)}", if is_wide { wide } else { narrow }, [mean]))
     }
   }
 
   full = "100{",100".repeat(11)}"
-  sentence =
-    "Growth from January to December is taken as {full.replace(",", ", ")}% of full pace.\n"
   with_tool(() => {
     reworded = run_command("--text --season {full}", input: input).stdout
-      .replace(sentence, "")
+      .replace("{season_sentence(full)}\n", "")
       .replace(" at full pace", "")
       .replace("growing days", "days")
     expect run_command("--text", input: input) == CommandResult { stdout: reworded }
   })
 }
-
-fn in_pond(name: Str, rows: Str) -> Text { rows.lines().map(row => "{name},{row}\n").join("") }
 
 test "one pond is picked from the farm's sheet" with scenarios {
   sheet = "pond,date,length,count\n"
@@ -1102,12 +1055,10 @@ test "a pond's name may have any case and spaces around it, and goes with a seas
       A: 28.0 cm on 2026-07-03 to 30.0 cm on 2026-08-02, lately 2.00 cm a month at full pace
         should reach 40 cm about 19 Jun 2027
     """
-  sentence =
-    "Growth from January to December is taken as {catfish.replace(",", ", ")}% of full pace.\n"
   with_tool(() => {
     expect run_command("--text --pond ' SOUTH LEVEE ' --season {catfish}", input: input)
       == CommandResult {
-        stdout: report_of(findings, sentence),
+        stdout: report_of(findings, catfish),
         stderr: "sizegroups: ignored columns: \"crew\"{one_fish_a_row}\n",
       }
   })
@@ -1211,7 +1162,7 @@ test "apart from its name, a pond's report and picture are those from a file of 
   chosen = (rows.last() else return).cell
   var input = "date,length,count,Pond\n", own = "date,length,count\n"
   for row in rows {
-    cells = "{fixtures.day(30 * row.visit)},{row.length},{row.count}"
+    cells = "{day(30 * row.visit)},{row.length},{row.count}"
     if row.cell.pond == chosen.pond { own.add("{cells}\n") }
     is_bad = row.is_mistyped and row.cell.pond != chosen.pond
     input.add("{if is_bad { "June,2x,-1" } else { cells }},{row.cell.typed}\n")

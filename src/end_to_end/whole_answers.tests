@@ -1,6 +1,7 @@
 // Whole reports and pictures, byte for byte, with options that the other tests only check in part.
 import server/scenarios { CommandResult, run_command, write_file }
-import ../main { catfish, fifty, groups_on, refusal, report_of, with_tool }
+import ../main { with_tool }
+import ./helpers { catfish, fifty, groups_on, refusal, report_of }
 
 const plain_picture: Str = embed "golden/plain.svg"
 const seasonal_picture: Str = embed "golden/seasonal.svg"
