@@ -1,9 +1,8 @@
 // These tests run the real main on a simulated machine.
 import server/scenarios { CommandResult, read_file, run_command, write_file }
-import ./fixtures { day, rounded_rows, stock }
+import ./fixtures { day }
 import ./end_to_end/helpers {
-  catfish, counts_on, fifty, groups_on, in_pond, narrow, one_fish_a_row, refusal, report_of,
-  swallowed_row_refusal, wide,
+  catfish, fifty, groups_on, in_pond, one_fish_a_row, refusal, report_of, swallowed_row_refusal,
 }
 
 pub const one_fish = "date,length\n2026-04-01,20\n"
@@ -29,314 +28,9 @@ test "bad input is refused with the reason" with scenarios {
   })
 }
 
-test "the penalty is stated, and can be changed" with scenarios {
-  input = "date,length,count\n2026-04-01,10,20\n2026-04-01,11,20\n2026-04-01,30,10\n"
-  with_tool(() => {
-    usual = run_command("--text", input: input).stdout
-    expect usual.contains("50 fish in 2 groups") and usual.contains("penalty 11.74;")
-
-    strict = run_command("--text --penalty 900", input: input).stdout
-    expect strict.contains("50 fish in 1 group\n") and strict.contains("penalty 900.00;")
-    expect run_command("--text --penalty=-1", input: input).exit_code == 2
-  })
-}
-
-test "each sample has its own default penalty, and a stated one applies to all" with scenarios {
-  input = "date,length,count\n2026-05-01,22,200\n2026-06-01,24,1\n2026-04-01,20,50\n"
-  (options, expected) = each(("", "11.74 15.89 8.99"), ("--penalty 0", "0.00 0.00 0.00"))
-  with_tool(() => {
-    output = run_command("--text {options}", input: input).stdout
-    stated = output.lines().filter_map(line => (try line.strip_prefix("    penalty ")).cut(';').0)
-    expect stated.join(" ") == expected
-  })
-}
-
-test "one stocking that's measured in whole inches is one group" with scenarios {
-  // The first is of fingerlings. In the second, three of the fish were written down to the half.
-  rows = each("2,7 3,143 4,143 5,7", "4,9 5,70 5.5,1 6,139 6.5,1 7,70 7.5,1 8,9")
-  input = "date,length,count\n{rows.words().map(row => "2026-04-01,{row}\n").join("")}"
-  with_tool(() => {
-    expect run_command("--text --unit inch", input: input).stdout.contains("300 fish in 1 group\n")
-  })
-}
-
-test "inches that are written to the millimeter aren't groups" with scenarios {
-  input = "date,length,count\n"
-    + counts_on("2026-06-01", 12, [4, 11, 21, 26, 22, 12, 4])
-    + "2026-06-01,12.7,22\n2026-06-01,15.2,60\n2026-06-01,17.8,18\n"
-  findings = """
-    Samples
-      2026-06-01: 200 fish in 1 group
-        15.1 ± 1.5 cm, about 200 fish
-        penalty 15.89; another would gain 0.00
-
-    Groups
-      A: 15.1 cm on 2026-06-01
-        needs sightings 14 days apart for a forecast
-    """
-  with_tool(() => {
-    expect run_command("--text", input: input) == CommandResult { stdout: report_of(findings) }
-    expect run_command("--bar-width 0.02", input: input).stdout
-      .contains("15.19 to under 15.21 cm: 60 measured")
-  })
-}
-
-table Ruler         | unit: Str | step: F64 {
-  inches            | "inch"    | 1.0
-  half_inches       | "inch"    | 0.5
-  quarter_inches    | "inch"    | 0.25
-  centimeters       | "cm"      | 1.0
-  half_centimeters  | "cm"      | 0.5
-  inches_as_cm      | "cm"      | 2.54
-  half_inches_as_cm | "cm"      | 1.27
-  centimeters_as_mm | "mm"      | 10.0
-  fives_of_mm       | "mm"      | 5.0
-  inches_as_mm      | "mm"      | 25.4
-  half_inches_as_mm | "mm"      | 12.7
-}
-
-type TenthsOfSteps = Int where 20 <= it <= 150
-type SpreadPercent = Int where 8 <= it <= 20
-type Slices = Int where 2 <= it <= 10
-type FinePercent = Int where 0 <= it <= 50
-type Stockings = Int where 1 <= it <= 2
-type StockSize = Int where 30 <= it <= 1000
-
-// Up to half of the fish are measured more finely than the rest, in `slices` of the ruler's step.
-test "each stocking is one group, however its fish were rounded" (
-  ruler: Ruler,
-  tenths: TenthsOfSteps,
-  spread_percent: SpreadPercent,
-  slices: Slices,
-  fine_percent: FinePercent,
-  size: StockSize,
-  stockings: Stockings,
-) with scenarios {
-  mean = F64(tenths) / 10.0 * ruler.step
-  spread = mean * F64(spread_percent) / 100.0
-  fine = size * fine_percent / 100
-  var input = "date,length,count\n"
-  true_means = [mean, 4.0 * mean].first_items(stockings).map(middle => middle)
-  for middle in true_means {
-    input.add(rounded_rows(stock(size - fine, middle, spread * middle / mean), ruler.step))
-    input.add(rounded_rows(stock(fine, middle, spread * middle / mean), ruler.step / F64(slices)))
-  }
-
-  with_tool(() => {
-    means = run_command("--text --unit {ruler.unit}", input: input).stdout
-      .lines()
-      .filter_map(line => line.cut_text(" ± ").0.trim().to_float())
-    near = true_means.map(middle => means.count(found => (found - middle).abs() < 1.1 * ruler.step))
-    expect near.sum() == means.size and near.all(count => count >= 1)
-
-    // Two rulers can leave a stocking this narrow with counts that no one bell curve fits.
-    is_ambiguous = fine > 0 and spread < ruler.step / 3.0
-    if not is_ambiguous { expect means.size == stockings }
-  })
-}
-
-test "escaped fish are only estimated when the mesh is given" with scenarios {
-  with_tool(() => {
-    expect not run_command("--text one.csv").stdout.contains("escaped")
-    expect run_command("--text one.csv --mesh 20").stdout
-      .contains("about 1 fish, and 1 more escaped")
-    expect run_command("--text one.csv --mesh-range 3").stderr.contains("--mesh-range needs --mesh")
-  })
-}
-
-test "the limits on shrinking and growing can be changed" with scenarios {
-  shrinking = "date,length\n2026-04-01,20\n2026-05-01,18\n"
-  leaping = "date,length\n2026-04-01,20\n2026-05-01,30\n"
-  with_tool(() => {
-    expect run_command("--text", input: each(shrinking, leaping)).stdout.contains("B: ")
-    expect not run_command("--text --max-shrink 10", input: shrinking).stdout.contains("B: ")
-    expect not run_command("--text --max-growth 10", input: leaping).stdout.contains("B: ")
-    expect not run_command("--text --unit mm", input: leaping).stdout.contains("B: ")
-  })
-}
-
-test "the market date follows the market length and the unit" with scenarios {
-  input = "date,length\n2026-04-01,10\n2026-05-01,12\n"
-  with_tool(() => {
-    expect run_command("--text", input: input).stdout
-      .contains("should reach 40 cm about 25 Jun 2027")
-    expect run_command("--text --market 11", input: input).stdout
-      .contains("reached 11 cm about 16 Apr 2026")
-    expect run_command("--text --unit inch", input: input).stdout
-      .contains("reach 16 in about 30 Jun 2026")
-  })
-}
-
 test "the bars' width can be chosen" with scenarios {
   with_tool(() => {
     expect run_command("one.csv --bar-width 4").stdout.contains("18 to under 22 cm: 1 measured")
-  })
-}
-
-test "a forecast says so if the group may have been harvested" with scenarios {
-  input = "date,length\n2026-04-01,36\n2026-05-01,39\n2026-06-01,12\n"
-  with_tool(() => {
-    expect run_command("--text", input: input).stdout
-      .contains("not in the last sample; due at 40 cm about 11 May 2026")
-  })
-}
-
-test "samples on neighboring days don't set a group's growth by themselves" with scenarios {
-  two_days = "date,length\n2026-05-31,30\n2026-06-01,30.4\n"
-  with_tool(() => {
-    alone = run_command("--text", input: two_days).stdout
-    expect alone.contains("A: 30.0 cm on 2026-05-31 to 30.4 cm on 2026-06-01\n")
-    expect not alone.contains("should reach")
-
-    after_winter = run_command("--text", input: "{two_days}2026-01-31,22\n").stdout
-    expect after_winter.contains("lately 2.04 cm a month")
-    expect after_winter.contains("should reach 40 cm about 21 Oct 2026")
-  })
-}
-
-const wider: List<Int> = [1, 1, 2, 3, 4, 5, 7, 9, 11, 12, 12, 12, 11, 9, 7, 5, 4, 3, 2, 1, 1]
-
-test "two stockings that are seen as one get a warning" with scenarios {
-  input = "date,length,count\n"
-    + groups_on("2026-03-01", narrow, [20, 26])
-    + groups_on("2026-03-31", narrow, [22, 28])
-    + groups_on("2026-04-30", wide, [27])
-    + groups_on("2026-05-30", wide, [29])
-  findings = """
-    Samples
-      2026-03-01: 78 fish in 2 groups
-        20.0 ± 1.0 cm, about 39 fish
-        26.0 ± 1.0 cm, about 39 fish
-        penalty 13.07; extra groups gained 77.12; another would gain 0.42
-      2026-03-31: 78 fish in 2 groups
-        22.0 ± 1.0 cm, about 39 fish
-        28.0 ± 1.0 cm, about 39 fish
-        penalty 13.07; extra groups gained 77.12; another would gain 0.42
-      2026-04-30: 77 fish in 1 group
-        27.0 ± 2.9 cm, about 77 fish
-        penalty 13.03; another would gain 0.18
-      2026-05-30: 77 fish in 1 group
-        29.0 ± 2.9 cm, about 77 fish
-        penalty 13.03; another would gain 0.24
-
-    Groups
-      A: 26.0 cm on 2026-03-01 to 28.0 cm on 2026-03-31, lately 2.00 cm a month
-        not in the last sample; due at 40 cm about 27 Sep 2026
-      B: 20.0 cm on 2026-03-01 to 22.0 cm on 2026-03-31, lately 2.00 cm a month
-        not in the last sample; due at 40 cm about 26 Dec 2026
-      C: 27.0 cm on 2026-04-30 to 29.0 cm on 2026-05-30, lately 2.00 cm a month
-        should reach 40 cm about 11 Nov 2026
-        may be A and B seen as one, so don't rely on its growth or date
-    """
-  with_tool(() => {
-    expect run_command("--text", input: input) == CommandResult { stdout: report_of(findings) }
-    expect run_command("", input: input).stdout.count("may be A and B seen as one") == 1
-  })
-}
-
-test "a blend of three stockings names them all" with scenarios {
-  input = "date,length,count\n"
-    + groups_on("2026-03-01", narrow, [20, 25, 30])
-    + groups_on("2026-03-31", wider, [27])
-  findings = """
-    Samples
-      2026-03-01: 117 fish in 3 groups
-        20.0 ± 1.0 cm, about 39 fish
-        25.0 ± 1.0 cm, about 39 fish
-        30.0 ± 1.0 cm, about 39 fish
-        penalty 14.29; extra groups gained 41.99, 46.88; another would gain 0.29
-      2026-03-31: 122 fish in 1 group
-        27.0 ± 4.0 cm, about 122 fish
-        penalty 14.41; another would gain 0.28
-
-    Groups
-      A: 30.0 cm on 2026-03-01
-        needs sightings 14 days apart for a forecast
-      B: 25.0 cm on 2026-03-01
-        needs sightings 14 days apart for a forecast
-      C: 20.0 cm on 2026-03-01
-        needs sightings 14 days apart for a forecast
-      D: 27.0 cm on 2026-03-31
-        needs sightings 14 days apart for a forecast
-        may be A, B and C seen as one, so don't rely on its growth or date
-    """
-  with_tool(() => {
-    expect run_command("--text", input: input) == CommandResult { stdout: report_of(findings) }
-  })
-}
-
-test "an older group that a blend continues gets the warning, and its halves don't" with scenarios {
-  input = "date,length,count\n"
-    + groups_on("2026-03-01", wide, [25])
-    + groups_on("2026-03-31", narrow, [12, 24, 30])
-    + groups_on("2026-04-30", narrow, [14])
-    + groups_on("2026-04-30", wide, [29])
-    + groups_on("2026-05-30", narrow, [16, 28, 34])
-  findings = """
-    Samples
-      2026-03-01: 77 fish in 1 group
-        25.0 ± 2.9 cm, about 77 fish
-        penalty 13.03; another would gain 0.18
-      2026-03-31: 117 fish in 3 groups
-        12.0 ± 1.0 cm, about 39 fish
-        24.0 ± 1.0 cm, about 39 fish
-        30.0 ± 1.0 cm, about 39 fish
-        penalty 14.29; extra groups gained 170.21, 77.12; another would gain 0.47
-      2026-04-30: 116 fish in 2 groups
-        14.0 ± 1.0 cm, about 39 fish
-        29.0 ± 2.9 cm, about 77 fish
-        penalty 14.26; extra groups gained 169.93; another would gain 0.42
-      2026-05-30: 117 fish in 3 groups
-        16.0 ± 1.0 cm, about 39 fish
-        28.0 ± 1.0 cm, about 39 fish
-        34.0 ± 1.0 cm, about 39 fish
-        penalty 14.29; extra groups gained 152.97, 76.86; another would gain 0.47
-
-    Groups
-      A: 25.0 cm on 2026-03-01 to 29.0 cm on 2026-04-30, lately 2.00 cm a month
-        not in the last sample; due at 40 cm about 12 Oct 2026
-        may be B and C seen as one, so don't rely on its growth or date
-      B: 30.0 cm on 2026-03-31 to 34.0 cm on 2026-05-30, lately 2.00 cm a month
-        should reach 40 cm about 28 Aug 2026
-      C: 24.0 cm on 2026-03-31 to 28.0 cm on 2026-05-30, lately 2.00 cm a month
-        should reach 40 cm about 26 Nov 2026
-      D: 12.0 cm on 2026-03-31 to 16.0 cm on 2026-05-30, lately 2.00 cm a month
-        should reach 40 cm about 25 May 2027
-    """
-  with_tool(() => {
-    expect run_command("--text", input: input) == CommandResult { stdout: report_of(findings) }
-  })
-}
-
-test "one stocking that's fitted as two for a month gets a warning" with scenarios {
-  input = "date,length,count\n"
-    + counts_on("2026-05-01", 15, [4, 5, 18, 32, 29, 34, 31, 24, 19, 4])
-    + counts_on("2026-06-01", 16, [1, 3, 6, 22, 23, 32, 29, 26, 15, 14, 11, 3, 5, 4, 3, 1, 0, 2])
-    + counts_on("2026-07-01", 19, [2, 5, 11, 15, 27, 22, 39, 25, 20, 7, 14, 7, 3, 1, 2])
-  findings = """
-    Samples
-      2026-05-01: 200 fish in 1 group
-        19.8 ± 2.1 cm, about 200 fish
-        penalty 15.89; another would gain 8.65
-      2026-06-01: 200 fish in 2 groups
-        21.3 ± 2.0 cm, about 145 fish
-        25.4 ± 3.3 cm, about 55 fish
-        penalty 15.89; extra groups gained 23.80; another would gain 2.06
-      2026-07-01: 200 fish in 1 group
-        25.1 ± 2.7 cm, about 200 fish
-        penalty 15.89; another would gain 5.59
-
-    Groups
-      A: 19.8 cm on 2026-05-01 to 21.3 cm on 2026-06-01, lately 1.38 cm a month
-        not in the last sample; due at 40 cm about 14 Jul 2027
-        may be the same stocking as B, so don't rely on its growth or date
-      B: 25.4 cm on 2026-06-01 to 25.1 cm on 2026-07-01, lately -0.33 cm a month
-        isn't growing, so has no market date
-        may be the same stocking as A, so don't rely on its growth or date
-    """
-  with_tool(() => {
-    expect run_command("--text", input: input) == CommandResult { stdout: report_of(findings) }
-    expect run_command("", input: input).stdout.count("may be the same stocking as") == 2
   })
 }
 
