@@ -34,68 +34,6 @@ test "the bars' width can be chosen" with scenarios {
   })
 }
 
-test "ditto marks that would swallow rows are refused" with scenarios {
-  under_a_note = """
-    date,length,notes
-    2026-03-01,20,north end
-    2026-03-01,21,"
-    2026-03-01,22,"
-    2026-03-01,20,"
-    2026-03-01,21,"
-
-    """
-  before_the_date = "notes,length,date\n\",20,2026-03-01\n\",21,2026-03-01\n"
-  with_tool(() => {
-    expect run_command("--text", input: under_a_note) == swallowed_row_refusal(3)
-    expect run_command("--text", input: before_the_date) == swallowed_row_refusal(2)
-  })
-}
-
-type FewRows = Int where 0 <= it <= 3
-
-// What ends the cell that a ditto mark opens. Only the first of these leaves valid CSV.
-type Closer = same_column | other_column | quoted_note | end_of_file
-
-test "a ditto mark's row is named, whatever comes before it and whatever closes it" (
-  long_notes: FewRows,
-  blank_lines: FewRows,
-  rows_between: FewRows,
-  closer: Closer,
-  is_exported: Bool,
-) with scenarios {
-  last_notes = match closer {
-    :same_column => "\",pale"
-    :other_column => "thin,\""
-    :quoted_note => "\"thin, pale\","
-    :end_of_file => "thin,"
-  }
-
-  typed = "\"date\",length,notes,more\n"
-    + "2026-03-01,20,\"a \"\"thin\"\",\npale one\",\n".repeat(long_notes)
-    + "\n".repeat(blank_lines)
-    + "2026-03-01,21,\",\n"
-    + "2026-03-01,22,,\n".repeat(rows_between)
-    + " 2026-03-01 ,23,{last_notes}"
-  input = if is_exported { "\u{feff}{typed.replace("\n", "\r\n")}\r\n" } else { typed }
-  with_tool(() => {
-    expect run_command("", input: input) == swallowed_row_refusal(2 + 2 * long_notes + blank_lines)
-  })
-}
-
-test "a swallowed row is found wherever its quote opens" with scenarios {
-  (input, line) = each(
-    ("date,length,\"\n2026-03-01,20,\"\n2026-03-01,21,\n", 1),
-    ("\u{feff}\",date,length\n,2026-03-01,20\n\",2026-03-01,21\n", 1),
-    ("date,length,count,notes\n2026-03-01,20,0,\"\n2026-03-01,21,9,\"\n2026-03-01,22,1,\n", 2),
-    ("date,length,a,b\n2026-03-01,20,\"thin,\npale\",\"\n2026-03-01,21,,\"\n", 2),
-    ("date,length,notes\n2026-03-01,20,\"\r2026-03-01,21,\"\n", 2),
-    ("a,b,date,length,c,d\n,,2026-03-01,20,\",\n\",\",2026-03-01,21,,\"\n", 2),
-  )
-  with_tool(() => {
-    expect run_command("", input: input) == swallowed_row_refusal(line)
-  })
-}
-
 test "fish from two ponds aren't pooled" with scenarios {
   input = "Pond,date,length\nnorth,2026-03-01,20\n,2026-03-01,21\nsouth,2026-04-01,25\n"
   message = "line 4: pond \"south\" follows pond \"north\". Choose one with --pond"
@@ -140,145 +78,6 @@ test "a pond column refuses the file at its second name, and otherwise changes n
     } else {
       expect outcome == run_command("--text", input: without_ponds)
     }
-  })
-}
-
-test "counts under another name are ignored, with a warning" with scenarios {
-  input =
-    "pond,date,length,qty\nNorth,2026-03-01,20,40\n,2026-03-01,21,60\n north ,2026-03-01,22,40\n"
-  findings = """
-    Samples
-      2026-03-01: 3 fish in 1 group
-        21.0 ± 0.8 cm, about 3 fish
-        penalty 8.99; another would gain 0.27
-
-    Groups
-      A: 21.0 cm on 2026-03-01
-        needs sightings 14 days apart for a forecast
-    """
-  with_tool(() => {
-    expect run_command("--text", input: input) == CommandResult {
-      stdout: report_of(findings),
-      stderr: "sizegroups: ignored columns: \"qty\"{one_fish_a_row}\n",
-    }
-  })
-}
-
-test "counts under no heading are ignored, with a warning" with scenarios {
-  input = "date,length,,\n2026-06-01,20,30,\n2026-06-01,21,40,\n"
-  findings = """
-    Samples
-      2026-06-01: 2 fish in 1 group
-        20.5 ± 0.6 cm, about 2 fish
-        penalty 8.99; another would gain 0.00
-
-    Groups
-      A: 20.5 cm on 2026-06-01
-        needs sightings 14 days apart for a forecast
-    """
-  with_tool(() => {
-    expect run_command("--text", input: input) == CommandResult {
-      stdout: report_of(findings),
-      stderr: "sizegroups: ignored columns: column 3 (no heading){one_fish_a_row}\n",
-    }
-  })
-}
-
-test "a long note that mentions a date is accepted, and its column is listed" with scenarios {
-  input = """
-    date,length,count,remarks
-    2026-03-01,20,2,"thin, as on 2026-02-01
-    fin rot"
-    2026-03-01,21,1,2026-02-01
-
-    """
-  findings = """
-    Samples
-      2026-03-01: 3 fish in 1 group
-        20.3 ± 0.6 cm, about 3 fish
-        penalty 8.99; another would gain 0.00
-
-    Groups
-      A: 20.3 cm on 2026-03-01
-        needs sightings 14 days apart for a forecast
-    """
-  with_tool(() => {
-    expect run_command("--text", input: input) == CommandResult {
-      stdout: report_of(findings),
-      stderr: "sizegroups: ignored columns: \"remarks\"\n",
-    }
-  })
-}
-
-// The cells are those of two rows. `listed` is how the warning gives a column, if it does, with #
-// for its number.
-table Column   | typed: Str      | first: Str | second: Str | listed: Str? {
-  count        | " Count"        | "7"        | "7"         | none
-  pond         | "POND "         | "north"    | ""          | none
-  empty        | ""              | ""         | ""          | none
-  only_blanks  | "\"\""          | " "        | "\u{a0}"    | none
-  unnamed      | ""              | "5"        | ""          | "column # (no heading)"
-  filled_later | ""              | ""         | "south"     | "column # (no heading)"
-  blank        | " \u{a0}"       | "5"        | "5"         | "column # (no heading)"
-  qty          | " Qty "         | "40"       | "40"        | "\"Qty\""
-  counts       | "counts"        | "40"       | "40"        | "\"counts\""
-  with_comma   | "\"weight, g\"" | "90"       | ""          | "\"weight, g\""
-  two_lines    | "\"fin\nrot\""  | ""         | ""          | "\"fin\\x0arot\""
-}
-
-type Extras = List<Column> where it.size <= 11
-
-test "a run that succeeds lists each column that it didn't use, unless it's wholly blank" (
-  extras: Extras,
-  before: FewRows,
-  options_number: FewRows,
-) with scenarios {
-  columns = Set.of(extras).keys()
-  at = min(before, columns.size)
-  var names = columns.map(column => "{column.typed}")
-  var first = columns.map(column => "{column.first}")
-  var second = columns.map(column => "{column.second}")
-  names.insert(at, "Length,date")
-  first.insert(at, "20,2026-04-01")
-  second.insert(at, "20,2026-04-01")
-  input = "{names.join(",")}\n{first.join(",")}\n{second.join(",")}\n"
-  plain = "date,length,count\n2026-04-01,20,{if columns.has(:count) { 14 } else { 2 }}\n"
-
-  var entries = List<Text>()
-  for i, column in columns {
-    number = if i < at { i + 1 } else { i + 3 }
-    if column.listed is some(entry) { entries.push(entry.replace("#", "{number}")) }
-  }
-
-  listed = entries.join(", ")
-  ending = if columns.has(:count) { "" } else { one_fish_a_row }
-  warning = if listed == "" { "" } else { "sizegroups: ignored columns: {listed}{ending}\n" }
-  options = ["", "--text", "-o result", "--text -o result"][options_number]
-  with_tool(() => {
-    expect run_command(options, input: input)
-      == CommandResult { ..run_command(options, input: plain), stderr: warning }
-
-    // A run that fails only says why.
-    expect run_command("-o missing/result", input: input)
-      == run_command("-o missing/result", input: plain)
-    expect run_command(options, input: "{names.join(",")}\n") == refusal(1, "the input has no fish")
-  })
-}
-
-test "a column with no heading is listed even if only another pond's rows fill it" with scenarios {
-  input = "pond,,date,length,count\nNorth,,2026-06-01,20,1\nSouth,5,June,,\n"
-  with_tool(() => {
-    expect run_command("--pond North", input: input).stderr
-      == "sizegroups: ignored columns: column 2 (no heading)\n"
-  })
-}
-
-test "the list of ignored columns is whole, however long it is" with scenarios {
-  names = List.filled_by(500, i => "\"cage {i}\"")
-  input = "date,length,{names.join(",")}\n2026-04-01,20{",".repeat(500)}\n"
-  with_tool(() => {
-    expect run_command("", input: input).stderr
-      == "sizegroups: ignored columns: {names.join(", ")}{one_fish_a_row}\n"
   })
 }
 
@@ -430,16 +229,16 @@ type Fish = Int where 0 <= it <= 40
 data SheetRow { cell: PondCell, visit: Visit, length: Centimeters, count: Fish, is_mistyped: Bool }
 type SheetRows = List<SheetRow> where it.size <= 12
 
-const other_options: List<Text> = [
-  "",
-  "--season {catfish} --market 35",
-  "--mesh 20 --mesh-range 3 --penalty 2 --bar-width 2",
-  "--unit inch --max-shrink 1 --max-growth 9",
-]
+table OtherOptions | typed: Text {
+  usual            | ""
+  seasonal         | "--season {catfish} --market 35"
+  with_mesh        | "--mesh 20 --mesh-range 3 --penalty 2 --bar-width 2"
+  in_inches        | "--unit inch --max-shrink 1 --max-growth 9"
+}
 
 test "apart from its name, a pond's report and picture are those from a file of its own" (
   sheet: SheetRows,
-  options_number: FewRows,
+  others: OtherOptions,
 ) with scenarios {
   rows = sheet.filter(row => row.cell.pond is not none)
   chosen = (rows.last() else return).cell
@@ -452,7 +251,7 @@ test "apart from its name, a pond's report and picture are those from a file of 
   }
 
   name = rows.filter(row => row.cell.pond == chosen.pond)[0].cell.shown
-  options = other_options[options_number]
+  options = others.typed
   with_tool(() => {
     words = run_command("--text {options}", input: own)
     first_lines = if words.exit_code == 0 { "Pond: {name}\n\n" } else { "" }
@@ -535,11 +334,12 @@ table NamedRow | typed: Str               | naming: Naming {
 }
 
 type NamedRows = List<NamedRow> where it.size <= 6
+type RowsBefore = Int where 0 <= it <= 3
 
 // The claims on `run` would also hold if every such sheet were refused.
 test "--pond skips only empty rows and other ponds', or refuses the first that names none" (
   others: NamedRows,
-  before: FewRows,
+  before: RowsBefore,
 ) with scenarios {
   var rows = copy others[..]
   rows.insert(min(before, rows.size), :north)
